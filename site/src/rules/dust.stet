@@ -1,0 +1,58 @@
+// Works out how much of a row's output dust took, by comparing it with the clean reference panel.
+//
+// The rule kept here: hours when output was deliberately limited never count as dust loss.
+import ./farm { panels_per_row }
+
+// With fewer hours than this, the meters' noise would pass for dust.
+pub const least_free_hours = 3
+
+// A share of the output, in hundredths of a percent.
+pub type Loss = Int where 0 <= it <= 10_000
+
+// One row in one hour. The reference panel's energy and the row's are in watt-hours.
+pub data Reading { reference: u16, output: u32, is_limited: Bool = false }
+
+// What the row would have made if it were as clean as the reference panel.
+pub fn Reading.clean_output(self) -> Int { Int(@reference) * panels_per_row }
+
+// What a row's readings for one day say about dust. An hour is free if it wasn't limited.
+pub data Dust { free_hours: Int, clean_output: Int, lost: Int } where 0 <= lost <= clean_output
+
+pub fn measure(readings: [Reading]) -> Dust {
+  spec counted = readings.filter(hour => not hour.is_limited)
+  claim result.free_hours == counted.size
+  claim result.clean_output == counted.sum(hour => hour.clean_output())
+  claim result.lost == max(0, result.clean_output - counted.sum(hour => Int(hour.output)))
+
+  free = readings.filter(hour => not hour.is_limited)
+  clean_output = free.sum(hour => hour.clean_output())
+  output = free.sum(hour => Int(hour.output))
+  Dust { free_hours: free.size, clean_output, lost: max(0, clean_output - output) }
+}
+
+// This is none if the day has too few free hours, or no sun, to tell.
+pub fn Dust.loss(self) -> Loss? {
+  claim (result is none) == (@free_hours < least_free_hours or @clean_output == 0)
+  claim if result is some(loss) { loss == @lost * 10_000 / @clean_output }
+
+  if @free_hours < least_free_hours or @clean_output == 0 { return none }
+  @lost * 10_000 / @clean_output
+}
+
+// The energy that went missing in limited hours. It's reported by itself, and is never dust.
+pub fn set_aside(readings: [Reading]) -> Int {
+  readings.filter(hour => hour.is_limited).sum(hour => max(0, hour.clean_output() - hour.output))
+}
+
+// Whatever a limited hour read, and wherever it falls, the day measures as if it weren't there.
+pub proof fn a_limited_hour_changes_nothing(day: [Reading], at: Int, shorter: [Reading]) {
+  require 0 <= at < day.size and day[at].is_limited
+  require shorter == day[..at] + day[at + 1..]
+  claim measure(day) == measure(shorter)
+}
+
+// A row that keeps up with the reference panel whenever it's allowed to is never called dusty.
+pub proof fn a_clean_row_loses_nothing(readings: [Reading]) {
+  require every hour in readings { hour.is_limited or hour.output >= hour.clean_output() }
+  claim measure(readings).lost == 0
+}
