@@ -1,0 +1,60 @@
+// The robots' log, and which rows each pass gets credit for.
+//
+// The rule kept here: an interrupted pass credits only the rows it finished.
+import ./farm { Day, Robot, Row }
+
+pub table Reason | label: Str {
+  battery        | "flat battery"
+  wind           | "high wind"
+  stuck          | "stuck at a gap"
+}
+
+// The robot finished this many rows, and stopped partway along the next.
+pub data Stop { rows_finished: Size, reason: Reason }
+
+// A robot's work for one night. The brush's age is in nights since it was fitted.
+pub data Pass { robot: Robot, night: Day, brush_age: Size, route: List<Row>, stop: Stop? = none }
+  where (stop?.rows_finished else 0) < route.size
+
+// One row, swept from end to end.
+pub data Sweep { robot: Robot, night: Day, brush_age: Size, row: Row }
+
+pub fn Pass.finished_rows(self) -> List<Row> {
+  claim if @stop is none { result == @route }
+  claim if @stop is some(stop) { result == @route[..stop.rows_finished] }
+
+  @route[..@stop?.rows_finished else @route.size].list()
+}
+
+// The row that the robot stopped on. Some of its dust is gone, but nobody gets credit for that.
+pub fn Pass.abandoned_row(self) -> Row? { @route[(try @stop).rows_finished] }
+
+// Whether the brush was on this row at all.
+pub fn Pass.touched(self, row: Row) -> Bool { @finished_rows().has(row) or @abandoned_row() == row }
+
+pub fn Pass.sweep_of(self, row: Row) -> Sweep {
+  Sweep { robot: @robot, night: @night, brush_age: @brush_age, row }
+}
+
+// Whether the log shows the sweep's robot getting to the end of its row on that night.
+pub spec fn is_logged(sweep: Sweep, passes: [Pass]) -> Bool {
+  any pass in passes {
+    pass.robot == sweep.robot and pass.night == sweep.night and any at in 0..pass.route.size {
+      pass.route[at] == sweep.row and if pass.stop is some(stop) { at < stop.rows_finished }
+    }
+  }
+}
+
+pub fn credited_sweeps(passes: [Pass]) -> List<Sweep> {
+  // No robot is credited with the row that it stopped on, or with one that it never reached.
+  claim every sweep in result { is_logged(sweep, passes) }
+
+  // Every finished row is credited, and just once.
+  claim every pass in passes {
+    every row in pass.finished_rows() { result.has(pass.sweep_of(row)) }
+  }
+
+  claim result.size == passes.sum(pass => pass.finished_rows().size)
+
+  passes.flat_map(pass => pass.finished_rows().map(row => pass.sweep_of(row)))
+}
