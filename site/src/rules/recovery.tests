@@ -1,0 +1,66 @@
+import ./dust { Reading }
+import ./passes { Pass, Stop }
+
+// A dry sweep for the other rules' tests, in which only the robot, the row and the result matter.
+pub fn swept(robot: Robot, row: Row, won_back: Percent) -> Recovery {
+  after = 500 - 5 * won_back
+  Recovery { robot, night: 0, row, brush_age: 0, dew_hours: 0, before: 500, after, won_back }
+}
+
+// Three hours in which a row loses this many hundredths of a percent.
+fn day_losing(loss: Loss) -> List<Reading> {
+  List.filled(3, Reading { reference: 500, output: u32(180_000 - 18 * loss) })
+}
+
+fn limited_day() -> List<Reading> {
+  List.filled(3, Reading { reference: 500, output: 0, is_limited: true })
+}
+
+fn recoveries_of(readings: List<List<List<Reading>>>, log: List<Pass>) -> List<Recovery> {
+  records = Season { readings, passes: log, dew_hours: [4, 0] }
+  measure_all(records, records.daily_losses())
+}
+
+fn pass_over(route: List<Row>, robot: Robot = :vega, stop: Stop? = none) -> Pass {
+  Pass { robot, night: 0, brush_age: 12, route, stop }
+}
+
+test "a recovery compares the day before a sweep with the day after" {
+  [found] = recoveries_of([[day_losing(400), day_losing(100)]], [pass_over([0])])
+    else panic("there should be one")
+  expect (found.before, found.after, found.won_back) == (400, 100, 75)
+  expect (found.robot, found.brush_age, found.dew_hours) == (Robot.vega, 12, 4)
+}
+
+test "a half-swept row gets better, but that's nobody's recovery" {
+  row = [day_losing(400), day_losing(100)].list()
+  pass = pass_over([1, 0], stop: Stop { rows_finished: 1, reason: :wind })
+  expect recoveries_of([row, row], [pass]).map(found => found.row) == [1]
+}
+
+test "a limited day on either side leaves the sweep unjudged, and not weak" {
+  expect recoveries_of([[day_losing(400), limited_day()]], [pass_over([0])]) == []
+  expect recoveries_of([[limited_day(), day_losing(100)]], [pass_over([0])]) == []
+}
+
+test "a sweep isn't judged if the row was clean, or the season ended that night" {
+  expect recoveries_of([[day_losing(79), day_losing(79)]], [pass_over([0])]) == []
+  expect recoveries_of([[day_losing(80), day_losing(79)]], [pass_over([0])]).size == 1
+  expect recoveries_of([[day_losing(400)]], [pass_over([0])]) == []
+}
+
+test "a row that two robots were on in one night is judged for neither" {
+  stalled = pass_over([0], robot: :rigel, stop: Stop { rows_finished: 0, reason: :stuck })
+  expect recoveries_of([[day_losing(400), day_losing(100)]], [stalled, pass_over([0])]) == []
+}
+
+test "the season's energy keeps limited hours apart from dust" {
+  records = Season { readings: [[day_losing(400), limited_day()]], passes: [], dew_hours: [] }
+  energy = records.energy()
+  expect (energy.clean_output, energy.lost) == (540_000, 21_600)
+  expect (energy.set_aside, energy.limited_hours) == (540_000, 3)
+}
+
+expect share_won_back(200, 350) == 0
+expect swept(:vega, 0, 49).is_weak() and not swept(:vega, 0, 50).is_weak()
+expect average([swept(:vega, 0, 40), swept(:vega, 0, 45)]) == 43
