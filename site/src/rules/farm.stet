@@ -22,6 +22,8 @@ pub table Robot | label: Str {
   vega          | "Vega"
 }
 
+pub fn all_rows() -> List<Row> { List.filled_by(row_count, row => Row(row)) }
+
 pub fn block_of(row: Row) -> Block { row / rows_per_block }
 
 pub fn rows_in(block: Block) -> List<Row> {

@@ -84,7 +84,17 @@ fn is_shared(sweep: Sweep, records: Season) -> Bool {
 // The average share won back, to the nearest percent.
 pub fn average(recoveries: [Recovery]) -> Percent? {
   claim (result is none) == recoveries.is_empty()
+  claim if result is some(mean) {
+    any worst in recoveries { worst.won_back <= mean }
+  }
+
+  claim if result is some(mean) {
+    any best in recoveries { best.won_back >= mean }
+  }
 
   if recoveries.is_empty() { return none }
+  spec worst_one = recoveries.min_by(found => found.won_back) else recoveries[0]
+  spec best_one = recoveries.max_by(found => found.won_back) else recoveries[0]
+  proof sum_bounds(recoveries, found => Int(found.won_back), worst_one.won_back, best_one.won_back)
   (2 * recoveries.sum(found => Int(found.won_back)) + recoveries.size) / (2 * recoveries.size)
 }

@@ -1,0 +1,113 @@
+// Decides whether a robot is to blame for its weak recoveries.
+//
+// The rule kept here: a robot is blamed only when other robots have done better on the same rows.
+import ./farm { Robot, Row }
+import ./recovery { Percent, Recovery, average }
+
+// To have done better, the others must have won back this many more points on average.
+pub const margin = 10
+
+// One or two rows could be bad luck.
+pub const least_rows = 3
+
+// What a robot won back on one row, beside what all the other robots won back there.
+pub data Comparison { row: Row, own: Percent, others: Percent }
+
+pub fn Comparison.is_outdone(self) -> Bool { @others >= @own + margin }
+
+pub table Verdict | label: Str {
+  blamed          | "Blamed"
+  cleared         | "Not blamed"
+  untested        | "Can't tell"
+}
+
+// Dew spoils any robot's sweep, so only dry nights are held against one.
+pub fn dry_on(row: Row, recoveries: [Recovery]) -> List<Recovery> {
+  recoveries.filter(found => found.row == row and not found.is_wet())
+}
+
+// This is none unless both the robot and some other one have swept the row on a dry night.
+pub fn compare(robot: Robot, row: Row, recoveries: [Recovery]) -> Comparison? {
+  claim if result is some(comparison) { comparison.row == row }
+  claim if result is some(comparison) and comparison.is_outdone() {
+    was_beaten_on(row, robot, recoveries)
+  }
+
+  here = dry_on(row, recoveries)
+  own = try average(here.filter(found => found.robot == robot))
+  others = try average(here.filter(found => found.robot != robot))
+  Comparison { row, own, others }
+}
+
+pub fn comparisons(robot: Robot, recoveries: [Recovery]) -> List<Comparison> {
+  claim every later in 1..result.size { result[later - 1].row < result[later].row }
+  claim every comparison in result {
+    if comparison.is_outdone() { was_beaten_on(comparison.row, robot, recoveries) }
+  }
+
+  var shared = List<Comparison>()
+  for row in 0..farm.row_count {
+    invariant every comparison in shared { comparison.row < row }
+
+    if compare(robot, row, recoveries) is some(comparison) { shared.push(comparison) }
+  }
+
+  shared
+}
+
+// A robot is blamed if it was outdone on several rows, and on average over all that it shared.
+pub fn verdict(shared: [Comparison]) -> Verdict {
+  claim (result == :untested) == (shared.size < least_rows)
+  claim (result == :blamed)
+    == (shared.count(it => it.is_outdone()) >= least_rows
+      and shared.sum(it => Int(it.others)) >= shared.sum(it => Int(it.own)) + margin * shared.size)
+
+  if shared.size < least_rows { return :untested }
+  outdone = shared.count(comparison => comparison.is_outdone())
+  gap = shared.sum(comparison => comparison.others - comparison.own)
+  if outdone >= least_rows and gap >= margin * shared.size { :blamed } else { :cleared }
+}
+
+pub type Assessment {
+  pub readonly robot: Robot,
+  pub readonly shared: List<Comparison>,
+  pub readonly verdict: Verdict,
+}
+
+pub fn assess(robot: Robot, recoveries: [Recovery]) -> Assessment {
+  claim result.robot == robot
+
+  // However badly a robot did, it's not blamed unless another really beat it on three of its rows.
+  claim if result.verdict == :blamed { result.outdone_rows().size >= 3 }
+  claim every row in result.outdone_rows() { was_beaten_on(row, robot, recoveries) }
+  claim every later in 1..result.shared.size {
+    result.shared[later - 1].row < result.shared[later].row
+  }
+
+  shared = comparisons(robot, recoveries)
+  Assessment { robot, shared, verdict: verdict(shared) }
+}
+
+// Whether some other robot won back more on this row than this one did, both on dry nights.
+pub spec fn was_beaten_on(row: Int, robot: Robot, recoveries: [Recovery]) -> Bool {
+  any own in recoveries {
+    own.row == row and own.robot == robot and not own.is_wet() and any other in recoveries {
+      other.row == row
+        and other.robot != robot
+        and not other.is_wet()
+        and other.won_back > own.won_back
+    }
+  }
+}
+
+pub fn Assessment.outdone_rows(self) -> List<Row> {
+  @shared.filter(comparison => comparison.is_outdone()).map(comparison => comparison.row)
+}
+
+// The robot's average over the rows that it shared, and then the others' over the same rows.
+pub fn Assessment.averages(self) -> (F64, F64)? {
+  if @shared.is_empty() { return none }
+  own = @shared.sum(comparison => Int(comparison.own))
+  others = @shared.sum(comparison => Int(comparison.others))
+  (F64(own) / F64(@shared.size), F64(others) / F64(@shared.size))
+}
