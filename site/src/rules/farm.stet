@@ -5,6 +5,15 @@ pub const rows_per_block = 6
 pub const block_count = 8
 pub const row_count = block_count * rows_per_block
 
+pub const day_count = 60
+
+// Each day has a reading for every hour from 06:00 to 18:00.
+pub const first_hour = 6
+pub const hour_count = 12
+
+// A brush is due to be changed when it's this many nights old.
+pub const brush_life = 30
+
 // Rows are numbered block by block, so row 0 is A1 and row 6 is B1.
 pub type Row = Int where 0 <= it < row_count
 pub type Block = Int where 0 <= it < block_count
