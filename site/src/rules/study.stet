@@ -1,0 +1,28 @@
+// Runs all the rules over a season, once, and keeps their answers for the page to draw.
+import ./blame { Assessment }
+import ./causes { Finding }
+import ./decline { Stretch }
+import ./farm { Robot, Row }
+import ./recovery
+import ./season { Energy, Losses, Season }
+
+pub type Study {
+  pub readonly records: Season,
+  pub readonly losses: List<Losses>,
+  pub readonly energy: Energy,
+  pub readonly findings: List<Finding>,
+  pub readonly assessments: List<Assessment>,
+}
+
+pub fn Study.new(take records: Season) -> Study {
+  losses = records.daily_losses()
+  recoveries = recovery.measure_all(records, losses)
+  energy = records.energy()
+  findings = causes.explain(recoveries)
+  assessments = Robot.all.map(robot => blame.assess(robot, recoveries))
+  Study { records, losses, energy, findings, assessments }
+}
+
+pub fn Study.stretches(self, row: Row) -> List<Stretch> {
+  decline.stretches(@losses[row], decline.brushed_nights(@records.passes, row))
+}
