@@ -11,6 +11,33 @@
   --sand: light-dark(#f4ecdd, #12121f);
   --paper: light-dark(#fffdf8, #1c1c2e);
   --rule: light-dark(#e7dcc7, #31314a);
+  --weak: light-dark(#b4481c, #f59b6b);
 }
 
 body { background: var(--sand); }
+
+main { display: grid; gap: 0.85rem; padding: 0.85rem var(--gutter) 2rem; }
+
+.panel {
+  display: flex;
+  flex-direction: column;
+  gap: 0.6rem;
+  min-width: 0;
+  padding: 0.8rem 1rem;
+  background: var(--paper);
+  border: 1px solid var(--rule);
+  border-radius: 12px;
+}
+
+.panel > header { display: flex; flex-wrap: wrap; gap: 0.4rem 1rem; align-items: center; justify-content: space-between; }
+.panel h2 { margin: 0; font-size: 1.12rem; }
+.panel p { margin: 0; }
+
+/* Each cause has one color, wherever it's drawn. */
+.tone-restored { --tone: light-dark(#1f9482, #3cc4ad); }
+.tone-worn_brush { --tone: light-dark(#dc2f68, #ff6493); }
+.tone-robot { --tone: light-dark(#a31d1d, #ff8b7a); }
+.tone-stubborn { --tone: light-dark(#e08c0b, #f5b133); }
+.tone-dew { --tone: light-dark(#3a90e8, #62b0ff); }
+.tone-lone_robot { --tone: light-dark(#9670dc, #b99bf7); }
+.tone-unexplained { --tone: light-dark(#8b8578, #a9a6b8); }
