@@ -14,7 +14,7 @@
   --weak: light-dark(#b4481c, #f59b6b);
 }
 
-body { background: var(--sand); }
+html, body { background: var(--sand); }
 
 main { display: grid; gap: 0.85rem; padding: 0.85rem var(--gutter) 2rem; }
 
@@ -32,6 +32,8 @@ main { display: grid; gap: 0.85rem; padding: 0.85rem var(--gutter) 2rem; }
 .panel > header { display: flex; flex-wrap: wrap; gap: 0.4rem 1rem; align-items: center; justify-content: space-between; }
 .panel h2 { margin: 0; font-size: 1.12rem; }
 .panel p { margin: 0; }
+.hint { display: flex; gap: 0.4rem; align-items: center; font-size: 0.88rem; color: var(--muted-foreground); }
+.hint strong { color: var(--primary-text); }
 
 /* Each cause has one color, wherever it's drawn. */
 .tone-restored { --tone: light-dark(#1f9482, #3cc4ad); }

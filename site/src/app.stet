@@ -2,11 +2,13 @@
 import widgets/tooltips
 import ./views/masthead { Masthead }
 import ./views/scatter { Scatter }
+import ./views/selection_bar { SelectionBar }
 
 view Page() {
-  <div class="page">
+  <div class="page" on.keydown.escape={scatter.cancel_loop()}>
     <Masthead/>
     <main>
+      <SelectionBar/>
       <Scatter/>
     </main>
     <tooltips.Tooltips delay={120ms}/>

@@ -1,12 +1,41 @@
-// The season that's on show. It's named in the address, so a link or a reload gives the same one.
+// What the panels share: the season that's on show, and what's selected in it.
 import router
 import ./invent/world
+import ./rules/lasso { Point }
+import ./rules/selection { Scope, Selection }
 import ./rules/study { Study }
 
 type Seed = Int where 1 <= it <= 9999
 
+// The seed is in the address, so a link or a reload gives the same season.
 pub live seed: Seed = Seed.of(router.query("season")?.to_int() else 1) else 1
 pub live next_seed = @seed % 9999 + 1
 
 pub live invented = world.invent(@seed)
 pub live results = Study(@invented.records)
+
+pub var chosen = Selection {}
+pub live selected = @results.findings.filter(finding => @chosen.has(finding))
+
+// The loops that made the selection, in percents of the plot that they were drawn on.
+pub var loops: List<List<Point>> = []
+
+task start_afresh {
+  restart on @seed
+
+  select(:weak)
+}
+
+pub fn select(take scope: Scope) {
+  @chosen = Selection { scope }
+  @loops = []
+}
+
+pub fn select_loop(take outline: List<Point>, caught: [Int], adds: Bool) {
+  @chosen.lasso(caught, adds)
+  if not adds { @loops = [] }
+  @loops.push(outline)
+}
+
+// Once the dots have moved, the same ones are selected, but the loops no longer go round them.
+pub fn forget_loops() { @loops = [] }

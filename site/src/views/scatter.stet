@@ -1,9 +1,13 @@
-// Every measured sweep as a dot, as high as the share of the dust that it removed.
+// Every measured sweep as a dot, as high as the share that it won back, and the lasso to catch
+// them.
+import icons { Icon }
 import ../rules/causes { Finding }
 import ../rules/farm { row_name, rows_per_block }
+import ../rules/lasso { Point }
 import ../rules/recovery { Recovery, weak_below }
 import ../state
 import ../words
+import ./gesture { Stroke }
 import ./plot { Axis, Plot, percent_ticks }
 
 table Layout | label: Str | caption: Str {
@@ -12,6 +16,9 @@ table Layout | label: Str | caption: Str {
 }
 
 var layout = Layout.dust
+
+// The loop that's being drawn.
+var stroke: Stroke? = none
 
 live x_axis = match @layout {
   :dust => dust_axis(state.results.findings)
@@ -28,7 +35,7 @@ fn dust_axis(findings: [Finding]) -> Axis {
   Axis { low: 0.7, high, ticks, is_logarithmic: true }
 }
 
-fn position(found: Recovery) -> (F64, F64) {
+fn position(found: Recovery) -> Point {
   // The rows of one pass are spread across their night, or they'd hide each other.
   spread = (F64(found.row % rows_per_block) + 0.5) / F64(rows_per_block) - 0.5
   value = match @layout {
@@ -36,7 +43,49 @@ fn position(found: Recovery) -> (F64, F64) {
     :night => F64(found.night + 1) + spread
   }
 
-  (@x_axis.across(value), y_axis.down(F64(found.won_back)))
+  Point { x: @x_axis.across(value), y: y_axis.down(F64(found.won_back)) }
+}
+
+fn caught_by(outline: [Point]) -> List<Int> {
+  state.results.findings
+    .filter(finding => lasso.encloses(outline, position(finding.recovery)))
+    .map(finding => finding.recovery.id())
+}
+
+// While a loop is being drawn, the dots show what letting go would select.
+live preview = if @stroke is some(drawing) and drawing.is_loop {
+  var trial = copy state.chosen
+  trial.lasso(caught_by(drawing.outline), drawing.adds)
+  trial
+} else {
+  state.chosen
+}
+
+// A second finger is ignored. If the same pointer presses again, its release was lost.
+fn press(event: PointerEvent) {
+  is_free = (@stroke?.pointer else event.id) == event.id
+  if event.button == 0 and is_free { @stroke = Stroke(event) }
+}
+
+fn drag(event: PointerEvent) {
+  if edit @stroke is some(drawing) and drawing.pointer == event.id { drawing.extend(event) }
+}
+
+fn release(event: PointerEvent) {
+  drawing = @stroke else return
+  if drawing.pointer != event.id { return }
+  if drawing.is_loop {
+    state.select_loop(drawing.outline, caught_by(drawing.outline), drawing.adds)
+  }
+
+  @stroke = none
+}
+
+pub fn cancel_loop() { @stroke = none }
+
+fn lay_out(choice: Layout) {
+  if choice != @layout { state.forget_loops() }
+  @layout = choice
 }
 
 pub view Scatter() {
@@ -44,31 +93,65 @@ pub view Scatter() {
 
   <section class="panel scatter">
     <header>
-      <h2>"Share of the loss that each sweep won back"</h2>
+      <h2>"Loss won back by each sweep"</h2>
       <div class="segmented" role="group" aria-label="Lay out the dots">
         for choice in Layout.all {
-          <button class="small" aria-pressed={@layout == choice} on.click={@layout = choice}>
+          <button class="small" aria-pressed={@layout == choice} on.click={lay_out(choice)}>
             {choice.label}
           </button>
         }
       </div>
     </header>
-    <Plot x={@x_axis} y={y_axis} id="sweeps" role="img" aria-label="Every measured sweep">
+    <p class="hint">
+      <Icon name={icons.lasso}/>
+      <span>
+        <strong>"Draw a loop around some dots."</strong>
+        <span class="wide-only">" Hold Shift to add another."</span>
+      </span>
+    </p>
+    <Plot
+      x={@x_axis}
+      y={y_axis}
+      id="sweeps"
+      role="img"
+      aria-label="Every measured sweep"
+      on.pointerdown={press(event)}
+      on.pointermove={drag(event)}
+      on.pointerup={release(event)}
+      on.pointercancel={cancel_loop()}
+    >
       <rect class="weak-zone" y="{@weak_line}%" width="100%" height="{100.0 - @weak_line}%"/>
-      <text class="zone-name" x="8" y="{@weak_line}%" dy="16">"Weak: under {weak_below}%"</text>
-      for finding in state.results.findings key finding.recovery.id() { <Dot finding={finding}/> }
+      <text class="zone-name" x="8" y="{@weak_line}%" dy="16">"Weak"</text>
+      <Loops/>
+      for finding in state.results.findings key finding.recovery.id() {
+        <Dot finding={finding} is_lit={@preview.has(finding)}/>
+      }
     </Plot>
     <p class="caption">{@layout.caption}</p>
   </section>
 }
 
-view Dot(finding: Finding) {
+view Loops() {
+  <svg viewBox="0 0 100 100" preserveAspectRatio="none" class="loops">
+    for i, outline in state.loops key i { <polygon class="loop" points={points(outline)}/> }
+    if @stroke is some(drawing) and drawing.is_loop {
+      <polygon class="loop drawing" points={points(drawing.outline)}/>
+    }
+  </svg>
+}
+
+fn points(outline: [Point]) -> Text {
+  outline.map(point => "{point.x.to_fixed(2)},{point.y.to_fixed(2)}").join(" ")
+}
+
+view Dot(finding: Finding, is_lit: Bool) {
   live place = position(finding.recovery)
 
   <circle
     class="dot tone-{finding.cause?.name else "restored"}"
-    cx="{@place.0}%"
-    cy="{@place.1}%"
+    class.lit={is_lit}
+    cx="{@place.x}%"
+    cy="{@place.y}%"
     r="3.6"
     data-tip={describe(finding.recovery)}
   />

@@ -46,3 +46,104 @@ test "laid out by night, a dot is between the two days that it compares" {
     expect day.floor() == F64(sweeps[at].night)
   }
 }
+
+// Presses, and goes round the dots that won back from `low` to `high` percent and had lost more
+// than 5% beforehand. It doesn't let go.
+pub fn draw_round(tab: BrowserTab, low: Int, high: Int) {
+  box = tab.bounding_box(css("#sweeps"))
+  (zero, all) = (tick_at(tab, "0%", "y"), tick_at(tab, "100%", "y"))
+  top = (zero + (all - zero) * (F64(high) + 0.5) / 100.0) * box.height / 100.0
+  bottom = (zero + (all - zero) * (F64(low) - 0.5) / 100.0) * box.height / 100.0
+  left = (tick_at(tab, "5%", "x") + 0.03) * box.width / 100.0
+  tab.point_at(css("#sweeps"), left, top)
+  tab.pointer_down()
+  for (x, y) in [(box.width - 1.0, top), (box.width - 1.0, bottom), (left, bottom)] {
+    tab.point_at(css("#sweeps"), x, y)
+  }
+}
+
+pub fn lasso_round(tab: BrowserTab, low: Int, high: Int) {
+  draw_round(tab, low, high)
+  tab.pointer_up()
+}
+
+// The sweeps that such a loop should catch in the first season.
+pub fn within(low: Int, high: Int) -> List<Swept> {
+  plain.measured(plain.records_of(1)).filter(it => it.before > 500 and low <= it.percent() <= high)
+}
+
+pub fn showing(tab: BrowserTab) -> Text { tab.texts(css(".selection-bar strong")).join("") }
+
+fn all_weak(seed: Int) -> Text { "{plain.weak(plain.records_of(seed)).size} weak recoveries" }
+
+test "the weak recoveries are selected at first, and a loop selects just the dots in it" {
+  tab = open_tab("/")
+  expect showing(tab) == all_weak(1)
+  lasso_round(tab, 0, 40)
+  expect showing(tab) == "{within(0, 40).size} lassoed sweeps"
+  expect tab.count(css(".dot.lit")) == within(0, 40).size
+  expect tab.attribute(dot_of(within(0, 40)[0]), "class")?.contains("lit") == true
+
+  tab.click("Every sweep")
+  expect showing(tab) == "{plain.measured(plain.records_of(1)).size} sweeps"
+  expect tab.count(css(".loop")) == 0
+  tab.click("All weak recoveries")
+  expect showing(tab) == all_weak(1)
+}
+
+test "a second loop replaces the first, or adds to it while Shift is held" {
+  tab = open_tab("/")
+  lasso_round(tab, 70, 100)
+  lasso_round(tab, 0, 20)
+  expect showing(tab) == "{within(0, 20).size} lassoed sweeps" and tab.count(css(".loop")) == 1
+  tab.key_down("shift")
+  lasso_round(tab, 10, 60)
+  expect showing(tab) == "{within(0, 60).size} lassoed sweeps" and tab.count(css(".loop")) == 2
+}
+
+test "dots light up as a loop is drawn, and Escape abandons it" {
+  tab = open_tab("/")
+  draw_round(tab, 0, 40)
+  expect tab.count(css(".dot.lit")) == within(0, 40).size
+  tab.press("escape")
+  tab.pointer_up()
+  expect showing(tab) == all_weak(1) and tab.count(css(".loop")) == 0
+}
+
+test "a touch that's interrupted selects nothing, and the next one works" {
+  tab = open_tab("/")
+  tab.finger_down(css("#sweeps"), 20.0, 20.0)
+  tab.finger_move(css("#sweeps"), 200.0, 100.0)
+  expect tab.count(css(".loop")) == 1
+  tab.cancel_touch()
+  expect showing(tab) == all_weak(1) and tab.count(css(".loop")) == 0
+  lasso_round(tab, 0, 40)
+  expect showing(tab) == "{within(0, 40).size} lassoed sweeps"
+}
+
+test "a second finger doesn't end the first one's loop" {
+  tab = open_tab("/")
+  tab.finger_down(css("#sweeps"), 20.0, 20.0)
+  tab.finger_move(css("#sweeps"), 200.0, 100.0)
+  tab.finger_down(css("#sweeps"), 100.0, 200.0, finger: 2)
+  tab.finger_up(finger: 2)
+  expect tab.count(css(".loop.drawing")) == 1
+}
+
+test "a click with a shaky hand isn't a loop" {
+  tab = open_tab("/")
+  tab.point_at(css("#sweeps"), 5.0, 5.0)
+  tab.pointer_down()
+  tab.point_at(css("#sweeps"), 8.0, 7.0)
+  tab.pointer_up()
+  expect showing(tab) == all_weak(1)
+}
+
+test "a selection outlasts a change of layout, but not a change of season" {
+  tab = open_tab("/")
+  lasso_round(tab, 0, 40)
+  tab.click("By night")
+  expect showing(tab) == "{within(0, 40).size} lassoed sweeps" and tab.count(css(".loop")) == 0
+  tab.click("Invent another season")
+  expect showing(tab) == all_weak(2)
+}

@@ -1,0 +1,32 @@
+// Follows one pointer from its press to its release.
+import ../rules/lasso { Point }
+
+// A press that stays within this many pixels is a click, since no hand is quite still.
+const click_slack = 6.0
+
+// `outline` is in percents of the element, and `start` is in pixels.
+pub type Stroke {
+  pub readonly pointer: Int,
+  pub readonly adds: Bool,
+  pub readonly outline: List<Point>,
+  pub readonly is_loop: Bool = false,
+  start: Point,
+}
+
+pub fn Stroke.new(press: PointerEvent) -> Stroke {
+  start = Point { x: press.x, y: press.y }
+  Stroke { pointer: press.id, adds: press.shift, outline: [in_percents(press)], start }
+}
+
+pub fn Stroke.extend(edit self, move: PointerEvent) {
+  @outline.push(in_percents(move))
+  if (move.x - @start.x).hypot(move.y - @start.y) > click_slack { @is_loop = true }
+}
+
+// A loop may stray past the plot's edge, and is then drawn along it.
+fn in_percents(event: PointerEvent) -> Point {
+  Point {
+    x: (100.0 * event.x / event.width).clamp(0.0, 100.0),
+    y: (100.0 * event.y / event.height).clamp(0.0, 100.0),
+  }
+}

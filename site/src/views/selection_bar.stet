@@ -1,0 +1,31 @@
+// Says what's selected, and offers the selections that need no lasso.
+import ../rules/selection { Selection }
+import ../state
+
+pub view SelectionBar() {
+  live kind = match state.chosen.scope {
+    :weak => state.selected.size.with_noun("weak recovery", "weak recoveries")
+    :everything => state.selected.size.with_noun("sweep", "sweeps")
+    :lassoed(_) => state.selected.size.with_noun("lassoed sweep", "lassoed sweeps")
+  }
+
+  <div class="selection-bar">
+    <p role="status">"Showing " <strong>{@kind}</strong></p>
+    <div class="segmented end" role="group" aria-label="Select">
+      <button
+        class="small"
+        aria-pressed={state.chosen == Selection {}}
+        on.click={state.select(:weak)}
+      >
+        "All weak recoveries"
+      </button>
+      <button
+        class="small"
+        aria-pressed={state.chosen == Selection { scope: :everything }}
+        on.click={state.select(:everything)}
+      >
+        "Every sweep"
+      </button>
+    </div>
+  </div>
+}
