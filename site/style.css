@@ -11,12 +11,17 @@
   --sand: light-dark(#f4ecdd, #12121f);
   --paper: light-dark(#fffdf8, #1c1c2e);
   --rule: light-dark(#e7dcc7, #31314a);
+  --track: light-dark(#efe7d7, #2b2b42);
+  --highlight: light-dark(#b4571c16, #ffffff14);
   --weak: light-dark(#b4481c, #f59b6b);
 }
 
 html, body { background: var(--sand); }
 
 main { display: grid; gap: 0.85rem; padding: 0.85rem var(--gutter) 2rem; }
+
+.board { display: grid; gap: 0.85rem; }
+.bar-charts { display: grid; grid-template-columns: repeat(auto-fit, minmax(17rem, 1fr)); gap: 0.85rem; }
 
 .panel {
   display: flex;
@@ -37,9 +42,9 @@ main { display: grid; gap: 0.85rem; padding: 0.85rem var(--gutter) 2rem; }
 
 /* Each cause has one color, wherever it's drawn. */
 .tone-restored { --tone: light-dark(#1f9482, #3cc4ad); }
-.tone-worn_brush { --tone: light-dark(#dc2f68, #ff6493); }
+.tone-worn-brush { --tone: light-dark(#dc2f68, #ff6493); }
 .tone-robot { --tone: light-dark(#a31d1d, #ff8b7a); }
 .tone-stubborn { --tone: light-dark(#e08c0b, #f5b133); }
 .tone-dew { --tone: light-dark(#3a90e8, #62b0ff); }
-.tone-lone_robot { --tone: light-dark(#9670dc, #b99bf7); }
+.tone-lone-robot { --tone: light-dark(#9670dc, #b99bf7); }
 .tone-unexplained { --tone: light-dark(#8b8578, #a9a6b8); }

@@ -1,5 +1,6 @@
 // A dashboard that finds dust in a solar farm's power readings, and shows which sweeps removed it.
 import widgets/tooltips
+import ./views/bars { BarChart }
 import ./views/masthead { Masthead }
 import ./views/scatter { Scatter }
 import ./views/selection_bar { SelectionBar }
@@ -9,7 +10,14 @@ view Page() {
     <Masthead/>
     <main>
       <SelectionBar/>
-      <Scatter/>
+      <div class="board">
+        <Scatter/>
+        <div class="bar-charts">
+          <BarChart facet={:robot} title="Robots"/>
+          <BarChart facet={:brush} title="Brush age"/>
+          <BarChart facet={:dew} title="Dew"/>
+        </div>
+      </div>
     </main>
     <tooltips.Tooltips delay={120ms}/>
   </div>

@@ -1,6 +1,7 @@
 // What the panels share: the season that's on show, and what's selected in it.
 import router
 import ./invent/world
+import ./rules/groups { Group }
 import ./rules/lasso { Point }
 import ./rules/selection { Scope, Selection }
 import ./rules/study { Study }
@@ -36,6 +37,8 @@ pub fn select_loop(take outline: List<Point>, caught: [Int], adds: Bool) {
   if not adds { @loops = [] }
   @loops.push(outline)
 }
+
+pub fn toggle(group: Group) { @chosen.toggle(group) }
 
 // Once the dots have moved, the same ones are selected, but the loops no longer go round them.
 pub fn forget_loops() { @loops = [] }

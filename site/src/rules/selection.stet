@@ -1,12 +1,18 @@
 // Which sweeps are selected. Every chart, and the farm plan, asks the same Selection.
 import ./causes { Finding }
+import ./groups { Facet, Group }
 
 // A lasso holds the ids of the recoveries that it caught.
 pub type Scope = weak | everything | lassoed(Set<Int>)
 
-pub data Selection { scope: Scope = :weak }
+// A selected sweep is in the scope, and in every one of the filters.
+pub data Selection { scope: Scope = :weak, filters: List<Group> = [] }
 
 pub fn Selection.has(self, finding: Finding) -> Bool {
+  @is_in_scope(finding) and @filters.all(group => group.has(finding))
+}
+
+fn Selection.is_in_scope(self, finding: Finding) -> Bool {
   match @scope {
     :weak => finding.recovery.is_weak()
     :everything => true
@@ -22,4 +28,31 @@ pub fn Selection.lasso(edit self, caught: [Int], adds: Bool) {
   }
 
   @scope = :lassoed(ids)
+}
+
+// Filters by this group in place of any other of its facet, or stops if it already does.
+pub fn Selection.toggle(edit self, group: Group) {
+  was_on = @filters.has(group)
+  @filters.retain(other => other.facet() != group.facet())
+  if not was_on { @filters.push(group) }
+}
+
+fn Selection.ignoring(self, facet: Facet) -> Selection {
+  Selection { scope: @scope, filters: @filters.filter(group => group.facet() != facet) }
+}
+
+// A bar of a chart: the group's selected sweeps, out of all that it could have had.
+pub data Tally { group: Group, selected: List<Finding>, total: Int } where selected.size <= total
+
+// A chart ignores its own filter, so that its other bars can still be compared and chosen. The
+// other charts' filters narrow the totals too, so with Mizar chosen, a bar is out of Mizar's
+// sweeps.
+pub fn Selection.tallies(self, facet: Facet, findings: [Finding]) -> List<Tally> {
+  others = @ignoring(facet)
+  conditions = others.ignoring(:cause).filters
+  pool = findings.filter(finding => conditions.all(group => group.has(finding)))
+  facet.groups().map(group => {
+    members = pool.filter(finding => group.has(finding))
+    Tally { group, selected: members.filter(finding => others.has(finding)), total: members.size }
+  })
 }

@@ -9,6 +9,7 @@ import ../state
 import ../words
 import ./gesture { Stroke }
 import ./plot { Axis, Plot, percent_ticks }
+import ./tones { tone }
 
 table Layout | label: Str | caption: Str {
   dust       | "By dust"  | "Output lost to dust on the day before the sweep"
@@ -148,7 +149,7 @@ view Dot(finding: Finding, is_lit: Bool) {
   live place = position(finding.recovery)
 
   <circle
-    class="dot tone-{finding.cause?.name else "restored"}"
+    class="dot tone-{tone(finding.cause)}"
     class.lit={is_lit}
     cx="{@place.x}%"
     cy="{@place.y}%"

@@ -13,3 +13,4 @@
 
 p { margin: 0; font-size: 1.05rem; }
 .end { margin-inline-start: auto; }
+.chip { border-radius: 2rem; background: var(--paper); }

@@ -1,4 +1,6 @@
 // Says what's selected, and offers the selections that need no lasso.
+import icons { Icon }
+import ../rules/groups { Group }
 import ../rules/selection { Selection }
 import ../state
 
@@ -11,6 +13,15 @@ pub view SelectionBar() {
 
   <div class="selection-bar">
     <p role="status">"Showing " <strong>{@kind}</strong></p>
+    for group in state.chosen.filters key group.label() {
+      <button
+        class="small chip"
+        aria-label="Remove filter {name(group)}"
+        on.click={state.toggle(group)}
+      >
+        {name(group)}<Icon name={icons.x}/>
+      </button>
+    }
     <div class="segmented end" role="group" aria-label="Select">
       <button
         class="small"
@@ -28,4 +39,13 @@ pub view SelectionBar() {
       </button>
     </div>
   </div>
+}
+
+fn name(group: Group) -> Text {
+  match group.facet() {
+    :robot => "Robot: {group.label()}"
+    :brush => "Brush: {group.label()}"
+    :dew => "Dew: {group.label()}"
+    :cause => "Cause: {group.label()}"
+  }
 }

@@ -1,0 +1,67 @@
+import test_tabs { BrowserTab, css, open_tab }
+import ../plain { Swept }
+import ../rules/farm { Robot }
+import ./scatter { lasso_round, showing, within }
+
+with test_tabs
+
+fn line(label: Str, selected: [Swept], all: [Swept], belongs: fn(Swept) -> Bool) -> Text {
+  "{label} {selected.count(it => belongs(it))} of {all.count(it => belongs(it))}"
+}
+
+fn robot_lines(selected: [Swept], all: [Swept]) -> List<Text> {
+  Robot.all.map(robot => line(robot.label, selected, all, it => it.robot == robot))
+}
+
+fn brush_lines(selected: [Swept], all: [Swept]) -> List<Text> {
+  [0, 15, 30, 45].map(from => {
+    line("{from}–{from + 14} nights", selected, all, it => from <= it.age < from + 15)
+  }) + [line("60+ nights", selected, all, it => it.age >= 60)]
+}
+
+fn dew_lines(selected: [Swept], all: [Swept]) -> List<Text> {
+  [
+    line("No dew", selected, all, it => it.dew == 0),
+    line("1–2 hours", selected, all, it => it.dew is 1 | 2),
+    line("3–4 hours", selected, all, it => it.dew is 3 | 4),
+    line("5+ hours", selected, all, it => it.dew >= 5),
+  ]
+}
+
+fn expect_charts(tab: BrowserTab, selected: [Swept], all: [Swept]) {
+  expect tab.texts(css(".chart-robot .bar")) == robot_lines(selected, all)
+  expect tab.texts(css(".chart-brush .bar")) == brush_lines(selected, all)
+  expect tab.texts(css(".chart-dew .bar")) == dew_lines(selected, all)
+}
+
+pub fn click_bar(tab: BrowserTab, label: Str) { tab.click(css(".bar .name", text: label)) }
+
+test "the charts count the weak recoveries at first, and then what's lassoed" {
+  tab = open_tab("/")
+  records = plain.records_of(1)
+  expect_charts(tab, plain.weak(records), plain.measured(records))
+  lasso_round(tab, 0, 40)
+  expect_charts(tab, within(0, 40), plain.measured(records))
+}
+
+test "a bar is as long as its share" {
+  tab = open_tab("/")
+  dry = plain.measured(plain.records_of(1)).filter(it => it.dew == 0)
+  track = ".chart-dew .bar:first-child .stack-bar"
+  filled = tab.bounding_boxes(css("{track} > span")).sum(box => box.width)
+  share = F64(dry.count(it => it.percent() < 50)) / F64(dry.size)
+  expect (filled / tab.bounding_box(css(track)).width).is_near(share, 0.005)
+}
+
+test "pressing a robot's bar narrows the other charts, until its chip is removed" {
+  tab = open_tab("/")
+  records = plain.records_of(1)
+  (weak, all) = (plain.weak(records), plain.measured(records))
+  (own_weak, own) = (weak.filter(it => it.robot == :rigel), all.filter(it => it.robot == :rigel))
+  click_bar(tab, "Rigel")
+  expect showing(tab) == "{own_weak.size} weak recoveries"
+  expect tab.texts(css(".chart-robot .bar")) == robot_lines(weak, all)
+  expect tab.texts(css(".chart-brush .bar")) == brush_lines(own_weak, own)
+  tab.click("Remove filter Robot: Rigel")
+  expect_charts(tab, weak, all)
+}

@@ -1,0 +1,6 @@
+.stack-bar { display: flex; height: 0.8rem; overflow: hidden; border-radius: 3px; background: var(--track); }
+.stack-bar > span { background: var(--tone); }
+
+@media (prefers-reduced-motion: no-preference) {
+  .stack-bar > span { transition: width 0.3s; }
+}

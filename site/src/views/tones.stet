@@ -1,0 +1,24 @@
+// Each cause has one color wherever it's drawn, which style.css gives to a class named for it.
+import ../rules/causes { Cause, Finding }
+
+pub table tone(cause: Cause?) -> Literal {
+  none               => "restored"
+  some(:worn_brush)  => "worn-brush"
+  some(:robot)       => "robot"
+  some(:stubborn)    => "stubborn"
+  some(:dew)         => "dew"
+  some(:lone_robot)  => "lone-robot"
+  some(:unexplained) => "unexplained"
+}
+
+// A bar in which each cause has its share. It's full when there are `total` findings.
+pub view Stack(findings: [Finding], total: Int) {
+  live causes: List<Cause?> = Cause.all.map(cause => some(cause)) + [none]
+
+  <span class="stack-bar">
+    for cause in @causes key tone(cause) {
+      share = F64(findings.count(finding => finding.cause == cause)) / F64(max(1, total))
+      <span class="tone-{tone(cause)}" style.width="{(100.0 * share).round_to(2)}%"></span>
+    }
+  </span>
+}
