@@ -1,6 +1,7 @@
 // A dashboard that finds dust in a solar farm's power readings, and shows which sweeps removed it.
 import widgets/tooltips
 import ./views/bars { BarChart }
+import ./views/clues { Clues }
 import ./views/masthead { Masthead }
 import ./views/scatter { Scatter }
 import ./views/selection_bar { SelectionBar }
@@ -12,6 +13,7 @@ view Page() {
       <SelectionBar/>
       <div class="board">
         <Scatter/>
+        <Clues/>
         <div class="bar-charts">
           <BarChart facet={:robot} title="Robots"/>
           <BarChart facet={:brush} title="Brush age"/>

@@ -16,7 +16,7 @@ pub live invented = world.invent(@seed)
 pub live results = Study(@invented.records)
 
 pub var chosen = Selection {}
-pub live selected = @results.findings.filter(finding => @chosen.has(finding))
+pub live selected = @chosen.among(@results.findings)
 
 // The loops that made the selection, in percents of the plot that they were drawn on.
 pub var loops: List<List<Point>> = []

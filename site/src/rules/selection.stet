@@ -12,6 +12,10 @@ pub fn Selection.has(self, finding: Finding) -> Bool {
   @is_in_scope(finding) and @filters.all(group => group.has(finding))
 }
 
+pub fn Selection.among(self, findings: [Finding]) -> List<Finding> {
+  findings.filter(finding => @has(finding))
+}
+
 fn Selection.is_in_scope(self, finding: Finding) -> Bool {
   match @scope {
     :weak => finding.recovery.is_weak()
@@ -37,7 +41,7 @@ pub fn Selection.toggle(edit self, group: Group) {
   if not was_on { @filters.push(group) }
 }
 
-fn Selection.ignoring(self, facet: Facet) -> Selection {
+pub fn Selection.ignoring(self, facet: Facet) -> Selection {
   Selection { scope: @scope, filters: @filters.filter(group => group.facet() != facet) }
 }
 
@@ -53,6 +57,6 @@ pub fn Selection.tallies(self, facet: Facet, findings: [Finding]) -> List<Tally>
   pool = findings.filter(finding => conditions.all(group => group.has(finding)))
   facet.groups().map(group => {
     members = pool.filter(finding => group.has(finding))
-    Tally { group, selected: members.filter(finding => others.has(finding)), total: members.size }
+    Tally { group, selected: others.among(members), total: members.size }
   })
 }

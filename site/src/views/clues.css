@@ -1,0 +1,20 @@
+.clue-list { display: grid; gap: 0.2rem; margin-inline: -0.5rem; }
+
+.clue {
+  display: grid;
+  grid-template-columns: auto 1fr auto;
+  gap: 0.1rem 0.5rem;
+  align-items: center;
+  padding: 0.55rem 0.5rem;
+  border-radius: 8px;
+  text-align: start;
+  white-space: normal;
+}
+
+.clue::before { content: ""; width: 0.7rem; height: 0.7rem; border-radius: 50%; background: var(--tone); }
+button.clue:hover, .clue[aria-pressed="true"] { background: color-mix(in srgb, var(--tone) 13%, transparent); }
+.clue[aria-pressed="true"] { box-shadow: inset 0 0 0 1.5px var(--tone); }
+
+.count { font: 600 1.3rem/1 var(--font-heading); }
+.advice { grid-column: 2 / -1; font-size: 0.9rem; font-weight: 400; line-height: 1.4; color: var(--muted-foreground); }
+.nothing { padding-block: 1.5rem; color: var(--muted-foreground); }

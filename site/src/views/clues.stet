@@ -1,0 +1,74 @@
+// What the selected sweeps point to, and what to do about it. It's also the key to the colors.
+import ../rules/causes { Cause }
+import ../rules/farm { Robot, brush_life }
+import ../rules/recovery { Recovery, weak_below, wet_hours }
+import ../state
+import ../words
+import ./tones { Stack, tone }
+
+data Clue { cause: Cause, recoveries: List<Recovery> }
+
+// As in the charts, the other causes stay in view while one of them filters the page.
+live candidates = state.chosen.ignoring(:cause).among(state.results.findings)
+live restored = @candidates.count(finding => finding.cause is none)
+
+// The cause of the most weak recoveries comes first.
+live clues = Cause.all
+  .map(cause => Clue {
+    cause,
+    recoveries: @candidates.filter(it => it.cause == cause).map(it => it.recovery),
+  })
+  .filter(clue => not clue.recoveries.is_empty())
+  .sorted_by(clue => -clue.recoveries.size)
+
+pub view Clues() {
+  <section class="panel clues">
+    <header><h2>"What they point to"</h2></header>
+    if @candidates.is_empty() {
+      <p class="nothing">"No sweeps are selected. Draw a wider loop, or remove a filter."</p>
+    } else {
+      <Stack findings={@candidates} total={@candidates.size}/>
+    }
+    <div class="clue-list">
+      for clue in @clues key clue.cause.name { <ClueButton clue={clue}/> }
+      if @restored > 0 {
+        <div class="clue tone-restored">
+          <strong>"Restored"</strong>
+          <span class="count">"{@restored}"</span>
+          <span class="advice">"These won back at least {weak_below}% of the loss."</span>
+        </div>
+      }
+    </div>
+  </section>
+}
+
+view ClueButton(clue: Clue) {
+  <button
+    class="plain clue tone-{tone(clue.cause)}"
+    aria-pressed={state.chosen.filters.has(:cause(clue.cause))}
+    on.click={state.toggle(:cause(clue.cause))}
+  >
+    <strong>{clue.cause.label}</strong>
+    <span class="count">"{clue.recoveries.size}"</span>
+    <span class="advice">{advice(clue.cause, clue.recoveries)}</span>
+  </button>
+}
+
+fn advice(cause: Cause, recoveries: [Recovery]) -> Text {
+  robots = Robot.all.filter(robot => recoveries.any(found => found.robot == robot))
+  names = words.series(robots.map(robot => robot.label))
+  rows = words.rows(recoveries.map(found => found.row))
+  nights = Set.of(recoveries.map(found => found.night)).size.with_noun("night", "nights")
+  oldest = recoveries.map(found => found.brush_age).max() else 0
+  match cause {
+    :worn_brush =>
+      "Others did better on the same rows than {names}, whose brush reached {oldest} nights. "
+        + "Change it: it's made for {brush_life}."
+    :robot => "Others did better on the same rows than {names}, though the brush wasn't due. Check the robot."
+    :stubborn => "Every robot that has tried {rows} was weak there. Wash by hand."
+    :dew =>
+      "On {nights}, {wet_hours} or more hours of dew turned the dust to mud. Wait for dry glass."
+    :lone_robot => "Only {names} has been measured on {rows} in the dry. Send another robot, to see if it's the robot or the rows."
+    :unexplained => "These were on dry nights, and no robot or row stands out."
+  }
+}

@@ -1,0 +1,62 @@
+import test_tabs { BrowserTab, css, open_tab }
+import ../invent/world
+import ../plain
+import ../rules/farm { Row }
+import ./scatter { lasso_round, showing, within }
+
+with test_tabs
+
+fn clue(tab: BrowserTab, cause: Str, part: Str) -> Text {
+  tab.texts(css(".clue.tone-{cause} .{part}")).join("")
+}
+
+test "the clues name the faults that were hidden, and count their weak recoveries" {
+  seed = each(1, 2)
+  tab = open_tab("/?season={seed}")
+  invented = world.invent(seed)
+  (hidden, weak) = (invented.hidden, plain.weak(invented.records))
+  worn = hidden.worn_robot else panic("this season should have a worn brush")
+  elsewhere = weak.filter(it => not hidden.crusted_rows.has(Row(it.row)))
+  wet = elsewhere.filter(it => it.dew >= 3)
+  by_worn = elsewhere.filter(it => it.dew < 3 and it.robot == worn)
+
+  expect clue(tab, "stubborn", "count") == "{weak.size - elsewhere.size}"
+  expect clue(tab, "stubborn", "advice").contains("tried {words.rows(hidden.crusted_rows)} was")
+  expect clue(tab, "dew", "count") == "{wet.size}"
+  expect clue(tab, "dew", "advice").starts_with("On {Set.of(wet.map(it => it.night)).size} nights")
+  expect clue(tab, "worn-brush", "count") == "{by_worn.size}"
+  oldest = by_worn.map(it => it.age).max() else 0
+  expect clue(tab, "worn-brush", "advice").contains("{worn.label}, whose brush reached {oldest} ")
+  expect clue(tab, "lone-robot", "advice").starts_with("Only Vega has been measured on H")
+}
+
+test "a season with no worn brush doesn't mention one" {
+  expect world.invent(11).hidden.worn_robot is none
+  expect open_tab("/?season=11").texts(css(".clue strong")).sorted()
+    == ["Can't tell", "Dew", "Stubborn patch"]
+}
+
+test "lassoing the dustiest weak recoveries points to stubborn patches first" {
+  tab = open_tab("/")
+  lasso_round(tab, 0, 28)
+  expect tab.texts(css(".clue strong")).first() == "Stubborn patch"
+  lasso_round(tab, 70, 100)
+  expect tab.texts(css(".clue strong")) == ["Restored"]
+  expect clue(tab, "restored", "count") == "{within(70, 100).size}"
+}
+
+test "a loop around nothing says what to do" {
+  tab = open_tab("/")
+  lasso_round(tab, 63, 68)
+  expect showing(tab) == "0 lassoed sweeps"
+  expect tab.is_visible("No sweeps are selected. Draw a wider loop, or remove a filter.")
+}
+
+test "pressing a clue filters by it, and the others stay in view" {
+  tab = open_tab("/")
+  before = tab.texts(css(".clue"))
+  tab.click(css(".clue.tone-dew"))
+  expect showing(tab) == "{clue(tab, "dew", "count")} weak recoveries"
+  expect tab.count(css(".dot.lit")) == tab.count(css(".dot.tone-dew"))
+  expect tab.texts(css(".clue")) == before
+}
