@@ -20,8 +20,20 @@ html, body { background: var(--sand); }
 
 main { display: grid; gap: 0.85rem; padding: 0.85rem var(--gutter) 2rem; }
 
-.board { display: grid; gap: 0.85rem; }
+.board { display: grid; grid-template-columns: minmax(0, 1fr); gap: 0.85rem; }
 .bar-charts { display: grid; grid-template-columns: repeat(auto-fit, minmax(17rem, 1fr)); gap: 0.85rem; }
+
+@media (width >= 56rem) {
+  .board { grid-template-columns: minmax(0, 1fr) minmax(0, 1fr); }
+  .board > :is(.clues, .bar-charts) { grid-column: 1 / -1; }
+}
+
+@media (width >= 77rem) {
+  .board { grid-template-columns: minmax(0, 1fr) minmax(0, 1.1fr) minmax(19rem, 0.68fr); }
+
+  /* The clues don't set the row's height, or the bars would move as they were pressed. */
+  .board > .clues { grid-column: 3; contain: size; overflow-y: auto; }
+}
 
 .panel {
   display: flex;
@@ -34,7 +46,7 @@ main { display: grid; gap: 0.85rem; padding: 0.85rem var(--gutter) 2rem; }
   border-radius: 12px;
 }
 
-.panel > header { display: flex; flex-wrap: wrap; gap: 0.4rem 1rem; align-items: center; justify-content: space-between; }
+.panel > header { display: flex; flex-wrap: wrap; gap: 0.4rem 1rem; align-items: center; justify-content: space-between; min-height: 2rem; }
 .panel h2 { margin: 0; font-size: 1.12rem; }
 .panel p { margin: 0; }
 .hint { display: flex; gap: 0.4rem; align-items: center; font-size: 0.88rem; color: var(--muted-foreground); }

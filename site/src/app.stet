@@ -3,6 +3,7 @@ import widgets/tooltips
 import ./views/bars { BarChart }
 import ./views/clues { Clues }
 import ./views/masthead { Masthead }
+import ./views/plan { Plan }
 import ./views/scatter { Scatter }
 import ./views/selection_bar { SelectionBar }
 
@@ -13,6 +14,7 @@ view Page() {
       <SelectionBar/>
       <div class="board">
         <Scatter/>
+        <Plan/>
         <Clues/>
         <div class="bar-charts">
           <BarChart facet={:robot} title="Robots"/>

@@ -5,6 +5,7 @@ import ./decline { Stretch }
 import ./farm { Robot, Row }
 import ./recovery
 import ./season { Energy, Losses, Season }
+import ./visits { Visit }
 
 pub type Study {
   pub readonly records: Season,
@@ -25,4 +26,8 @@ pub fn Study.new(take records: Season) -> Study {
 
 pub fn Study.stretches(self, row: Row) -> List<Stretch> {
   decline.stretches(@losses[row], decline.brushed_nights(@records.passes, row))
+}
+
+pub fn Study.visits(self, row: Row) -> List<Visit> {
+  visits.to_row(row, @records.passes, @findings)
 }

@@ -1,11 +1,12 @@
-.clue-list { display: grid; gap: 0.2rem; margin-inline: -0.5rem; }
+.clue-list { display: grid; grid-template-columns: repeat(auto-fill, minmax(16rem, 1fr)); gap: 0.1rem; margin-inline: -0.5rem; }
 
 .clue {
   display: grid;
   grid-template-columns: auto 1fr auto;
   gap: 0.1rem 0.5rem;
   align-items: center;
-  padding: 0.55rem 0.5rem;
+  align-content: start;
+  padding: 0.45rem 0.5rem;
   border-radius: 8px;
   text-align: start;
   white-space: normal;

@@ -1,0 +1,36 @@
+import test_tabs { BrowserTab, css, open_tab }
+import ../plain { Swept }
+import ./scatter { lasso_round, within }
+
+with test_tabs
+
+fn cells(tab: BrowserTab, row: Row, kind: Str) -> Int {
+  tab.count(css(".strip[data-row={row_name(row)}] .cell{kind}"))
+}
+
+fn expect_lit(tab: BrowserTab, selected: [Swept]) {
+  for row in farm.all_rows() {
+    expect cells(tab, row, ".lit") == selected.count(it => it.row == row)
+  }
+
+  expect tab.count(css(".strip:not(.quiet)")) == Set.of(selected.map(it => it.row)).size
+}
+
+test "the plan lights the selected sweeps of each row" {
+  tab = open_tab("/")
+  expect_lit(tab, plain.weak(plain.records_of(1)))
+  lasso_round(tab, 0, 40)
+  expect_lit(tab, within(0, 40))
+}
+
+test "an interrupted pass leaves a gap in each row that it didn't finish" {
+  tab = open_tab("/")
+  tab.click("Every sweep")
+  log = plain.records_of(1).passes
+  missed = log.flat_map(pass => pass.route[pass.stop?.rows_finished else 6..].list())
+  for row in farm.all_rows() {
+    expect cells(tab, row, ".gap") == missed.count(it => it == row)
+  }
+
+  expect tab.count(css(".cell.gap.lit")) == 0
+}
