@@ -13,6 +13,7 @@
   --rule: light-dark(#e7dcc7, #31314a);
   --track: light-dark(#efe7d7, #2b2b42);
   --highlight: light-dark(#b4571c16, #ffffff14);
+  --limited: light-dark(#a9b3c4, #5d6785);
   --weak: light-dark(#b4481c, #f59b6b);
 }
 
@@ -51,6 +52,13 @@ main { display: grid; gap: 0.85rem; padding: 0.85rem var(--gutter) 2rem; }
 .panel p { margin: 0; }
 .hint { display: flex; gap: 0.4rem; align-items: center; font-size: 0.88rem; color: var(--muted-foreground); }
 .hint strong { color: var(--primary-text); }
+
+.key { display: flex; flex-wrap: wrap; gap: 0.2rem 1.1rem; margin: 0; padding: 0; font-size: 0.82rem; color: var(--muted-foreground); }
+.key li { display: flex; gap: 0.35rem; align-items: center; margin: 0; }
+:where(.key i) { width: 0.8rem; height: 0.8rem; }
+
+.picker { display: flex; gap: 0.3rem; align-items: center; }
+.picker select { width: auto; }
 
 /* Each cause has one color, wherever it's drawn. */
 .tone-restored { --tone: light-dark(#1f9482, #3cc4ad); }

@@ -2,6 +2,7 @@
 import widgets/tooltips
 import ./views/bars { BarChart }
 import ./views/clues { Clues }
+import ./views/history { History }
 import ./views/masthead { Masthead }
 import ./views/plan { Plan }
 import ./views/scatter { Scatter }
@@ -21,6 +22,9 @@ view Page() {
           <BarChart facet={:brush} title="Brush age"/>
           <BarChart facet={:dew} title="Dew"/>
         </div>
+      </div>
+      <div id="history" class="close-up">
+        <History/>
       </div>
     </main>
     <tooltips.Tooltips delay={120ms}/>

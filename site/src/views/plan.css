@@ -1,6 +1,7 @@
 .plan { --glass: light-dark(#1c2c55, #16203f); }
 
-.strip { display: flex; gap: 3px; min-width: 0; min-height: 1.3rem; color: inherit; }
+.strip { display: flex; gap: 3px; min-width: 0; min-height: 1.3rem; padding: 0; align-items: stretch; color: inherit; }
+.strip:hover .glass, .strip[aria-current] .glass { outline: 2px solid var(--foreground); outline-offset: 0.5px; }
 .name { flex: none; align-self: center; width: 1.25rem; font-size: 0.72rem; font-weight: 600; line-height: 1; }
 
 .glass {

@@ -1,4 +1,5 @@
 // The farm plan. Each row has a cell for every pass that was sent to it, lit if that's selected.
+import ../inspector
 import ../rules/farm { Row, row_name }
 import ../rules/visits { Visit }
 import ../state
@@ -24,10 +25,12 @@ view Strip(row: Row) {
   live selected = @history.count(is_selected)
   live credited = @history.count(visit => visit.is_credited())
 
-  <div
-    class="strip"
+  <button
+    class="plain strip"
     class.quiet={@selected == 0}
-    data-row={row_name(row)}
+    aria-label="Row {row_name(row)}"
+    aria-current={if inspector.row == row { "true" }}
+    on.click={inspector.open(row)}
     data-tip="{row_name(row)}: {@selected} of {@credited} sweeps selected"
   >
     <span class="name">{row_name(row)}</span>
@@ -40,5 +43,5 @@ view Strip(row: Row) {
         ></span>
       }
     </span>
-  </div>
+  </button>
 }

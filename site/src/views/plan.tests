@@ -5,7 +5,7 @@ import ./scatter { lasso_round, within }
 with test_tabs
 
 fn cells(tab: BrowserTab, row: Row, kind: Str) -> Int {
-  tab.count(css(".strip[data-row={row_name(row)}] .cell{kind}"))
+  tab.count(css(".strip[aria-label='Row {row_name(row)}'] .cell{kind}"))
 }
 
 fn expect_lit(tab: BrowserTab, selected: [Swept]) {

@@ -1,6 +1,7 @@
 // Every measured sweep as a dot, as high as the share that it won back, and the lasso to catch
 // them.
 import icons { Icon }
+import ../inspector
 import ../rules/causes { Finding }
 import ../rules/farm { row_name, rows_per_block }
 import ../rules/lasso { Point }
@@ -10,6 +11,9 @@ import ../words
 import ./gesture { Stroke }
 import ./plot { Axis, Plot, percent_ticks }
 import ./tones { tone }
+
+// A click this many pixels from a dot's center still opens its row.
+const click_reach = 8.0
 
 table Layout | label: Str | caption: Str {
   dust       | "By dust"  | "Output lost to dust on the day before the sweep"
@@ -77,9 +81,19 @@ fn release(event: PointerEvent) {
   if drawing.pointer != event.id { return }
   if drawing.is_loop {
     state.select_loop(drawing.outline, caught_by(drawing.outline), drawing.adds)
+  } else {
+    open_nearest(drawing)
   }
 
   @stroke = none
+}
+
+fn open_nearest(click: Stroke) {
+  findings = state.results.findings
+  nearest = findings.min_by(finding => click.distance_to(position(finding.recovery))) else return
+  if click.distance_to(position(nearest.recovery)) > click_reach { return }
+  inspector.pick_day(nearest.recovery.night + 1)
+  inspector.open(nearest.recovery.row)
 }
 
 pub fn cancel_loop() { @stroke = none }
@@ -107,7 +121,7 @@ pub view Scatter() {
       <Icon name={icons.lasso}/>
       <span>
         <strong>"Draw a loop around some dots."</strong>
-        <span class="wide-only">" Hold Shift to add another."</span>
+        <span class="wide-only">" Shift adds one. Click a dot for its row."</span>
       </span>
     </p>
     <Plot

@@ -1,0 +1,95 @@
+import test_tabs { BrowserTab, css, open_tab }
+import ../plain
+import ../rules/season { Season }
+import ./scatter { dot_of, percent_at, showing }
+
+with test_tabs
+
+fn title(tab: BrowserTab) -> Text { tab.texts(css(".history h2")).join("").cut(',').0 }
+
+fn was_brushed(records: Season, row: Int, night: Int) -> Bool {
+  records.passes.any(pass => {
+    reached = min(6, (pass.stop?.rows_finished else 6) + 1)
+    pass.night == night and pass.route[..reached].any(it => it == row)
+  })
+}
+
+// Adds up the change from each measured day to the next, wherever no brush came between them.
+fn decline_of(records: Season, row: Int) -> Text {
+  var rise = 0, days = 0
+  var last: (Int, Int)? = none
+  for day in 0..60 {
+    if plain.loss_on(records, row, day) is some(loss) {
+      if last is some((last_day, last_loss)) {
+        rise += loss - last_loss
+        days += day - last_day
+      }
+
+      last = (day, loss)
+    }
+
+    if was_brushed(records, row, day) { last = none }
+  }
+
+  "{(F64(rise) / F64(days) / 100.0).to_fixed(2)}% a day"
+}
+
+test "a row on the plan opens its history, with its decline and its recovery" {
+  tab = open_tab("/")
+  records = plain.records_of(1)
+  for row in [Row(6), Row(26), Row(47)] {
+    tab.click("Row {row_name(row)}")
+    shares = plain.measured(records).filter(it => it.row == row).map(it => it.percent())
+    average = (F64(shares.sum()) / F64(shares.size)).round()
+    expect title(tab) == "Row {row_name(row)}"
+    expect tab.texts(css(".summary strong")) == [decline_of(records, row), "{average}%"]
+    expect tab.count(css(".rise")) == shares.size
+  }
+}
+
+test "each measured day is drawn at its output, and each limited day is marked" {
+  tab = open_tab("/")
+  tab.click("Row E3")
+  records = plain.records_of(1)
+  expected = List.filled_by(60, day => plain.loss_on(records, 26, day)).filter_map(loss => loss)
+  expect expected.size < 60 and tab.count(css("#row-output .day")) == expected.size
+
+  top = percent_at(tab, css("#row-output .tick.y", text: "100%"), "y")
+  ninety = percent_at(tab, css("#row-output .tick.y", text: "90%"), "y")
+  for at, loss in expected {
+    y = percent_at(tab, css("#row-output > circle:nth-of-type({at + 1})"), "cy")
+    expect y.is_near(top + (ninety - top) * F64(loss) / 1000.0, 0.05)
+  }
+
+  limited = records.readings[26].count(day => day.any(hour => hour.is_limited))
+  expect tab.count(css("#row-output .limited")) == limited
+}
+
+test "a pass that didn't finish the row is crossed out" {
+  tab = open_tab("/")
+  tab.click("Row B1")
+  log = plain.records_of(1).passes.filter(pass => pass.route.has(6))
+  marks = log.map(pass => {
+    is_finished = pass.route[..pass.stop?.rows_finished else 6].has(6)
+    if is_finished { "{pass.robot.label.first_bytes(1)}" } else { "×" }
+  })
+
+  expect marks.has("×") and tab.texts(css(".mark text")) == marks
+}
+
+test "the row picker steps round the farm" {
+  tab = open_tab("/")
+  tab.type("Row", "H6")
+  tab.click("Next row")
+  expect title(tab) == "Row A1"
+  tab.click("Previous row")
+  expect title(tab) == "Row H6"
+}
+
+test "a click on a dot opens its row, and keeps the selection" {
+  tab = open_tab("/")
+  before = showing(tab)
+  dustiest = plain.measured(plain.records_of(1)).max_by(it => it.before) else panic("no sweeps")
+  tab.click(dot_of(dustiest))
+  expect title(tab) == "Row {row_name(dustiest.row)}" and showing(tab) == before
+}
