@@ -21,11 +21,13 @@ html, body { background: var(--sand); }
 
 main { display: grid; gap: 0.85rem; padding: 0.85rem var(--gutter) 2rem; }
 
-.board { display: grid; grid-template-columns: minmax(0, 1fr); gap: 0.85rem; }
+.board, .close-up { display: grid; grid-template-columns: minmax(0, 1fr); gap: 0.85rem; }
+.close-up { scroll-margin: 3.5rem 0 1rem; }
 .bar-charts { display: grid; grid-template-columns: repeat(auto-fit, minmax(17rem, 1fr)); gap: 0.85rem; }
 
 @media (width >= 56rem) {
   .board { grid-template-columns: minmax(0, 1fr) minmax(0, 1fr); }
+  .close-up { grid-template-columns: minmax(0, 2fr) minmax(19rem, 1fr); }
   .board > :is(.clues, .bar-charts) { grid-column: 1 / -1; }
 }
 

@@ -3,6 +3,7 @@ import widgets/tooltips
 import ./views/bars { BarChart }
 import ./views/clues { Clues }
 import ./views/history { History }
+import ./views/hours { Hours }
 import ./views/masthead { Masthead }
 import ./views/plan { Plan }
 import ./views/scatter { Scatter }
@@ -25,6 +26,7 @@ view Page() {
       </div>
       <div id="history" class="close-up">
         <History/>
+        <Hours/>
       </div>
     </main>
     <tooltips.Tooltips delay={120ms}/>

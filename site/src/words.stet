@@ -11,6 +11,8 @@ pub fn date(day: Int) -> Text {
 // A loss is kept in hundredths of a percent.
 pub fn loss(hundredths: Int) -> Text { "{hundredths / 100}.{(hundredths % 100).zero_pad(2)}%" }
 
+pub fn kilowatt_hours(watt_hours: Int) -> Text { "{(F64(watt_hours) / 1000.0).to_fixed(1)} kWh" }
+
 pub fn megawatt_hours(watt_hours: Int) -> Text {
   "{(F64(watt_hours) / 1_000_000.0).to_fixed(1)} MWh"
 }

@@ -121,7 +121,7 @@ pub view Scatter() {
       <Icon name={icons.lasso}/>
       <span>
         <strong>"Draw a loop around some dots."</strong>
-        <span class="wide-only">" Shift adds one. Click a dot for its row."</span>
+        <span class="wide-only">" Hold Shift to add another."</span>
       </span>
     </p>
     <Plot
