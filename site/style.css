@@ -14,6 +14,7 @@
   --track: light-dark(#efe7d7, #2b2b42);
   --highlight: light-dark(#b4571c16, #ffffff14);
   --limited: light-dark(#a9b3c4, #5d6785);
+  --blame: light-dark(#dc2f68, #ff6493);
   --weak: light-dark(#b4481c, #f59b6b);
 }
 
@@ -64,7 +65,7 @@ main { display: grid; gap: 0.85rem; padding: 0.85rem var(--gutter) 2rem; }
 
 /* Each cause has one color, wherever it's drawn. */
 .tone-restored { --tone: light-dark(#1f9482, #3cc4ad); }
-.tone-worn-brush { --tone: light-dark(#dc2f68, #ff6493); }
+.tone-worn-brush { --tone: var(--blame); }
 .tone-robot { --tone: light-dark(#a31d1d, #ff8b7a); }
 .tone-stubborn { --tone: light-dark(#e08c0b, #f5b133); }
 .tone-dew { --tone: light-dark(#3a90e8, #62b0ff); }

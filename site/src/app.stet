@@ -8,6 +8,7 @@ import ./views/masthead { Masthead }
 import ./views/plan { Plan }
 import ./views/scatter { Scatter }
 import ./views/selection_bar { SelectionBar }
+import ./views/verdicts { Verdicts }
 
 view Page() {
   <div class="page" on.keydown.escape={scatter.cancel_loop()}>
@@ -28,6 +29,7 @@ view Page() {
         <History/>
         <Hours/>
       </div>
+      <Verdicts/>
     </main>
     <tooltips.Tooltips delay={120ms}/>
   </div>

@@ -1,0 +1,74 @@
+// Each robot beside the other robots, on the rows that they shared.
+import ../rules/blame { Assessment, Comparison, Verdict, least_rows, margin }
+import ../rules/farm { row_name }
+import ../state
+import ./plot { Axis, Plot, percent_ticks }
+
+const axis = Axis { low: 0.0, high: 104.0, ticks: percent_ticks([0, 50, 100]) }
+
+table badge(verdict: Verdict) -> Literal {
+  :blamed   => "danger"
+  :cleared  => "success"
+  :untested => "hue-4"
+}
+
+pub view Verdicts() {
+  <section class="panel verdicts">
+    <header>
+      <hgroup>
+        <h2>"Is it the robot, or the rows that it was given?"</h2>
+        <p class="hint">
+          "Each dot is a row: what this robot won back there (up), against what the others did (across). "
+          "In the shaded corner they did {margin} or more points better. This uses every dry night, whatever is selected."
+        </p>
+      </hgroup>
+    </header>
+    <div class="robots">
+      for assessment in state.results.assessments key assessment.robot.name {
+        <Card assessment={assessment}/>
+      }
+    </div>
+  </section>
+}
+
+view Card(assessment: Assessment) {
+  live (edge, top) = (axis.across(F64(margin)), axis.down(axis.high - F64(margin)))
+
+  <article class="robot robot-{assessment.robot.name}" class.blamed={assessment.verdict == :blamed}>
+    <header>
+      <h3>{assessment.robot.label}</h3>
+      <span class="badge {badge(assessment.verdict)}">{assessment.verdict.label}</span>
+    </header>
+    <Plot x={axis} y={axis} role="img" aria-label="{assessment.robot.label} against the others">
+      <svg viewBox="0 0 100 100" preserveAspectRatio="none">
+        <polygon class="corner" points="{@edge},100 100,100 100,{@top}"/>
+      </svg>
+      <line class="even" y1="100%" x2="100%"/>
+      for comparison in assessment.shared key comparison.row { <RowDot comparison={comparison}/> }
+    </Plot>
+    <p class="grounds">{grounds(assessment)}</p>
+  </article>
+}
+
+view RowDot(comparison: Comparison) {
+  <circle
+    class="shared-row"
+    class.outdone={comparison.is_outdone()}
+    cx="{axis.across(F64(comparison.others))}%"
+    cy="{axis.down(F64(comparison.own))}%"
+    r="3.2"
+    data-tip="{row_name(comparison.row)}: won back {comparison.own}%, and the others {comparison.others}%"
+  />
+}
+
+fn grounds(assessment: Assessment) -> Text {
+  (own, others) = assessment.averages()
+    else return "No other robot has swept its rows, so there's nothing to compare it with."
+  shared = assessment.shared.size.with_noun("shared row", "shared rows")
+  if assessment.verdict == :untested {
+    return "It has only {shared}, and a verdict takes {least_rows}."
+  }
+
+  "Won back {own.to_fixed(0)}% where the others won {others.to_fixed(0)}%. "
+    + "Outdone on {assessment.outdone_rows().size} of {shared}."
+}
