@@ -1,4 +1,5 @@
 .ground {
+  --glass: light-dark(#1c2c55, #16203f);
   --ink: light-dark(#6b5127, #cdb88f);
 
   position: relative;
@@ -7,7 +8,6 @@
   flex: 1;
   grid-template-columns: repeat(3, 1fr) 1.5% 1fr;
   gap: 3.4rem 1.6%;
-  min-height: 21rem;
   padding: 0.9rem 2%;
   overflow: hidden;
   color: var(--ink);
@@ -28,5 +28,25 @@ path { fill: none; vector-effect: non-scaling-stroke; }
 .reference { top: 54.3%; left: 29%; display: flex; gap: 0.3rem; align-items: center; }
 .reference::before { content: ""; width: 0.9rem; height: 0.55rem; background: #1b55b8; outline: 1px solid #fff; }
 
+@media (width < 56rem) { .ground { min-height: 27rem; } }
+
 .block { display: grid; gap: 4px; min-width: 0; }
 .block-3, .block-7 { grid-column: 5; }
+
+.strip { display: flex; gap: 3px; min-width: 0; min-height: 1rem; padding: 0; align-items: stretch; color: inherit; }
+.strip:hover .glass, .strip[aria-current] .glass { outline: 2px solid var(--foreground); outline-offset: 0.5px; }
+.name { flex: none; align-self: center; width: 1.25rem; font-size: 0.72rem; font-weight: 600; line-height: 1; }
+
+.glass {
+  position: relative;
+  display: flex;
+  flex: 1;
+  gap: 1px;
+  padding: 1.5px;
+  background: #0b1330;
+  border-radius: 2px;
+  box-shadow: 1px 2px 2px #0004;
+  transition: opacity 0.25s;
+}
+
+.quiet .glass { --glass: light-dark(#3f62ad, #16203f); opacity: 0.45; }

@@ -1,5 +1,6 @@
 // The farm from above: its blocks, the haul road between them, and the wadi that cuts one off.
-import ../rules/farm { Row, block_count, block_name }
+import ../inspector
+import ../rules/farm { Row, block_count, block_name, row_name }
 
 pub view Ground(strip: view(Row)) {
   <div class="ground">
@@ -23,4 +24,19 @@ pub view Ground(strip: view(Row)) {
       </div>
     }
   </div>
+}
+
+// A row of panels, which opens its history. Its children are drawn on the glass.
+pub view RowButton(row: Row, tip: Str, is_faded: Bool = false, children: view()) {
+  <button
+    class="plain strip"
+    class.quiet={is_faded}
+    aria-label="Row {row_name(row)}"
+    aria-current={if inspector.row == row { "true" }}
+    data-tip={tip}
+    on.click={inspector.open(row)}
+  >
+    <span class="name">{row_name(row)}</span>
+    <span class="glass">children()</span>
+  </button>
 }

@@ -1,19 +1,51 @@
 // The farm plan. Each row has a cell for every pass that was sent to it, lit if that's selected.
-import ../inspector
 import ../rules/farm { Row, row_name }
 import ../rules/visits { Visit }
 import ../state
-import ./ground { Ground }
+import ./ground { Ground, RowButton }
+import ./replay { Replay }
 import ./tones { tone }
+
+table Mode  | label: Str   | title: Str {
+  selection | "Selection"  | "Where they are"
+  replay    | "Day by day" | "Output lost to dust"
+}
+
+var mode = Mode.selection
+
+// A new selection would go unseen behind the replay.
+task show_each_selection {
+  restart on state.chosen, state.seed
+
+  @mode = :selection
+}
 
 pub view Plan() {
   <section class="panel plan">
-    <header><h2>"Where they are"</h2></header>
-    <Ground>
-      view strip(row) { <Strip row={row}/> }
-    </Ground>
-    <p class="hint">"A cell for each pass, earliest on the left. A dash didn't finish the row."</p>
+    <header>
+      <h2>{@mode.title}</h2>
+      <div class="segmented" role="group" aria-label="Show on the plan">
+        for choice in Mode.all {
+          <button class="small" aria-pressed={@mode == choice} on.click={@mode = choice}>
+            {choice.label}
+          </button>
+        }
+      </div>
+    </header>
+    match @mode {
+      :selection => <Selected/>
+      :replay => <Replay/>
+    }
   </section>
+}
+
+view Selected() {
+  <Ground>
+    view strip(row) { <Strip row={row}/> }
+  </Ground>
+  <p class="hint">
+    "Each cell is a pass, earliest first, and a dash is unfinished. Click a row to open it."
+  </p>
 }
 
 fn is_selected(visit: Visit) -> Bool {
@@ -25,23 +57,17 @@ view Strip(row: Row) {
   live selected = @history.count(is_selected)
   live credited = @history.count(visit => visit.is_credited())
 
-  <button
-    class="plain strip"
-    class.quiet={@selected == 0}
-    aria-label="Row {row_name(row)}"
-    aria-current={if inspector.row == row { "true" }}
-    on.click={inspector.open(row)}
-    data-tip="{row_name(row)}: {@selected} of {@credited} sweeps selected"
+  <RowButton
+    row={row}
+    tip="{row_name(row)}: {@selected} of {@credited} sweeps selected"
+    is_faded={@selected == 0}
   >
-    <span class="name">{row_name(row)}</span>
-    <span class="glass">
-      for visit in @history key visit.pass.night {
-        <span
-          class="cell tone-{tone(visit.finding()?.cause)}"
-          class.lit={is_selected(visit)}
-          class.gap={not visit.is_credited()}
-        ></span>
-      }
-    </span>
-  </button>
+    for visit in @history key visit.pass.night {
+      <span
+        class="cell tone-{tone(visit.finding()?.cause)}"
+        class.lit={is_selected(visit)}
+        class.gap={not visit.is_credited()}
+      ></span>
+    }
+  </RowButton>
 }

@@ -1,4 +1,4 @@
-.scatter { --plot-height: 19rem; }
+.scatter { --plot-height: 21.5rem; }
 
 .scatter :global(#sweeps) { cursor: crosshair; touch-action: none; }
 

@@ -1,0 +1,66 @@
+import test_tabs { BrowserTab, css, open_tab, wait }
+import ../plain
+import ./bars { click_bar }
+
+with test_tabs
+
+fn open_replay(day: Int) -> BrowserTab {
+  tab = open_tab("/")
+  tab.click("Day by day")
+  tab.type("Day", "{day}")
+  tab
+}
+
+fn date_shown(tab: BrowserTab) -> Text { tab.texts(css(".controls .date")).join("") }
+
+test "each row shows the day's loss, unless it was limited all day" {
+  records = plain.records_of(1)
+  day = records.readings[26].find_where(hours => hours[0].is_limited) else panic("it was never off")
+  expected = List.filled_by(48, row => match plain.loss_on(records, row, day) {
+    some(loss) => "{(F64(loss) / 100.0).to_fixed(2)}%"
+    none => "limited"
+  })
+
+  expect open_replay(day).texts(css(".strip .figure")) == expected
+}
+
+test "an interrupted pass shows where it stalled, and the log credits only the rows before that" {
+  records = plain.records_of(1)
+  pass = records.passes.first_where(it => it.stop?.rows_finished == 4) else panic("no such pass")
+  tab = open_replay(pass.night + 1)
+  (finished, stalled) = (words.rows(pass.route[..4]), row_name(pass.route[4]))
+  expect tab.has_text(
+    css(".night-log"),
+    "{pass.robot.label} swept {finished} and stopped on {stalled}",
+  )
+  expect tab.count(css("[aria-label='Row {stalled}'] .stalled")) == 1
+  expect tab.count(css("[aria-label='Row {row_name(pass.route[3])}'] .sweeper:not(.stalled)")) == 1
+  expect tab.count(css("[aria-label='Row {row_name(pass.route[5])}'] .sweeper")) == 0
+}
+
+test "the first day has no night before it" {
+  expect open_replay(0).is_visible("No robots were out the night before.")
+}
+
+test "the replay plays a day a second, stops at the end, and then starts over" {
+  tab = open_replay(57)
+  tab.click("Play")
+  wait(1100ms)
+  expect date_shown(tab) == "29 Oct"
+  wait(3s)
+  expect date_shown(tab) == "30 Oct"
+  tab.click("Play")
+  tab.click("Pause")
+  wait(3s)
+  expect date_shown(tab) == "1 Sep"
+}
+
+test "a new selection stops the replay, and shows itself on the plan" {
+  tab = open_replay(10)
+  tab.click("Play")
+  click_bar(tab, "Rigel")
+  wait(3s)
+  expect tab.is_visible("Where they are")
+  tab.click("Day by day")
+  expect date_shown(tab) == "11 Sep" and tab.is_visible("Play")
+}
