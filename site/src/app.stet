@@ -8,6 +8,7 @@ import ./views/masthead { Masthead }
 import ./views/plan { Plan }
 import ./views/scatter { Scatter }
 import ./views/selection_bar { SelectionBar }
+import ./views/tables { Tables }
 import ./views/verdicts { Verdicts }
 
 view Page() {
@@ -30,6 +31,7 @@ view Page() {
         <Hours/>
       </div>
       <Verdicts/>
+      <Tables/>
     </main>
     <tooltips.Tooltips delay={120ms}/>
   </div>

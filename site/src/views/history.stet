@@ -97,7 +97,7 @@ view RowPicker() {
     <button class="icon small" aria-label="Previous row" on.click={step(-1)}>
       <Icon name={icons.chevron_left}/>
     </button>
-    <select aria-label="Row" value={inspector.row} on.change={inspector.pick_row(value)}>
+    <select aria-label="Row to show" value={inspector.row} on.change={inspector.pick_row(value)}>
       for row in farm.all_rows() { <option value="{row}">{row_name(row)}</option> }
     </select>
     <button class="icon small" aria-label="Next row" on.click={step(1)}>

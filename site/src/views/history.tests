@@ -79,7 +79,7 @@ test "a pass that didn't finish the row is crossed out" {
 
 test "the row picker steps round the farm" {
   tab = open_tab("/")
-  tab.type("Row", "H6")
+  tab.type("Row to show", "H6")
   tab.click("Next row")
   expect title(tab) == "Row A1"
   tab.click("Previous row")

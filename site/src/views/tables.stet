@@ -1,0 +1,177 @@
+// The numbers behind the charts: the selected sweeps, and the robots' own log.
+import fields
+import extra/data_table { DataTable, Query, column }
+import widgets/tabs
+import ../inspector
+import ../rules/causes { Finding }
+import ../rules/farm { Row, row_name }
+import ../rules/passes { Pass }
+import ../state
+import ../words
+
+const page_size = 10
+
+table Sheet | label: Str {
+  sweeps    | "Selected sweeps"
+  log       | "Robot log"
+}
+
+pub view Tables() {
+  var sheet = Sheet.sweeps
+
+  <section class="panel tables">
+    <tabs.Tabs
+      id="sheets"
+      aria-label="Records"
+      items={Sheet.all}
+      selected={@sheet}
+      on.select={@sheet = value}
+    >
+      view label(tab) { {tab.label} }
+    </tabs.Tabs>
+    <tabs.Panel id="sheets">
+      match @sheet {
+        :sweeps => <SweepTable/>
+        :log => <LogTable key={state.seed}/>
+      }
+    </tabs.Panel>
+  </section>
+}
+
+data SweepLine {
+  place: Row,
+  row: Text,
+  night: Int,
+  robot: Text,
+  brush_age: Int,
+  dew_hours: Int,
+  before: Int,
+  after: Int,
+  won_back: Int,
+  cause: Text,
+}
+
+SweepLine is fields.Fields
+
+fn sweep_line(finding: Finding) -> SweepLine {
+  found = finding.recovery
+  SweepLine {
+    place: found.row,
+    row: row_name(found.row),
+    night: found.night,
+    robot: found.robot.label,
+    brush_age: found.brush_age,
+    dew_hours: found.dew_hours,
+    before: found.before,
+    after: found.after,
+    won_back: found.won_back,
+    cause: finding.cause?.label else "Restored",
+  }
+}
+
+fn open_sweep(line: SweepLine) {
+  inspector.pick_day(line.night + 1)
+  inspector.open(line.place)
+}
+
+view SweepTable() {
+  var query = Query { page_size }
+  live columns = [
+    column("row", "Row"),
+    column("night", "Night"),
+    column("robot", "Robot"),
+    column("brush_age", "Brush age"),
+    column("dew_hours", "Dew"),
+    column("before", "Loss before"),
+    column("after", "Loss after"),
+    column("won_back", "Won back"),
+    column("cause", "Points to"),
+  ]
+
+  live table = data_table.table(
+    state.selected.map(sweep_line),
+    line => "{line.row} {line.night}",
+    @columns,
+    @query,
+    default_sort: "won_back,-before",
+    on.query: @query = value,
+  )
+
+  task turn_to_first_page {
+    restart on state.selected
+
+    @query.page = 1
+  }
+
+  <data_table.Table
+    table={@table}
+    label="Selected sweeps"
+    empty="No sweeps are selected."
+    cards={false}
+  >
+    view cell(line, field) {
+      match field {
+        "row" => <button
+          class="link"
+          aria-label="Open {line.row} after {words.date(line.night)}"
+          on.click={open_sweep(line)}
+        >
+          {line.row}
+        </button>
+        "night" => "{words.date(line.night)}"
+        "brush_age" => "{line.brush_age.with_noun("night", "nights")}"
+        "dew_hours" => "{line.dew_hours} h"
+        "before" => "{words.loss(line.before)}"
+        "after" => "{words.loss(line.after)}"
+        "won_back" => "{line.won_back}%"
+        else => "{@table.cell_text(line, field)}"
+      }
+    }
+  </data_table.Table>
+  <data_table.Footer table={@table}/>
+}
+
+data PassLine { night: Int, robot: Text, route: Text, credited: Text, ending: Text }
+
+PassLine is fields.Fields
+
+fn pass_line(pass: Pass) -> PassLine {
+  finished = pass.finished_rows()
+  PassLine {
+    night: pass.night,
+    robot: pass.robot.label,
+    route: "{row_name(pass.route[0])} → {row_name(pass.route[pass.route.size - 1])}",
+    credited: if finished.is_empty() { "None" } else { words.rows(finished) },
+    ending: if pass.stop is some(stop) { "Interrupted: {stop.reason.label}" } else { "Completed" },
+  }
+}
+
+view LogTable() {
+  var query = Query { page_size }
+  live columns = [
+    column("night", "Night", searchable: false),
+    column("robot", "Robot", filter: true),
+    column("route", "Route"),
+    column("credited", "Rows credited"),
+    column("ending", "Ending", filter: true),
+  ]
+
+  live table = data_table.table(
+    state.results.records.passes.map(pass_line),
+    line => "{line.robot} {line.night}",
+    @columns,
+    @query,
+    default_sort: "night",
+    on.query: @query = value,
+  )
+
+  <DataTable table={@table} label="Robot log">
+    view cell(line, field) {
+      match field {
+        "night" => "{words.date(line.night)}"
+        "ending" if line.ending != "Completed" => <span class="badge warning">{line.ending}</span>
+        else => "{@table.cell_text(line, field)}"
+      }
+    }
+  </DataTable>
+}

@@ -1,0 +1,68 @@
+import test_tabs { BrowserTab, css, open_tab, role, wait }
+import ../plain
+import ./scatter { lasso_round, within }
+
+with test_tabs
+
+fn line(tab: BrowserTab, number: Int) -> List<Text> {
+  tab.texts(css(".tables tbody tr:nth-of-type({number}) :is(th, td)"))
+}
+
+fn percent(hundredths: Int) -> Text { "{(F64(hundredths) / 100.0).to_fixed(2)}%" }
+
+test "the table lists the lassoed sweeps from the weakest, and one opens its row" {
+  tab = open_tab("/")
+  lasso_round(tab, 15, 40)
+  expected = within(15, 40).sorted_by(it => (it.percent(), -it.before))
+  for at, it in expected[..10] {
+    expect line(tab, at + 1)[..8] == [
+      row_name(Row(it.row)),
+      words.date(it.night),
+      "{it.robot.label}",
+      it.age.with_noun("night", "nights"),
+      "{it.dew} h",
+      percent(it.before),
+      percent(it.after),
+      "{it.percent()}%",
+    ]
+  }
+
+  (row, night) = (row_name(Row(expected[0].row)), expected[0].night)
+  tab.click("Open {row} after {words.date(night)}")
+  expect tab.texts(css(".hours h2")) == ["{row} on {words.date(night + 1)}, in kWh"]
+}
+
+test "a new selection turns the table back to its first page" {
+  tab = open_tab("/")
+  first = line(tab, 1)
+  tab.click("Next page")
+  expect line(tab, 1) != first
+  tab.click("Every sweep")
+  expect line(tab, 1) == first
+}
+
+test "the log credits an interrupted pass with only the rows that it finished" {
+  tab = open_tab("/")
+  tab.click(role(:tab, "Robot log"))
+  tab.type(css(".tables input[type=search]"), "interrupted")
+  wait(1s)
+  stopped = plain.records_of(1).passes.filter(pass => pass.stop is not none)
+  expect tab.count(css(".tables .badge")) == stopped.size
+  for at, pass in stopped {
+    stop = pass.stop else panic("it stopped")
+    credited = if stop.rows_finished == 0 {
+      "None"
+    } else {
+      words.rows(pass.route[..stop.rows_finished])
+    }
+
+    route = "{row_name(pass.route[0])} → {row_name(pass.route[5])}"
+    expect line(tab, at + 1) == [
+      words.date(pass.night),
+      "{pass.robot.label}",
+      route,
+      credited,
+      "Interrupted: {stop.reason.label}",
+    ]
+  }
+}
