@@ -51,3 +51,27 @@ test "an address that names no real season shows the first" {
   season = each("", "dust", "0", "-4", "99999999999999999999")
   expect open_tab("/?season={season}").texts(css(".totals dd")) == totals_of(1)
 }
+
+test "the explanation keeps the season's faults hidden until they're asked for" {
+  tab = open_tab("/")
+  tab.click("How it's measured")
+  expect not tab.is_visible("Rigel's brush was never changed.")
+  tab.click("What was really wrong in season 1?")
+  expect tab.is_visible("Rigel's brush was never changed.")
+  expect tab.is_visible("Dust had set hard on D1 and E3–E6.")
+  tab.press("escape")
+  expect tab.count(css("dialog")) == 0
+}
+
+test "the page fits a phone, a tablet and a laptop" {
+  tab = open_tab("/")
+  for width in [340, 390, 768, 1024, 1280] {
+    tab.resize(width, 800)
+    expect not tab.overflows_horizontally(css("html"))
+  }
+}
+
+test "random use breaks nothing" {
+  set_time_limit(120s)
+  open_tab("/").run_random_steps(60)
+}

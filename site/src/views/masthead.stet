@@ -4,8 +4,11 @@ import ../rules/farm { day_count, row_count }
 import ../rules/passes
 import ../state
 import ../words
+import ./about { About }
 
 pub view Masthead() {
+  var is_explaining = false
+
   <header class="masthead">
     <Skyline/>
     <div class="heading">
@@ -17,6 +20,9 @@ pub view Masthead() {
         </p>
       </hgroup>
       <nav aria-label="About the season">
+        <button on.click={@is_explaining = true}>
+          <Icon name={icons.ruler}/>"How it's measured"
+        </button>
         <a class="button" href="?season={state.next_seed}">
           <Icon name={icons.dices}/>"Invent another season"
         </a>
@@ -24,6 +30,7 @@ pub view Masthead() {
     </div>
     <Totals/>
   </header>
+  if @is_explaining { <About on.close={@is_explaining = false}/> }
 }
 
 view Totals() {

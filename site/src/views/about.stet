@@ -1,0 +1,73 @@
+// Explains how the figures are worked out, and gives away what the season was hiding.
+import widgets/dialog
+import ../invent/faults { far_block, far_robot }
+import ../rules/blame { least_rows, margin }
+import ../rules/dust { least_free_hours }
+import ../rules/farm { block_name, panels_per_row }
+import ../rules/recovery { least_dust, weak_below, wet_hours }
+import ../state
+import ../words
+
+pub view About(on.close) {
+  <dialog.Dialog class="about" aria-label="How it's measured" on.close={on.close()}>
+    <h2 tabindex="-1" autofocus>"How it's measured"</h2>
+    <p>
+      "One reference panel is washed every morning. A clean row would make {panels_per_row} times as much as it does, "
+      "so whatever a row falls short by is its " <strong>"loss"</strong> " to dust."
+    </p>
+    <p>
+      "A sweep's "
+      <strong>"recovery"</strong>
+      " is the share of the day before's loss that's gone on the day after. "
+      "Going from 4% to 1% wins back 75%, and getting no cleaner wins back 0%. Under {weak_below}% is weak. "
+      "A row that had lost under {words.loss(least_dust)} is too clean to judge."
+    </p>
+    <Rules/>
+    <Answers/>
+    <footer><button type="button" class="primary" on.click={on.close()}>"Close"</button></footer>
+  </dialog.Dialog>
+}
+
+view Rules() {
+  <dl>
+    <dt>"Limited hours are never dust."</dt>
+    <dd>
+      "When the grid caps output, or a block is off for repairs, those hours are left out. "
+      "A day needs {least_free_hours} other hours to be measured at all."
+    </dd>
+    <dt>"An interrupted pass credits only the rows it finished."</dt>
+    <dd>"The row that the robot stopped on may be cleaner, but it doesn't count as swept."</dd>
+    <dt>"A robot is blamed only when others did better on the same rows."</dt>
+    <dd>
+      "They have to be {margin} points ahead on at least {least_rows} rows, and on average over all the rows that they shared. "
+      "Nights with {wet_hours} or more hours of dew are held against nobody."
+    </dd>
+  </dl>
+}
+
+view Answers() {
+  live hidden = state.invented.hidden
+
+  <details>
+    <summary>"What was really wrong in season {state.seed}?"</summary>
+    <p>
+      "The page invents these faults, and then hides them. Its charts see only the readings and the log."
+    </p>
+    <ul class="answers">
+      <li>
+        if @hidden.worn_robot is some(robot) {
+          "{robot.label}'s brush was never changed."
+        } else {
+          "Every brush was changed on time."
+        }
+      </li>
+      <li>"Dust had set hard on {words.rows(@hidden.crusted_rows)}."</li>
+      <li>
+        "{@hidden.unlucky_robot.label} was sound, but was first in line for block {block_name(@hidden.crusted_block)}."
+      </li>
+      <li>
+        "Block {block_name(far_block)} cleaned badly, and only {far_robot.label} could reach it."
+      </li>
+    </ul>
+  </details>
+}
