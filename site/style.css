@@ -18,12 +18,23 @@
   --weak: light-dark(#b4481c, #f59b6b);
 }
 
+/* The look's own surfaces follow the page's sand and night. */
+body {
+  --background: var(--paper);
+  --card: var(--paper);
+  --popover: var(--paper);
+  --muted: var(--track);
+  --secondary: var(--track);
+  --accent: var(--track);
+  --border: var(--rule);
+}
+
 html, body { background: var(--sand); }
 
 main { display: grid; gap: 0.85rem; padding: 0.85rem var(--gutter) 2rem; }
 
 .board, .close-up { display: grid; grid-template-columns: minmax(0, 1fr); gap: 0.85rem; }
-.close-up { scroll-margin: 3.5rem 0 1rem; }
+.close-up { scroll-margin: 5.5rem 0 1rem; }
 .bar-charts { display: grid; grid-template-columns: repeat(auto-fit, minmax(17rem, 1fr)); gap: 0.85rem; }
 
 @media (width >= 56rem) {

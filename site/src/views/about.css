@@ -1,5 +1,6 @@
 .about { width: 38rem; max-width: calc(100vw - 1.5rem); }
 h2 { outline: none; }
+h2 + p { color: inherit; }
 
 dl { display: block; margin-block: 1rem; padding-left: 0.9rem; border-left: 3px solid var(--primary); }
 dt { font-weight: 600; color: var(--foreground); }

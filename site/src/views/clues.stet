@@ -65,7 +65,7 @@ fn advice(cause: Cause, recoveries: [Recovery]) -> Text {
       "Others did better on the same rows than {names}, whose brush reached {oldest} nights. "
         + "Change it: it's made for {brush_life}."
     :robot => "Others did better on the same rows than {names}, though the brush wasn't due. Check the robot."
-    :stubborn => "Every robot that has tried {rows} was weak there. Wash by hand."
+    :stubborn => "No robot gets {rows} clean, even on dry nights. Wash by hand."
     :dew =>
       "On {nights}, {wet_hours} or more hours of dew turned the dust to mud. Wait for dry glass."
     :lone_robot => "Only {names} has been measured on {rows} in the dry. Send another robot, to see if it's the robot or the rows."

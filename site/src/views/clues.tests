@@ -21,7 +21,7 @@ test "the clues name the faults that were hidden, and count their weak recoverie
   by_worn = elsewhere.filter(it => it.dew < 3 and it.robot == worn)
 
   expect clue(tab, "stubborn", "count") == "{weak.size - elsewhere.size}"
-  expect clue(tab, "stubborn", "advice").contains("tried {words.rows(hidden.crusted_rows)} was")
+  expect clue(tab, "stubborn", "advice").contains("gets {words.rows(hidden.crusted_rows)} clean")
   expect clue(tab, "dew", "count") == "{wet.size}"
   expect clue(tab, "dew", "advice").starts_with("On {Set.of(wet.map(it => it.night)).size} nights")
   expect clue(tab, "worn-brush", "count") == "{by_worn.size}"

@@ -1,5 +1,5 @@
 .ground {
-  --glass: light-dark(#1c2c55, #16203f);
+  --glass: light-dark(#1c2c55, #26386e);
   --ink: light-dark(#6b5127, #cdb88f);
 
   position: relative;
@@ -49,4 +49,6 @@ path { fill: none; vector-effect: non-scaling-stroke; }
   transition: opacity 0.25s;
 }
 
-.quiet .glass { --glass: light-dark(#3f62ad, #16203f); opacity: 0.45; }
+@media (width < 34rem) { .glass { gap: 0; } }
+
+.quiet .glass { --glass: light-dark(#3f62ad, #26386e); opacity: 0.45; }

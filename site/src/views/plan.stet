@@ -43,9 +43,7 @@ view Selected() {
   <Ground>
     view strip(row) { <Strip row={row}/> }
   </Ground>
-  <p class="hint">
-    "Each cell is a pass, earliest first, and a dash is unfinished. Click a row to open it."
-  </p>
+  <p class="hint">"A cell per pass, earliest first. A dash is unfinished. Click a row."</p>
 }
 
 fn is_selected(visit: Visit) -> Bool {

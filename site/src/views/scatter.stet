@@ -108,7 +108,7 @@ pub view Scatter() {
 
   <section class="panel scatter">
     <header>
-      <h2>"Loss won back by each sweep"</h2>
+      <h2>"What sweeps won back"</h2>
       <div class="segmented" role="group" aria-label="Lay out the dots">
         for choice in Layout.all {
           <button class="small" aria-pressed={@layout == choice} on.click={lay_out(choice)}>
@@ -121,7 +121,7 @@ pub view Scatter() {
       <Icon name={icons.lasso}/>
       <span>
         <strong>"Draw a loop around some dots."</strong>
-        <span class="wide-only">" Hold Shift to add another."</span>
+        <span class="wide-only">" Shift adds more."</span>
       </span>
     </p>
     <Plot
