@@ -36,18 +36,18 @@ pub fn Pass.sweep_of(self, row: Row) -> Sweep {
   Sweep { robot: @robot, night: @night, brush_age: @brush_age, row }
 }
 
-// Whether the log shows the sweep's robot getting to the end of its row on that night.
-pub spec fn is_logged(sweep: Sweep, passes: [Pass]) -> Bool {
+// Whether the log shows the robot getting to the end of the row on that night.
+pub spec fn is_logged(robot: Robot, night: Day, row: Row, passes: [Pass]) -> Bool {
   any pass in passes {
-    pass.robot == sweep.robot and pass.night == sweep.night and any at in 0..pass.route.size {
-      pass.route[at] == sweep.row and if pass.stop is some(stop) { at < stop.rows_finished }
+    pass.robot == robot and pass.night == night and any at in 0..pass.route.size {
+      pass.route[at] == row and if pass.stop is some(stop) { at < stop.rows_finished }
     }
   }
 }
 
 pub fn credited_sweeps(passes: [Pass]) -> List<Sweep> {
   // No robot is credited with the row that it stopped on, or with one that it never reached.
-  claim every sweep in result { is_logged(sweep, passes) }
+  claim every sweep in result { is_logged(sweep.robot, sweep.night, sweep.row, passes) }
 
   // Every finished row is credited, and just once.
   claim every pass in passes {

@@ -51,6 +51,7 @@ pub fn measure(sweep: Sweep, losses: [Loss?], dew_hours: Size) -> Recovery? {
     (found.robot, found.night, found.row) == (sweep.robot, sweep.night, sweep.row)
       and losses[sweep.night] == found.before
       and losses[sweep.night + 1] == found.after
+      and found.won_back == share_won_back(found.before, found.after)
   }
 
   Sweep { robot, night, brush_age, row } = sweep
@@ -66,9 +67,7 @@ pub fn measure(sweep: Sweep, losses: [Loss?], dew_hours: Size) -> Recovery? {
 pub fn measure_all(records: Season, losses: [Losses]) -> List<Recovery> {
   // So nothing that's worked out from these can credit a robot with a row that it didn't finish.
   claim every found in result {
-    any sweep in passes.credited_sweeps(records.passes) {
-      (found.robot, found.night, found.row) == (sweep.robot, sweep.night, sweep.row)
-    }
+    passes.is_logged(found.robot, found.night, found.row, records.passes)
   }
 
   passes.credited_sweeps(records.passes)

@@ -3,6 +3,7 @@ import ./blame { Assessment }
 import ./causes { Finding }
 import ./decline { Stretch }
 import ./farm { Robot, Row }
+import ./passes
 import ./recovery
 import ./season { Energy, Losses, Season }
 import ./visits { Visit }
@@ -15,7 +16,22 @@ pub type Study {
   pub readonly assessments: List<Assessment>,
 }
 
+// The rules are claimed again here, of the very values that the page draws.
 pub fn Study.new(take records: Season) -> Study {
+  spec drawn = result.findings.map(finding => finding.recovery)
+  claim result.losses == result.records.daily_losses()
+  claim every found in drawn {
+    passes.is_logged(found.robot, found.night, found.row, result.records.passes)
+  }
+
+  claim every assessment in result.assessments {
+    if assessment.verdict == :blamed { assessment.outdone_rows().size >= 3 }
+  }
+
+  claim every assessment in result.assessments {
+    every row in assessment.outdone_rows() { blame.was_beaten_on(row, assessment.robot, drawn) }
+  }
+
   losses = records.daily_losses()
   recoveries = recovery.measure_all(records, losses)
   energy = records.energy()
