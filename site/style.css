@@ -41,13 +41,14 @@ main { display: grid; gap: 0.85rem; padding: 0.85rem var(--gutter) 2rem; }
   .board { grid-template-columns: minmax(0, 1fr) minmax(0, 1fr); }
   .close-up { grid-template-columns: minmax(0, 2fr) minmax(19rem, 1fr); }
   .board > :is(.clues, .bar-charts) { grid-column: 1 / -1; }
+
+  /* The clues change height as bars are pressed, and mustn't move the bars. */
+  .board > .clues { order: 1; }
 }
 
 @media (width >= 77rem) {
   .board { grid-template-columns: minmax(0, 1fr) minmax(0, 1.1fr) minmax(19rem, 0.68fr); }
-
-  /* The clues don't set the row's height, or the bars would move as they were pressed. */
-  .board > .clues { grid-column: 3; contain: size; overflow-y: auto; }
+  .board > .clues { grid-area: 1 / 3; contain: size; overflow-y: auto; }
 }
 
 .panel {

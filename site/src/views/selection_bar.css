@@ -12,5 +12,5 @@
 }
 
 p { margin: 0; font-size: 1.05rem; }
-.end { margin-inline-start: auto; }
+.end { margin-inline-start: auto; background: var(--rule); }
 .chip { border-radius: 2rem; background: var(--paper); }
