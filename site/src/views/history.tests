@@ -93,3 +93,33 @@ test "a click on a dot opens its row, and keeps the selection" {
   tab.click(dot_of(dustiest))
   expect title(tab) == "Row {row_name(dustiest.row)}" and showing(tab) == before
 }
+
+fn ends(tab: BrowserTab, line: Str) -> List<F64> {
+  ["x1", "y1", "x2", "y2"].map(name => percent_at(tab, css("#row-output {line}"), name))
+}
+
+// Where two days' dots are, on a row that has no unmeasured day before them.
+fn dots(tab: BrowserTab, first: Int, last: Int) -> List<F64> {
+  [first, last].flat_map(day => {
+    ["cx", "cy"].map(
+      name => percent_at(tab, css("#row-output > circle:nth-of-type({day + 1})"), name)
+    )
+  })
+}
+
+test "a recovery joins the days around its sweep, and a decline the days between two sweeps" {
+  tab = open_tab("/")
+  tab.click("Row C1")
+  expect plain.measured(plain.records_of(1)).filter(it => it.row == 12)[..2].map(it => it.night)
+    == [2, 6]
+  expect ends(tab, "> g:first-of-type .rise") == dots(tab, 2, 3)
+  expect ends(tab, "> .decline:nth-child(2 of .decline)") == dots(tab, 3, 6)
+}
+
+test "another season opens as it would from its own address" {
+  tab = open_tab("/")
+  tab.click("Row H6")
+  tab.click("Next day")
+  tab.click("Invent another season")
+  expect tab.texts(css(".hours h2")) == open_tab("/?season=2").texts(css(".hours h2"))
+}

@@ -34,3 +34,17 @@ test "an interrupted pass leaves a gap in each row that it didn't finish" {
 
   expect tab.count(css(".cell.gap.lit")) == 0
 }
+
+test "the plan's colors agree with the dots'" {
+  tab = open_tab("/")
+  for name in ["worn-brush", "stubborn", "dew", "lone-robot"] {
+    expect tab.count(css(".cell.lit.tone-{name}")) == tab.count(css(".dot.tone-{name}"))
+  }
+}
+
+test "a row's tooltip counts its selected sweeps, out of those that were finished" {
+  records = plain.records_of(1)
+  weak = plain.weak(records).count(it => it.row == 6)
+  finished = records.passes.count(pass => pass.route[..pass.stop?.rows_finished else 6].has(6))
+  expect open_tab("/").attribute("Row B1", "data-tip") == "B1: {weak} of {finished} sweeps selected"
+}

@@ -64,3 +64,20 @@ test "a new selection stops the replay, and shows itself on the plan" {
   tab.click("Day by day")
   expect date_shown(tab) == "11 Sep" and tab.is_visible("Play")
 }
+
+test "the log gives the dew of the night before" {
+  dew = plain.records_of(1).dew_hours
+  night = List.filled_by(58, i => i).first_where(i => dew[i] >= 3 and dew[i + 1] == 0)
+    else panic("no wet night is followed by a dry one")
+  expect open_replay(night + 1).has_text(css(".night-log"), "with {dew[night]} hours of dew:")
+}
+
+test "a row looks as dusty as it is" {
+  tab = open_replay(40)
+  for row in [Row(0), Row(26)] {
+    loss = plain.loss_on(plain.records_of(1), row, 40) else panic("it wasn't measured")
+    opacity = min(1.0, F64(loss) / 800.0).round_to(2)
+    style = tab.attribute(css("[aria-label='Row {row_name(row)}'] .dust"), "style") else ""
+    expect style.replace(" ", "").contains("opacity:{opacity};")
+  }
+}

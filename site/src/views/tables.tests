@@ -66,3 +66,9 @@ test "the log credits an interrupted pass with only the rows that it finished" {
     ]
   }
 }
+
+test "the table says what each sweep points to" {
+  tab = open_tab("/")
+  tab.click(css(".clue.tone-worn-brush"))
+  expect line(tab, 1)[2] == "Rigel" and line(tab, 1)[8] == "Worn brush"
+}
