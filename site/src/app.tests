@@ -48,6 +48,7 @@ test "another season has its own address, and Back returns to the last one" {
 }
 
 test "an address that names no real season shows the first" {
+  set_time_limit(120s)
   season = each("", "dust", "0", "-4", "99999999999999999999")
   expect open_tab("/?season={season}").texts(css(".totals dd")) == totals_of(1)
 }

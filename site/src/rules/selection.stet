@@ -24,7 +24,7 @@ fn Selection.is_in_scope(self, finding: Finding) -> Bool {
   }
 }
 
-// A loop takes the place of what was selected, unless it adds to earlier loops.
+// A loop that doesn't add to earlier ones starts afresh, so that no filter hides what it caught.
 pub fn Selection.lasso(edit self, caught: [Int], adds: Bool) {
   var ids = Set.of(caught)
   if adds and @scope is :lassoed(earlier) {
@@ -32,6 +32,7 @@ pub fn Selection.lasso(edit self, caught: [Int], adds: Bool) {
   }
 
   @scope = :lassoed(ids)
+  if not adds { @filters = [] }
 }
 
 // Filters by this group in place of any other of its facet, or stops if it already does.

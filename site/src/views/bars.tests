@@ -65,3 +65,12 @@ test "pressing a robot's bar narrows the other charts, until its chip is removed
   tab.click("Remove filter Robot: Rigel")
   expect_charts(tab, weak, all)
 }
+
+test "a fresh loop isn't hidden by an earlier filter" {
+  tab = open_tab("/")
+  click_bar(tab, "Vega")
+  expect tab.count(css(".selection-bar .chip")) == 1
+  lasso_round(tab, 0, 40)
+  expect showing(tab) == "{within(0, 40).size} lassoed sweeps"
+  expect tab.count(css(".selection-bar .chip")) == 0
+}

@@ -121,7 +121,7 @@ pub view Scatter() {
       <Icon name={icons.lasso}/>
       <span>
         <strong>"Draw a loop around some dots."</strong>
-        <span class="wide-only">" Shift adds more."</span>
+        <span class="wide-only">" Shift adds another."</span>
       </span>
     </p>
     <Plot
