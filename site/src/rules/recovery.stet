@@ -92,8 +92,5 @@ pub fn average(recoveries: [Recovery]) -> Percent? {
   }
 
   if recoveries.is_empty() { return none }
-  spec worst_one = recoveries.min_by(found => found.won_back) else recoveries[0]
-  spec best_one = recoveries.max_by(found => found.won_back) else recoveries[0]
-  proof sum_bounds(recoveries, found => Int(found.won_back), worst_one.won_back, best_one.won_back)
   (2 * recoveries.sum(found => Int(found.won_back)) + recoveries.size) / (2 * recoveries.size)
 }
