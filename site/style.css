@@ -19,7 +19,7 @@
 }
 
 /* The look's own surfaces follow the page's sand and night. */
-body {
+:root {
   --background: var(--paper);
   --card: var(--paper);
   --popover: var(--paper);
@@ -47,7 +47,7 @@ main { display: grid; gap: 0.85rem; padding: 0.85rem var(--gutter) 2rem; }
 }
 
 @media (width >= 77rem) {
-  .board { grid-template-columns: minmax(0, 1fr) minmax(0, 1.1fr) minmax(19rem, 0.68fr); }
+  .board { grid-template-columns: minmax(0, 1fr) minmax(0, 1.1fr) minmax(21rem, 0.68fr); }
   .board > .clues { grid-area: 1 / 3; contain: size; overflow-y: auto; }
 }
 

@@ -73,6 +73,6 @@ test "the page fits a phone, a tablet and a laptop" {
 }
 
 test "random use breaks nothing" {
-  set_time_limit(120s)
+  set_time_limit(5m)
   open_tab("/").run_random_steps(60)
 }

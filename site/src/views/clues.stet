@@ -68,7 +68,7 @@ fn advice(cause: Cause, recoveries: [Recovery]) -> Text {
     :stubborn => "No robot gets {rows} clean, even on dry nights. Wash by hand."
     :dew =>
       "On {nights}, {wet_hours} or more hours of dew turned the dust to mud. Wait for dry glass."
-    :lone_robot => "Only {names} has been measured on {rows} in the dry. Send another robot, to see if it's the robot or the rows."
+    :lone_robot => "Only {names} has been measured on {rows} in the dry. Is it the robot or the rows? Send another."
     :unexplained => "These were on dry nights, and no robot or row stands out."
   }
 }

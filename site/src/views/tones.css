@@ -1,4 +1,4 @@
-.stack-bar { display: flex; height: 0.8rem; overflow: hidden; border-radius: 3px; background: var(--track); }
+.stack-bar { display: flex; flex: none; height: 0.8rem; overflow: hidden; border-radius: 3px; background: var(--track); }
 .stack-bar > span { background: var(--tone); }
 
 @media (prefers-reduced-motion: no-preference) {
