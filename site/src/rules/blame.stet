@@ -2,7 +2,9 @@
 //
 // The rule kept here: a robot is blamed only when other robots have done better on the same rows.
 import ./farm { Robot, Row }
-import ./recovery { Percent, Recovery, average }
+import ./recovery { Percent, Recovery, average, mean_of }
+
+part proofs/blame
 
 // To have done better, the others must have won back this many more points on average.
 pub const margin = 10
@@ -28,12 +30,13 @@ pub fn dry_on(row: Row, recoveries: [Recovery]) -> List<Recovery> {
 
 // This is none unless both the robot and some other one have swept the row on a dry night.
 pub fn compare(robot: Robot, row: Row, recoveries: [Recovery]) -> Comparison? {
-  claim if result is some(comparison) { comparison.row == row }
-  claim if result is some(comparison) and comparison.is_outdone() {
-    was_beaten_on(row, robot, recoveries)
+  claim (result is not none) == has_shared(row, robot, recoveries)
+  claim if result is some(comparison) {
+    comparison.row == row and is_fair(comparison, robot, recoveries)
   }
 
   here = dry_on(row, recoveries)
+  proof splits_by_robot(row, robot, recoveries)
   own = try average(here.filter(found => found.robot == robot))
   others = try average(here.filter(found => found.robot != robot))
   Comparison { row, own, others }
@@ -41,9 +44,8 @@ pub fn compare(robot: Robot, row: Row, recoveries: [Recovery]) -> Comparison? {
 
 pub fn comparisons(robot: Robot, recoveries: [Recovery]) -> List<Comparison> {
   claim every later in 1..result.size { result[later - 1].row < result[later].row }
-  claim every comparison in result {
-    if comparison.is_outdone() { was_beaten_on(comparison.row, robot, recoveries) }
-  }
+  claim every comparison in result { is_fair(comparison, robot, recoveries) }
+  claim result.map(comparison => Int(comparison.row)) == rows_shared(robot, recoveries)
 
   var shared = List<Comparison>()
   for row in 0..farm.row_count {
@@ -75,7 +77,7 @@ pub type Assessment {
 }
 
 pub fn assess(robot: Robot, recoveries: [Recovery]) -> Assessment {
-  claim result.robot == robot
+  claim result.robot == robot and is_just(result, recoveries)
 
   // However badly a robot did, it's not blamed unless another really beat it on three of its rows.
   claim if result.verdict == :blamed { result.outdone_rows().size >= 3 }
@@ -85,19 +87,8 @@ pub fn assess(robot: Robot, recoveries: [Recovery]) -> Assessment {
   }
 
   shared = comparisons(robot, recoveries)
+  proof adds_up_by_row(shared, robot, recoveries)
   Assessment { robot, shared, verdict: verdict(shared) }
-}
-
-// Whether some other robot won back more on this row than this one did, both on dry nights.
-pub spec fn was_beaten_on(row: Int, robot: Robot, recoveries: [Recovery]) -> Bool {
-  any own in recoveries {
-    own.row == row and own.robot == robot and not own.is_wet() and any other in recoveries {
-      other.row == row
-        and other.robot != robot
-        and not other.is_wet()
-        and other.won_back > own.won_back
-    }
-  }
 }
 
 pub fn Assessment.outdone_rows(self) -> List<Row> {
@@ -110,4 +101,58 @@ pub fn Assessment.averages(self) -> (F64, F64)? {
   own = @shared.sum(comparison => Int(comparison.own))
   others = @shared.sum(comparison => Int(comparison.others))
   (F64(own) / F64(@shared.size), F64(others) / F64(@shared.size))
+}
+
+// The rest is what the claims mean by their words. It has the README's numbers written out, and
+// calls none of the code above, so that a slip there can't change both.
+
+pub spec fn own_sweeps(row: Int, robot: Robot, recoveries: [Recovery]) -> [Recovery] {
+  recoveries.filter(found => found.row == row and found.dew_hours < 3 and found.robot == robot)
+}
+
+pub spec fn other_sweeps(row: Int, robot: Robot, recoveries: [Recovery]) -> [Recovery] {
+  recoveries.filter(found => found.row == row and found.dew_hours < 3 and found.robot != robot)
+}
+
+// Whether this robot and some other were both measured on the row on dry nights.
+pub spec fn has_shared(row: Int, robot: Robot, recoveries: [Recovery]) -> Bool {
+  own_sweeps(row, robot, recoveries).size > 0 and other_sweeps(row, robot, recoveries).size > 0
+}
+
+pub spec fn rows_shared(robot: Robot, recoveries: [Recovery]) -> [Int] {
+  range_list(0, farm.row_count).filter(row => has_shared(row, robot, recoveries))
+}
+
+// By how many points the others' average on the row is above this robot's.
+pub spec fn points_behind(row: Int, robot: Robot, recoveries: [Recovery]) -> Int {
+  mean_of(other_sweeps(row, robot, recoveries)) - mean_of(own_sweeps(row, robot, recoveries))
+}
+
+pub spec fn was_beaten_on(row: Int, robot: Robot, recoveries: [Recovery]) -> Bool {
+  has_shared(row, robot, recoveries) and points_behind(row, robot, recoveries) >= 10
+}
+
+// Beaten on three rows, and ten points behind on average over all the rows that it shared.
+pub spec fn deserves_blame(robot: Robot, recoveries: [Recovery]) -> Bool {
+  rows = rows_shared(robot, recoveries)
+  rows.count(row => was_beaten_on(row, robot, recoveries)) >= 3
+    and rows.sum(row => points_behind(row, robot, recoveries)) >= 10 * rows.size
+}
+
+// Whether a comparison's two figures are the averages of all the dry sweeps of its row.
+pub spec fn is_fair(comparison: Comparison, robot: Robot, recoveries: [Recovery]) -> Bool {
+  has_shared(comparison.row, robot, recoveries)
+    and comparison.own == mean_of(own_sweeps(comparison.row, robot, recoveries))
+    and comparison.others == mean_of(other_sweeps(comparison.row, robot, recoveries))
+}
+
+// Whether every shared row is compared, once and fairly, and the verdict is the one that's due.
+pub spec fn is_just(assessment: Assessment, recoveries: [Recovery]) -> Bool {
+  rows = rows_shared(assessment.robot, recoveries)
+  assessment.shared.map(comparison => Int(comparison.row)) == rows
+    and (every comparison in assessment.shared {
+      is_fair(comparison, assessment.robot, recoveries)
+    })
+    and (assessment.verdict == :blamed) == deserves_blame(assessment.robot, recoveries)
+    and (assessment.verdict == :untested) == (rows.size < 3)
 }

@@ -38,6 +38,14 @@ test "three bad rows don't outweigh the rows where it did better" {
   expect verdict_on_mizar(own + on_rows(:vega, [0, 1, 2, 3, 4, 5], 70)) == :cleared
 }
 
+test "a row is judged by all of its sweeps, and not by the luckiest or the first" {
+  own = [swept(:mizar, 0, 40), swept(:mizar, 0, 95), swept(:mizar, 0, 90)].list()
+  others = [swept(:vega, 0, 99), swept(:rigel, 0, 70), swept(:rigel, 0, 72)].list()
+  assessment = assess(:mizar, own + others)
+  expect assessment.shared == [Comparison { row: 0, own: 75, others: 80 }]
+  expect assessment.outdone_rows() == []
+}
+
 test "wet nights aren't held against a robot" {
   wet = on_rows(:mizar, [0, 1, 2], 10).map(found => Recovery { ..found, dew_hours: 3 })
   others = on_rows(:vega, [0, 1, 2], 90)

@@ -83,6 +83,7 @@ fn is_shared(sweep: Sweep, records: Season) -> Bool {
 // The average share won back, to the nearest percent.
 pub fn average(recoveries: [Recovery]) -> Percent? {
   claim (result is none) == recoveries.is_empty()
+  claim if result is some(mean) { mean == mean_of(recoveries) }
   claim if result is some(mean) {
     any worst in recoveries { worst.won_back <= mean }
   }
@@ -92,5 +93,16 @@ pub fn average(recoveries: [Recovery]) -> Percent? {
   }
 
   if recoveries.is_empty() { return none }
+  (2 * recoveries.sum(found => Int(found.won_back)) + recoveries.size) / (2 * recoveries.size)
+}
+
+// What the claims mean by an average. It's the nearest whole percent, and a half goes up.
+pub spec fn mean_of(recoveries: [Recovery]) -> Int {
+  spec total = recoveries.sum(found => Int(found.won_back))
+  claim if recoveries.size > 0 {
+    -recoveries.size <= 2 * (total - result * recoveries.size) < recoveries.size
+  }
+
+  if recoveries.size == 0 { return 0 }
   (2 * recoveries.sum(found => Int(found.won_back)) + recoveries.size) / (2 * recoveries.size)
 }

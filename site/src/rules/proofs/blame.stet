@@ -1,0 +1,106 @@
+// What must never happen to a robot, and then the lemmas that blame.stet uses.
+part of blame
+
+// A row counts against a robot only if the others really won back over nine points more there, on
+// average and before any rounding. So one lucky sweep of theirs, or one poor one of its own, is not
+// enough.
+pub proof fn rounding_beats_nobody(row: Int, robot: Robot, recoveries: [Recovery]) {
+  require was_beaten_on(row, robot, recoveries)
+
+  spec own = own_sweeps(row, robot, recoveries)
+  spec others = other_sweeps(row, robot, recoveries)
+  claim others.sum(found => Int(found.won_back)) * own.size
+    > (own.sum(found => Int(found.won_back)) + 9 * own.size) * others.size
+
+  (own_total, their_total) = (own.sum(it => Int(it.won_back)), others.sum(it => Int(it.won_back)))
+  (own_mean, their_mean) = (mean_of(own), mean_of(others))
+  prove 2 * own_total < (2 * own_mean + 1) * own.size
+  prove 2 * their_total >= (2 * own_mean + 19) * others.size
+  prove 2 * own_total * others.size < (2 * own_mean + 1) * own.size * others.size
+  prove 2 * their_total * own.size >= (2 * own_mean + 19) * others.size * own.size
+}
+
+// Someone can always point to a sweep by another robot, on the same row, that did better.
+pub proof fn a_better_sweep_is_on_record(row: Int, robot: Robot, recoveries: [Recovery]) {
+  require was_beaten_on(row, robot, recoveries)
+  claim any own in recoveries {
+    own.row == row and own.robot == robot and not own.is_wet() and any other in recoveries {
+      other.row == row
+        and other.robot != robot
+        and not other.is_wet()
+        and other.won_back > own.won_back
+    }
+  }
+
+  mean_is_between(own_sweeps(row, robot, recoveries))
+  mean_is_between(other_sweeps(row, robot, recoveries))
+}
+
+// However well the others did on wet nights, or on rows that this robot never swept, it has no
+// bearing on its blame. Nor has anything that it did itself on a wet night.
+pub proof fn only_the_same_rows_count(
+  robot: Robot,
+  recoveries: [Recovery],
+  more: [Recovery],
+  all: [Recovery],
+) {
+  require all == recoveries + more
+  require every found in more {
+    found.is_wet() or not all.any(own => own.robot == robot and own.row == found.row)
+  }
+
+  claim deserves_blame(robot, all) == deserves_blame(robot, recoveries)
+
+  prove every row in 0..farm.row_count {
+    has_shared(row, robot, all) == has_shared(row, robot, recoveries)
+      and if has_shared(row, robot, all) {
+        points_behind(row, robot, all) == points_behind(row, robot, recoveries)
+      }
+  } by {
+    prove identical(own_sweeps(row, robot, all), own_sweeps(row, robot, recoveries))
+    prove if has_shared(row, robot, all) or has_shared(row, robot, recoveries) {
+      identical(other_sweeps(row, robot, all), other_sweeps(row, robot, recoveries))
+    }
+  }
+
+  filter_same(
+    range_list(0, farm.row_count),
+    row => has_shared(row, robot, all),
+    row => has_shared(row, robot, recoveries),
+  )
+  rows = rows_shared(robot, all)
+  count_same(
+    rows,
+    row => was_beaten_on(row, robot, all),
+    row => was_beaten_on(row, robot, recoveries),
+  )
+  sum_same(
+    rows,
+    row => points_behind(row, robot, all),
+    row => points_behind(row, robot, recoveries),
+  )
+}
+
+proof fn mean_is_between(sweeps: [Recovery]) {
+  require sweeps.size > 0
+  claim any worst in sweeps { worst.won_back <= mean_of(sweeps) }
+  claim any best in sweeps { best.won_back >= mean_of(sweeps) }
+}
+
+proof fn splits_by_robot(row: Int, robot: Robot, recoveries: [Recovery]) {
+  spec here = recoveries.filter(found => found.row == row and not found.is_wet())
+  claim identical(here.filter(found => found.robot == robot), own_sweeps(row, robot, recoveries))
+  claim identical(here.filter(found => found.robot != robot), other_sweeps(row, robot, recoveries))
+}
+
+proof fn adds_up_by_row(shared: [Comparison], robot: Robot, recoveries: [Recovery]) {
+  require every comparison in shared { is_fair(comparison, robot, recoveries) }
+
+  spec rows = shared.map(comparison => Int(comparison.row))
+  claim shared.count(it => it.is_outdone())
+    == rows.count(row => was_beaten_on(row, robot, recoveries))
+  claim shared.sum(it => Int(it.others)) - shared.sum(it => Int(it.own))
+    == rows.sum(row => points_behind(row, robot, recoveries))
+
+  if shared.size > 0 { adds_up_by_row(shared[..shared.size - 1], robot, recoveries) }
+}
