@@ -13,16 +13,19 @@ pub type Loss = Int where 0 <= it <= 10_000
 pub data Reading { reference: u16, output: u32, is_limited: Bool = false }
 
 // What the row would have made if it were as clean as the reference panel.
-pub fn Reading.clean_output(self) -> Int { Int(@reference) * panels_per_row }
+pub fn Reading.clean_output(self) -> Int {
+  claim result == 360 * Int(@reference)
+
+  Int(@reference) * panels_per_row
+}
 
 // What a row's readings for one day say about dust. An hour is free if it wasn't limited.
 pub data Dust { free_hours: Int, clean_output: Int, lost: Int } where 0 <= lost <= clean_output
 
 pub fn measure(readings: [Reading]) -> Dust {
-  spec counted = readings.filter(hour => not hour.is_limited)
-  claim result.free_hours == counted.size
-  claim result.clean_output == counted.sum(hour => hour.clean_output())
-  claim result.lost == max(0, result.clean_output - counted.sum(hour => Int(hour.output)))
+  claim result.free_hours == unlimited(readings).size
+  claim result.clean_output == possible_in(readings)
+  claim result.lost == lost_in(readings)
 
   free = readings.filter(hour => not hour.is_limited)
   clean_output = free.sum(hour => hour.clean_output())
@@ -32,7 +35,7 @@ pub fn measure(readings: [Reading]) -> Dust {
 
 // This is none if the day has too few free hours, or no sun, to tell.
 pub fn Dust.loss(self) -> Loss? {
-  claim (result is none) == (@free_hours < least_free_hours or @clean_output == 0)
+  claim (result is none) == (@free_hours < 3 or @clean_output == 0)
   claim if result is some(loss) { loss == @lost * 10_000 / @clean_output }
 
   if @free_hours < least_free_hours or @clean_output == 0 { return none }
@@ -41,7 +44,34 @@ pub fn Dust.loss(self) -> Loss? {
 
 // The energy that went missing in limited hours. It's reported by itself, and is never dust.
 pub fn set_aside(readings: [Reading]) -> Int {
+  claim result == missing_while_limited(readings)
+
   readings.filter(hour => hour.is_limited).sum(hour => max(0, hour.clean_output() - hour.output))
+}
+
+// The claims about a whole season say what they mean in these words, which call none of the code.
+
+pub spec fn unlimited(day: [Reading]) -> [Reading] { day.filter(hour => not hour.is_limited) }
+
+pub spec fn possible_in(day: [Reading]) -> Int {
+  unlimited(day).sum(hour => 360 * Int(hour.reference))
+}
+
+pub spec fn lost_in(day: [Reading]) -> Int {
+  max(0, possible_in(day) - unlimited(day).sum(hour => Int(hour.output)))
+}
+
+pub spec fn missing_while_limited(day: [Reading]) -> Int {
+  day.filter(hour => hour.is_limited).sum(hour => max(0, 360 * Int(hour.reference) - hour.output))
+}
+
+// Whether this is the day's loss, or is none just when the day can't be measured.
+pub spec fn is_loss_of(loss: Loss?, day: [Reading]) -> Bool {
+  can_tell = unlimited(day).size >= 3 and possible_in(day) > 0
+  match loss {
+    some(share) => can_tell and share == lost_in(day) * 10_000 / possible_in(day)
+    none => not can_tell
+  }
 }
 
 // Whatever a limited hour read, and wherever it falls, the day measures as if it weren't there.

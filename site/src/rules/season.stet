@@ -10,8 +10,7 @@ pub data Season { readings: List<List<List<Reading>>>, passes: List<Pass>, dew_h
 pub type Losses = List<Loss?>
 
 pub fn Season.daily_losses(self) -> List<Losses> {
-  claim result.size == @readings.size
-  claim every row, days in @readings { result[row] == days.map(day => dust.measure(day).loss()) }
+  claim are_losses_of(result, self)
 
   @readings.map(days => days.map(day => dust.measure(day).loss()))
 }
@@ -20,7 +19,7 @@ pub fn Season.daily_losses(self) -> List<Losses> {
 pub data Energy { clean_output: Int = 0, lost: Int = 0, set_aside: Int = 0, limited_hours: Int = 0 }
 
 pub fn Season.energy(self) -> Energy {
-  claim result.lost == @readings.sum(days => days.sum(day => dust.measure(day).lost))
+  claim is_energy_of(result, self)
 
   Energy {
     clean_output: @sum_of_days(day => dust.measure(day).clean_output),
@@ -32,4 +31,33 @@ pub fn Season.energy(self) -> Energy {
 
 fn Season.sum_of_days(self, amount: fn([Reading]) -> Int) -> Int {
   @readings.sum(days => days.sum(day => amount(day)))
+}
+
+// Whether each row has a loss for each day, from the unlimited hours of that row on that day.
+pub spec fn are_losses_of(losses: [Losses], records: Season) -> Bool {
+  losses.size == records.readings.size and every row, days in records.readings {
+    losses[row].size == days.size
+      and every day, hours in days { dust.is_loss_of(losses[row][day], hours) }
+  }
+}
+
+pub spec fn is_energy_of(energy: Energy, records: Season) -> Bool {
+  rows = records.readings
+  energy.lost == rows.sum(days => days.sum(day => dust.lost_in(day)))
+    and energy.clean_output == rows.sum(days => days.sum(day => dust.possible_in(day)))
+    and energy.set_aside == rows.sum(days => days.sum(day => dust.missing_while_limited(day)))
+    and energy.limited_hours
+      == rows.sum(days => days.sum(day => day.count(hour => hour.is_limited)))
+}
+
+// If every row keeps up whenever it's allowed to, no amount of limiting puts dust in the headline.
+pub proof fn a_clean_farm_loses_nothing(records: Season, energy: Energy) {
+  require is_energy_of(energy, records)
+  require every days in records.readings {
+    every day in days {
+      every hour in day { hour.is_limited or hour.output >= 360 * Int(hour.reference) }
+    }
+  }
+
+  claim energy.lost == 0
 }

@@ -4,7 +4,7 @@ import ./causes { Finding }
 import ./decline { Stretch }
 import ./farm { Robot, Row }
 import ./passes
-import ./recovery
+import ./recovery { Recovery }
 import ./season { Energy, Losses, Season }
 import ./visits { Visit }
 
@@ -15,21 +15,30 @@ pub type Study {
   pub readonly findings: List<Finding>,
   pub readonly assessments: List<Assessment>,
 }
-
-// The rules are claimed again here, of the very values that the page draws.
-pub fn Study.new(take records: Season) -> Study {
-  spec drawn = result.findings.map(finding => finding.recovery)
-  claim result.losses == result.records.daily_losses()
-  claim every found in drawn {
-    passes.is_logged(found.robot, found.night, found.row, result.records.passes)
+  // The rules are claimed again here, of the very values that the page draws. They're on the type,
+  // so that any later way of making or changing a Study has to keep them too.
+  claim season.are_losses_of(@losses, @records)
+  claim season.is_energy_of(@energy, @records)
+  claim every found in recoveries_in(@findings) {
+    passes.is_logged(found.robot, found.night, found.row, @records.passes)
   }
+  claim @assessments.map(assessment => assessment.robot) == Robot.all
+  claim every assessment in @assessments { blame.is_just(assessment, recoveries_in(@findings)) }
 
+spec fn recoveries_in(findings: [Finding]) -> [Recovery] {
+  findings.map(finding => finding.recovery)
+}
+
+pub fn Study.new(take records: Season) -> Study {
+  claim result.records == old records
   claim every assessment in result.assessments {
     if assessment.verdict == :blamed { assessment.outdone_rows().size >= 3 }
   }
 
   claim every assessment in result.assessments {
-    every row in assessment.outdone_rows() { blame.was_beaten_on(row, assessment.robot, drawn) }
+    every row in assessment.outdone_rows() {
+      blame.was_beaten_on(row, assessment.robot, recoveries_in(result.findings))
+    }
   }
 
   losses = records.daily_losses()

@@ -1,5 +1,6 @@
 import ../invent/faults { far_robot }
 import ../invent/world
+import ./dust { Reading }
 
 test "the rules find the faults that were hidden, and no others" {
   invented = world.invent(each(1..=60))
@@ -23,4 +24,18 @@ test "a patch that only the unlucky robot was measured on isn't blamed on anythi
   expect invented.hidden.crusted_rows.has(6) and not on_patch.is_empty()
   expect on_patch.all(finding => finding.cause == :lone_robot)
   expect study.assessments[Int(invented.hidden.unlucky_robot)].verdict == :cleared
+}
+
+test "whatever the meters read in limited hours, the study finds the same dust and faults" {
+  records = world.invent(each(1, 2)).records
+  output: u32 = each(0, 4_000_000)
+  readings = records.readings.map(days => days.map(day => day.map(hour => {
+    if hour.is_limited { Reading { reference: 600, output, is_limited: true } } else { hour }
+  })))
+
+  (real, garbled) = (Study(records), Study(Season { ..records, readings }))
+  expect garbled.energy.set_aside != real.energy.set_aside
+  expect Energy { ..garbled.energy, set_aside: real.energy.set_aside } == real.energy
+  expect garbled.losses == real.losses
+  expect garbled.findings == real.findings and garbled.assessments == real.assessments
 }
