@@ -39,6 +39,8 @@ pub fn compare(robot: Robot, row: Row, recoveries: [Recovery]) -> Comparison? {
   proof splits_by_robot(row, robot, recoveries)
   own = try average(here.filter(found => found.robot == robot))
   others = try average(here.filter(found => found.robot != robot))
+  prove own == mean_of(own_sweeps(row, robot, recoveries))
+  prove others == mean_of(other_sweeps(row, robot, recoveries))
   Comparison { row, own, others }
 }
 

@@ -27,13 +27,34 @@ pub fn Pass.finished_rows(self) -> List<Row> {
 }
 
 // The row that the robot stopped on. Some of its dust is gone, but nobody gets credit for that.
-pub fn Pass.abandoned_row(self) -> Row? { @route[(try @stop).rows_finished] }
+pub fn Pass.abandoned_row(self) -> Row? {
+  claim if @stop is some(stop) { result == @route[stop.rows_finished] } else { result is none }
+
+  @route[(try @stop).rows_finished]
+}
 
 // Whether the brush was on this row at all.
-pub fn Pass.touched(self, row: Row) -> Bool { @finished_rows().has(row) or @abandoned_row() == row }
+pub fn Pass.touched(self, row: Row) -> Bool {
+  claim result == was_on(self, row)
+
+  @finished_rows().has(row) or @abandoned_row() == row
+}
 
 pub fn Pass.sweep_of(self, row: Row) -> Sweep {
+  claim (result.robot, result.night, result.brush_age, result.row)
+    == (@robot, @night, @brush_age, row)
+
   Sweep { robot: @robot, night: @night, brush_age: @brush_age, row }
+}
+
+// The rows that a pass got to the end of, in order.
+pub spec fn finished_by(pass: Pass) -> [Row] {
+  if pass.stop is some(stop) { pass.route[..stop.rows_finished] } else { pass.route }
+}
+
+// Whether the pass got at least partway along the row.
+pub spec fn was_on(pass: Pass, row: Row) -> Bool {
+  finished_by(pass).has(row) or (pass.stop is some(stop) and pass.route[stop.rows_finished] == row)
 }
 
 // Whether the log shows the robot getting to the end of the row on that night.
@@ -55,6 +76,7 @@ pub fn credited_sweeps(passes: [Pass]) -> List<Sweep> {
   }
 
   claim result.size == passes.sum(pass => pass.finished_rows().size)
+  claim result == passes.flat_map(pass => finished_by(pass).map(row => pass.sweep_of(row)))
 
   passes.flat_map(pass => pass.finished_rows().map(row => pass.sweep_of(row)))
 }

@@ -30,9 +30,17 @@ pub data Recovery {
 // A row has at most one recovery a night, so this tells them apart.
 pub fn Recovery.id(self) -> Int { @night * farm.row_count + @row }
 
-pub fn Recovery.is_weak(self) -> Bool { @won_back < weak_below }
+pub fn Recovery.is_weak(self) -> Bool {
+  claim result == (@won_back < 50)
 
-pub fn Recovery.is_wet(self) -> Bool { @dew_hours >= wet_hours }
+  @won_back < weak_below
+}
+
+pub fn Recovery.is_wet(self) -> Bool {
+  claim result == (@dew_hours >= 3)
+
+  @dew_hours >= wet_hours
+}
 
 pub fn share_won_back(before: Loss, after: Loss) -> Percent {
   require before > 0
@@ -47,11 +55,9 @@ pub fn share_won_back(before: Loss, after: Loss) -> Percent {
 
 // This is none if either day has no measurement, or if the row was already clean.
 pub fn measure(sweep: Sweep, losses: [Loss?], dew_hours: Size) -> Recovery? {
+  claim (result is not none) == has_days_to_compare(sweep.night, losses)
   claim if result is some(found) {
-    (found.robot, found.night, found.row) == (sweep.robot, sweep.night, sweep.row)
-      and losses[sweep.night] == found.before
-      and losses[sweep.night + 1] == found.after
-      and found.won_back == share_won_back(found.before, found.after)
+    found.sweep() == sweep and is_measured_by(found, losses, dew_hours)
   }
 
   Sweep { robot, night, brush_age, row } = sweep
@@ -65,18 +71,33 @@ pub fn measure(sweep: Sweep, losses: [Loss?], dew_hours: Size) -> Recovery? {
 
 // Every recovery that can be measured, in the log's order.
 pub fn measure_all(records: Season, losses: [Losses]) -> List<Recovery> {
+  claim are_recoveries_of(result, records, losses)
+
   // So nothing that's worked out from these can credit a robot with a row that it didn't finish.
   claim every found in result {
     passes.is_logged(found.robot, found.night, found.row, records.passes)
   }
 
-  passes.credited_sweeps(records.passes)
-    .filter(sweep => not is_shared(sweep, records))
-    .filter_map(sweep => measure(sweep, losses[sweep.row], records.dew_hours[sweep.night]))
+  sweeps = passes.credited_sweeps(records.passes)
+  var measured = List<Recovery>()
+  for at, sweep in sweeps {
+    invariant measured.map(found => found.sweep())
+      == sweeps[..at].filter(it => can_be_judged(it, records, losses))
+    invariant every found in measured { is_borne_out(found, records, losses) }
+
+    if is_shared(sweep, records) { continue }
+    if measure(sweep, losses[sweep.row], records.dew_hours[sweep.night]) is some(found) {
+      measured.push(found)
+    }
+  }
+
+  measured
 }
 
 // If two robots were on a row in one night, the readings can't say which of them cleaned it.
 fn is_shared(sweep: Sweep, records: Season) -> Bool {
+  claim result == (passes_over(sweep.row, sweep.night, records) > 1)
+
   records.passes.count(pass => pass.night == sweep.night and pass.touched(sweep.row)) > 1
 }
 
@@ -96,7 +117,56 @@ pub fn average(recoveries: [Recovery]) -> Percent? {
   (2 * recoveries.sum(found => Int(found.won_back)) + recoveries.size) / (2 * recoveries.size)
 }
 
-// What the claims mean by an average. It's the nearest whole percent, and a half goes up.
+// The rest is what the claims mean by their words, with the README's numbers written out.
+
+pub spec fn Recovery.sweep(self) -> Sweep {
+  Sweep { robot: @robot, night: @night, brush_age: @brush_age, row: @row }
+}
+
+// Whether the days on both sides of the night were measured, and the first had dust to win back.
+pub spec fn has_days_to_compare(night: Day, losses: [Loss?]) -> Bool {
+  night + 1 < losses.size
+    and losses[night + 1] is not none
+    and losses[night] is some(before)
+    and before >= 80
+}
+
+pub spec fn passes_over(row: Row, night: Day, records: Season) -> Int {
+  records.passes.count(pass => pass.night == night and passes.was_on(pass, row))
+}
+
+pub spec fn can_be_judged(sweep: Sweep, records: Season, losses: [Losses]) -> Bool {
+  passes_over(sweep.row, sweep.night, records) <= 1
+    and sweep.row < losses.size
+    and has_days_to_compare(sweep.night, losses[sweep.row])
+}
+
+// Whether a recovery's figures come from these losses, on the days around its own night.
+pub spec fn is_measured_by(found: Recovery, losses: [Loss?], dew_hours: Size) -> Bool {
+  has_days_to_compare(found.night, losses)
+    and losses[found.night] == found.before
+    and losses[found.night + 1] == found.after
+    and found.won_back == max(0, found.before - found.after) * 100 / found.before
+    and found.dew_hours == dew_hours
+}
+
+// Whether a recovery is measured by its own row's losses, and has its own night's dew.
+pub spec fn is_borne_out(found: Recovery, records: Season, losses: [Losses]) -> Bool {
+  found.row < losses.size
+    and found.night < records.dew_hours.size
+    and is_measured_by(found, losses[found.row], records.dew_hours[found.night])
+}
+
+// Whether these are all the finished sweeps that can be judged, and no others, in the log's order.
+pub spec fn are_recoveries_of(recoveries: [Recovery], records: Season, losses: [Losses]) -> Bool {
+  finished =
+    records.passes.flat_map(pass => passes.finished_by(pass).map(row => pass.sweep_of(row)))
+  recoveries.map(found => found.sweep())
+      == finished.filter(sweep => can_be_judged(sweep, records, losses))
+    and every found in recoveries { is_borne_out(found, records, losses) }
+}
+
+// An average is the nearest whole percent, and a half goes up.
 pub spec fn mean_of(recoveries: [Recovery]) -> Int {
   spec total = recoveries.sum(found => Int(found.won_back))
   claim if recoveries.size > 0 {

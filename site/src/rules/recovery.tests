@@ -32,6 +32,13 @@ test "a recovery compares the day before a sweep with the day after" {
   expect (found.robot, found.brush_age, found.dew_hours) == (Robot.vega, 12, 4)
 }
 
+test "each recovery has its own row's losses and its own night's dew, however old the brush" {
+  readings = [[900, 400, 100], [900, 200, 150]].map(row => row.map(loss => day_losing(Loss(loss))))
+  pass = Pass { ..pass_over([1, 0]), night: 1, brush_age: 75 }
+  expect recoveries_of(readings, [pass]).map(it => (it.row, it.before, it.after, it.dew_hours))
+    == [(1, 200, 150, 0), (0, 400, 100, 0)]
+}
+
 test "a half-swept row gets better, but that's nobody's recovery" {
   row = [day_losing(400), day_losing(100)].list()
   pass = pass_over([1, 0], stop: Stop { rows_finished: 1, reason: :wind })

@@ -19,6 +19,7 @@ pub type Study {
   // so that any later way of making or changing a Study has to keep them too.
   claim season.are_losses_of(@losses, @records)
   claim season.is_energy_of(@energy, @records)
+  claim recovery.are_recoveries_of(recoveries_in(@findings), @records, @losses)
   claim every found in recoveries_in(@findings) {
     passes.is_logged(found.robot, found.night, found.row, @records.passes)
   }
