@@ -48,6 +48,11 @@ pub fn comparisons(robot: Robot, recoveries: [Recovery]) -> List<Comparison> {
   claim every later in 1..result.size { result[later - 1].row < result[later].row }
   claim every comparison in result { is_fair(comparison, robot, recoveries) }
   claim result.map(comparison => Int(comparison.row)) == rows_shared(robot, recoveries)
+  claim every row: Row {
+    if has_shared(row, robot, recoveries) {
+      any comparison in result { comparison.row == row }
+    }
+  }
 
   var shared = List<Comparison>()
   for row in 0..farm.row_count {
@@ -84,6 +89,10 @@ pub fn assess(robot: Robot, recoveries: [Recovery]) -> Assessment {
   // However badly a robot did, it's not blamed unless another really beat it on three of its rows.
   claim if result.verdict == :blamed { result.outdone_rows().size >= 3 }
   claim every row in result.outdone_rows() { was_beaten_on(row, robot, recoveries) }
+  claim every row: Row {
+    if was_beaten_on(row, robot, recoveries) { result.outdone_rows().has(row) }
+  }
+
   claim every later in 1..result.shared.size {
     result.shared[later - 1].row < result.shared[later].row
   }

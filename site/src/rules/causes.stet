@@ -1,7 +1,7 @@
 // Says what most likely made a recovery weak.
-import ./blame { Assessment, dry_on }
+import ./blame { Assessment, dry_on, own_sweeps }
 import ./farm { Robot, Row, brush_life }
-import ./recovery { Recovery, average, weak_below }
+import ./recovery { Recovery, average, mean_of, weak_below }
 
 pub table Cause | label: Str {
   worn_brush    | "Worn brush"
@@ -16,7 +16,16 @@ pub table Cause | label: Str {
 pub type RowKind = ordinary | stubborn | one_robot_only
 
 pub fn kind_of(row: Row, recoveries: [Recovery]) -> RowKind {
+  claim (result == :stubborn) == is_stubborn(row, recoveries)
+  claim (result == :one_robot_only) == (robots_on(row, recoveries).size == 1)
+
   here = dry_on(row, recoveries)
+  prove every robot in Robot.all {
+    identical(here.filter(found => found.robot == robot), own_sweeps(row, robot, recoveries))
+  } by {
+    blame.splits_by_robot(row, robot, recoveries)
+  }
+
   averages = Robot.all.filter_map(robot => average(here.filter(found => found.robot == robot)))
   if averages.size == 1 { return :one_robot_only }
   if averages.size > 1 and averages.all(mean => mean < weak_below) { :stubborn } else { :ordinary }
@@ -56,9 +65,13 @@ pub data Finding { recovery: Recovery, cause: Cause? }
 // ones that show whether a row can be cleaned at all.
 pub fn explain(recoveries: [Recovery]) -> List<Finding> {
   claim result.map(finding => finding.recovery) == recoveries
+  claim every finding in result { is_explained(finding, recoveries) }
+
+  // No robot is named for a row that nobody else was measured on, or that nobody can clean.
   claim every finding in result {
     if finding.cause is some(:worn_brush | :robot) {
       blame.was_beaten_on(finding.recovery.row, finding.recovery.robot, recoveries)
+        and not is_stubborn(finding.recovery.row, recoveries)
     }
   }
 
@@ -68,4 +81,36 @@ pub fn explain(recoveries: [Recovery]) -> List<Finding> {
     recovery: found,
     cause: cause_of(found, kinds[found.row], assessments[Int(found.robot)]),
   })
+}
+
+// The rest is what the claims mean by their words, with the README's numbers written out.
+
+// The robots that were measured on the row on a dry night.
+pub spec fn robots_on(row: Row, recoveries: [Recovery]) -> [Robot] {
+  Robot.all.filter(robot => own_sweeps(row, robot, recoveries).size > 0)
+}
+
+pub spec fn is_stubborn(row: Row, recoveries: [Recovery]) -> Bool {
+  robots_on(row, recoveries).size >= 2 and every robot in robots_on(row, recoveries) {
+    mean_of(own_sweeps(row, robot, recoveries)) < 50
+  }
+}
+
+// Whether the records bear out the finding's cause, and all that the page says of such a cause.
+pub spec fn is_explained(finding: Finding, recoveries: [Recovery]) -> Bool {
+  found = finding.recovery
+  is_patch = is_stubborn(found.row, recoveries)
+  is_dry = found.dew_hours < 3
+  is_alone = robots_on(found.row, recoveries).size == 1
+  is_at_fault = blame.deserves_blame(found.robot, recoveries)
+    and blame.was_beaten_on(found.row, found.robot, recoveries)
+  cause = finding.cause else return found.won_back >= 50
+  found.won_back < 50 and match cause {
+    :stubborn => is_patch
+    :dew => not is_patch and not is_dry
+    :worn_brush => not is_patch and is_dry and is_at_fault and found.brush_age >= 30
+    :robot => not is_patch and is_dry and is_at_fault and found.brush_age < 30
+    :lone_robot => is_dry and is_alone
+    :unexplained => not is_patch and is_dry and not is_at_fault and not is_alone
+  }
 }

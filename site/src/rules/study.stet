@@ -23,6 +23,7 @@ pub type Study {
   claim every found in recoveries_in(@findings) {
     passes.is_logged(found.robot, found.night, found.row, @records.passes)
   }
+  claim every finding in @findings { causes.is_explained(finding, recoveries_in(@findings)) }
   claim @assessments.map(assessment => assessment.robot) == Robot.all
   claim every assessment in @assessments { blame.is_just(assessment, recoveries_in(@findings)) }
 

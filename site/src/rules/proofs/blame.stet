@@ -87,7 +87,7 @@ proof fn mean_is_between(sweeps: [Recovery]) {
   claim any best in sweeps { best.won_back >= mean_of(sweeps) }
 }
 
-proof fn splits_by_robot(row: Int, robot: Robot, recoveries: [Recovery]) {
+pub proof fn splits_by_robot(row: Int, robot: Robot, recoveries: [Recovery]) {
   spec here = recoveries.filter(found => found.row == row and not found.is_wet())
   claim identical(here.filter(found => found.robot == robot), own_sweeps(row, robot, recoveries))
   claim identical(here.filter(found => found.robot != robot), other_sweeps(row, robot, recoveries))
