@@ -9,18 +9,36 @@ pub data Stretch { first_day: Int, last_day: Int, first_loss: Loss, last_loss: L
 
 // A half-swept row earns no credit, but it has lost some dust, so that night ends a stretch too.
 pub fn brushed_nights(log: [Pass], row: Row) -> List<Int> {
+  claim every pass in log {
+    if passes.was_on(pass, row) { result.has(pass.night) }
+  }
+
   log.filter(pass => pass.touched(row)).map(pass => Int(pass.night))
 }
 
 pub fn stretches(losses: [Loss?], brushed: [Int]) -> List<Stretch> {
+  claim every stretch in result { is_from(stretch, losses) }
+  claim every stretch in result {
+    every night in stretch.first_day..stretch.last_day { not brushed.has(night) }
+  }
+
   var found = List<Stretch>(), start = 0
   for day in 0..losses.size {
+    invariant 0 <= start <= day and every night in start..day { not brushed.has(night) }
+
     if not brushed.has(day) and day + 1 < losses.size { continue }
     if stretch_within(losses, start, day + 1) is some(stretch) { found.push(stretch) }
     start = day + 1
   }
 
   found
+}
+
+// Whether a stretch begins and ends at the losses that were measured on those days.
+pub spec fn is_from(stretch: Stretch, losses: [Loss?]) -> Bool {
+  stretch.last_day < losses.size
+    and losses[stretch.first_day] == stretch.first_loss
+    and losses[stretch.last_day] == stretch.last_loss
 }
 
 // This is none unless at least two of the days were measured.

@@ -1,7 +1,7 @@
 // Measures what each sweep won back, from the row's loss on the days before and after it.
 import ./dust { Loss }
 import ./farm { Day, Robot, Row }
-import ./passes { Sweep }
+import ./passes { Pass, Sweep }
 import ./season { Losses, Season }
 
 // A row that's cleaner than this has too little to win back for a sweep to be judged.
@@ -175,4 +175,16 @@ pub spec fn mean_of(recoveries: [Recovery]) -> Int {
 
   if recoveries.size == 0 { return 0 }
   (2 * recoveries.sum(found => Int(found.won_back)) + recoveries.size) / (2 * recoveries.size)
+}
+
+// A sweep that can be judged had its row to itself that night.
+pub proof fn was_alone(found: Recovery, pass: Pass, records: Season) {
+  require passes.is_logged(found.robot, found.night, found.row, records.passes)
+  require passes_over(found.row, found.night, records) <= 1
+  require records.passes.has(pass) and pass.night == found.night and passes.was_on(pass, found.row)
+  claim pass.robot == found.robot
+
+  there = records.passes.filter(it => it.night == found.night and passes.was_on(it, found.row))
+  prove there.size == 1 and there.has(pass)
+  prove any it in there { it.robot == found.robot }
 }

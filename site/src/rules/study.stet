@@ -52,9 +52,38 @@ pub fn Study.new(take records: Season) -> Study {
 }
 
 pub fn Study.stretches(self, row: Row) -> List<Stretch> {
+  claim every stretch in result { decline.is_from(stretch, @losses[row]) }
+
+  // No brush, even one that stopped partway, is mistaken for a slower decline.
+  claim every stretch in result {
+    every pass in @records.passes {
+      not (passes.was_on(pass, row) and stretch.first_day <= pass.night < stretch.last_day)
+    }
+  }
+
   decline.stretches(@losses[row], decline.brushed_nights(@records.passes, row))
 }
 
 pub fn Study.visits(self, row: Row) -> List<Visit> {
-  visits.to_row(row, @records.passes, @findings)
+  claim visits.are_visits_to(row, result, @records.passes, @findings)
+
+  // No robot is shown with what another won back.
+  claim every visit in result {
+    if visit.outcome is :measured(finding) { finding.recovery.robot == visit.pass.robot }
+  }
+
+  found = visits.to_row(row, @records.passes, @findings)
+  prove every visit in found {
+    if visit.outcome is :measured(finding) { finding.recovery.robot == visit.pass.robot }
+  } by {
+    if visit.outcome is :measured(finding) {
+      prove @records.passes.has(visit.pass)
+      prove recoveries_in(@findings).has(finding.recovery)
+      prove recoveries_in(@findings).map(it => it.sweep()).has(finding.recovery.sweep())
+      prove recovery.can_be_judged(finding.recovery.sweep(), @records, @losses)
+      recovery.was_alone(finding.recovery, visit.pass, @records)
+    }
+  }
+
+  found
 }

@@ -16,6 +16,7 @@ pub fn Visit.finding(self) -> Finding? {
 
 pub fn to_row(row: Row, log: [Pass], findings: [Finding]) -> List<Visit> {
   claim every visit in result { visit.is_credited() == visit.pass.finished_rows().has(row) }
+  claim are_visits_to(row, result, log, findings)
 
   here = findings.filter(finding => finding.recovery.row == row)
   log
@@ -30,4 +31,25 @@ fn outcome(pass: Pass, row: Row, findings: [Finding]) -> Outcome {
 
   finding = findings.first_where(it => it.recovery.night == pass.night) else return :unmeasured
   :measured(finding)
+}
+
+// Whether there's a visit for each pass that was sent to the row, and each says what came of it.
+pub spec fn are_visits_to(row: Row, visits: [Visit], log: [Pass], findings: [Finding]) -> Bool {
+  visits.map(visit => visit.pass) == log.filter(pass => pass.route.has(row))
+    and every visit in visits { is_true_of(row, visit, findings) }
+}
+
+pub spec fn is_true_of(row: Row, visit: Visit, findings: [Finding]) -> Bool {
+  is_finished = passes.finished_by(visit.pass).has(row)
+  night = visit.pass.night
+  match visit.outcome {
+    :measured(finding) => is_finished
+      and findings.has(finding)
+      and finding.recovery.row == row
+      and finding.recovery.night == night
+    :unmeasured => is_finished
+      and every it in findings { it.recovery.row != row or it.recovery.night != night }
+    :abandoned => not is_finished and passes.was_on(visit.pass, row)
+    :unreached => not passes.was_on(visit.pass, row)
+  }
 }
