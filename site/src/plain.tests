@@ -41,3 +41,52 @@ pub fn measured(records: Season) -> List<Swept> {
 }
 
 pub fn weak(records: Season) -> List<Swept> { measured(records).filter(it => it.percent() < 50) }
+
+fn mean(sweeps: [Swept]) -> F64 {
+  (F64(sweeps.sum(it => it.percent())) / F64(sweeps.size)).round()
+}
+
+// A robot's average on a row that it shared on dry nights, and the others' average there.
+pub data SharedRow { row: Int, own: F64, others: F64 }
+
+pub fn SharedRow.is_outdone(self) -> Bool { @others - @own >= 10.0 }
+
+pub fn shared_by(robot: Robot, sweeps: [Swept]) -> List<SharedRow> {
+  var shared = List<SharedRow>()
+  for row in 0..48 {
+    dry = sweeps.filter(it => it.row == row and it.dew < 3)
+    (own, others) = (dry.filter(it => it.robot == robot), dry.filter(it => it.robot != robot))
+    if own.size > 0 and others.size > 0 {
+      shared.push(SharedRow { row, own: mean(own), others: mean(others) })
+    }
+  }
+
+  shared
+}
+
+pub fn is_blamed(shared: [SharedRow]) -> Bool {
+  shared.count(it => it.is_outdone()) >= 3 and shared.sum(it => it.others - it.own) / F64(shared.size) >= 10.0
+}
+
+// The weak sweeps, under the name that the page should give to their cause.
+pub fn weak_by_cause(records: Season) -> Map<Text, List<Swept>> {
+  sweeps = measured(records)
+  shared = Robot.all.map(robot => shared_by(robot, sweeps))
+  var groups = Map<Text, List<Swept>>()
+  for sweep in sweeps.filter(it => it.percent() < 50) {
+    dry = sweeps.filter(it => it.row == sweep.row and it.dew < 3)
+    groups.get_or_insert(cause_of(sweep, dry, shared[Int(sweep.robot)]), []).push(sweep)
+  }
+
+  groups
+}
+
+fn cause_of(sweep: Swept, dry_here: [Swept], shared: [SharedRow]) -> Text {
+  robots = Robot.all.filter(robot => dry_here.any(it => it.robot == robot))
+  can_be_cleaned = robots.any(robot => mean(dry_here.filter(it => it.robot == robot)) >= 50.0)
+  if robots.size >= 2 and not can_be_cleaned { return "Stubborn patch" }
+  if sweep.dew >= 3 { return "Dew" }
+  if robots.size == 1 { return "Can't tell" }
+  if not is_blamed(shared) or not shared.any(it => it.row == sweep.row and it.is_outdone()) { return "No pattern" }
+  if sweep.age >= 30 { "Worn brush" } else { "Robot, with a sound brush" }
+}

@@ -1,6 +1,6 @@
 import test_tabs { BrowserTab, css, open_tab }
 import ../invent/world
-import ../plain
+import ../plain { Swept }
 import ../rules/farm { Row }
 import ./scatter { lasso_round, showing, within }
 
@@ -28,6 +28,51 @@ test "the clues name the faults that were hidden, and count their weak recoverie
   oldest = by_worn.map(it => it.age).max() else 0
   expect clue(tab, "worn-brush", "advice").contains("{worn.label}, whose brush reached {oldest} ")
   expect clue(tab, "lone-robot", "advice").starts_with("Only Vega has been measured on H")
+}
+
+fn rows_of(sweeps: [Swept]) -> Text { words.rows(sweeps.map(it => Row(it.row))) }
+
+// Few seasons have a weak recovery by a blamed robot whose brush wasn't yet due. The first is 578.
+test "a season with every cause has each one's count, advice and dots" {
+  tab = open_tab("/?season=895")
+  weak = plain.weak_by_cause(plain.records_of(895))
+  expect world.invent(895).hidden.worn_robot == :suhail
+  oldest = weak["Worn brush"].map(it => it.age).max() else 0
+  nights = Set.of(weak["Dew"].map(it => it.night)).size
+  expected = [
+    (
+      "worn-brush",
+      "Worn brush",
+      "Others did better on the same rows than Suhail, whose brush reached {oldest} nights. Change it: it's made for 30.",
+    ),
+    (
+      "robot",
+      "Robot, with a sound brush",
+      "Others did better on the same rows than Suhail, though the brush wasn't due. Check the robot.",
+    ),
+    (
+      "stubborn",
+      "Stubborn patch",
+      "No robot gets {rows_of(weak["Stubborn patch"])} clean, even on dry nights. Wash by hand.",
+    ),
+    (
+      "dew",
+      "Dew",
+      "On {nights} nights, 3 or more hours of dew turned the dust to mud. Wait for dry glass.",
+    ),
+    (
+      "lone-robot",
+      "Can't tell",
+      "Only Vega has been measured on {rows_of(weak["Can't tell"])} in the dry. Is it the robot or the rows? Send another.",
+    ),
+    ("unexplained", "No pattern", "These were on dry nights, and no robot or row stands out."),
+  ]
+
+  expect tab.count(css(".clue")) == expected.size
+  for (color, name, advice) in expected {
+    expect tab.texts(css(".clue.tone-{color}")) == ["{name} {weak[name].size} {advice}"]
+    expect tab.count(css(".dot.tone-{color}")) == weak[name].size
+  }
 }
 
 test "a season with no worn brush doesn't mention one" {

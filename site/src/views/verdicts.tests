@@ -1,28 +1,11 @@
 import test_tabs { BrowserTab, css, open_tab }
 import ../invent/world
-import ../plain { Swept }
+import ../plain
 import ../rules/farm { Robot }
 import ./bars { click_bar }
 import ./scatter { lasso_round, percent_at }
 
 with test_tabs
-
-fn mean(sweeps: [Swept]) -> F64 {
-  (F64(sweeps.sum(it => it.percent())) / F64(sweeps.size)).round()
-}
-
-// For each row that it shared on dry nights, the robot's average and the others'.
-fn shared_by(robot: Robot) -> List<(F64, F64)> {
-  dry = plain.measured(plain.records_of(1)).filter(it => it.dew < 3)
-  var pairs = List<(F64, F64)>()
-  for row in 0..48 {
-    own = dry.filter(it => it.row == row and it.robot == robot)
-    others = dry.filter(it => it.row == row and it.robot != robot)
-    if own.size > 0 and others.size > 0 { pairs.push((mean(own), mean(others))) }
-  }
-
-  pairs
-}
 
 fn badges(tab: BrowserTab) -> List<Text> { tab.texts(css(".robot .badge")) }
 
@@ -34,19 +17,20 @@ test "only the robot with the worn brush is blamed, and the lone one can't be ju
 
 test "a robot's grounds and dots come from the rows that it shared" {
   tab = open_tab("/")
+  sweeps = plain.measured(plain.records_of(1))
   for robot in [Robot.altair, Robot.rigel] {
-    (card, pairs) = (".robot-{robot.name}", shared_by(robot))
-    own = (pairs.sum(pair => pair.0) / F64(pairs.size)).to_fixed(0)
-    others = (pairs.sum(pair => pair.1) / F64(pairs.size)).to_fixed(0)
-    outdone = pairs.count(pair => pair.1 - pair.0 >= 10.0)
+    (card, pairs) = (".robot-{robot.name}", plain.shared_by(robot, sweeps))
+    own = (pairs.sum(pair => pair.own) / F64(pairs.size)).to_fixed(0)
+    others = (pairs.sum(pair => pair.others) / F64(pairs.size)).to_fixed(0)
+    outdone = pairs.count(pair => pair.is_outdone())
     expect tab.texts(css("{card} .grounds")).join("")
       == "Won back {own}% where the others won {others}%. Outdone on {outdone} of {pairs.size} shared rows."
 
     per_point = percent_at(tab, css("{card} .tick.x", text: "100%"), "x") / 100.0
     dot = css("{card} .shared-row:first-of-type")
     expect tab.count(css("{card} .shared-row")) == pairs.size
-    expect percent_at(tab, dot, "cx").is_near(pairs[0].1 * per_point, 0.05)
-    expect percent_at(tab, dot, "cy").is_near(100.0 - pairs[0].0 * per_point, 0.05)
+    expect percent_at(tab, dot, "cx").is_near(pairs[0].others * per_point, 0.05)
+    expect percent_at(tab, dot, "cy").is_near(100.0 - pairs[0].own * per_point, 0.05)
   }
 
   expect tab.count(css(".robot-vega .shared-row")) == 0
