@@ -68,7 +68,22 @@ fn advice(cause: Cause, recoveries: [Recovery]) -> Text {
     :stubborn => "No robot gets {rows} clean, even on dry nights. Wash by hand."
     :dew =>
       "On {nights}, {wet_hours} or more hours of dew turned the dust to mud. Wait for dry glass."
-    :lone_robot => "Only {names} has been measured on {rows} in the dry. Is it the robot or the rows? Send another."
+    :lone_robot => "{lone_robots(robots, recoveries)}. Is it the robot or the rows? Send another."
     :unexplained => "These were on dry nights, and no robot or row stands out."
   }
+}
+
+// Each robot is named with its own rows, or it would seem that they had shared them.
+fn lone_robots(robots: [Robot], recoveries: [Recovery]) -> Text {
+  var sentence = ""
+  for at, robot in robots {
+    rows = words.rows(recoveries.filter(found => found.robot == robot).map(found => found.row))
+    sentence += if at == 0 {
+      "Only {robot.label} has been measured on {rows} in the dry"
+    } else {
+      ", and only {robot.label} on {rows}"
+    }
+  }
+
+  sentence
 }

@@ -75,6 +75,12 @@ test "a season with every cause has each one's count, advice and dots" {
   }
 }
 
+test "when two robots each had rows to themselves, each is named with its own rows" {
+  expect clue(open_tab("/?season=64"), "lone-robot", "advice")
+    == "Only Suhail has been measured on B1–B4 in the dry, and only Vega on H1–H6. "
+      + "Is it the robot or the rows? Send another."
+}
+
 test "a season with no worn brush doesn't mention one" {
   expect world.invent(11).hidden.worn_robot is none
   expect open_tab("/?season=11").texts(css(".clue strong")).sorted()
