@@ -65,7 +65,8 @@ pub fn shared_by(robot: Robot, sweeps: [Swept]) -> List<SharedRow> {
 }
 
 pub fn is_blamed(shared: [SharedRow]) -> Bool {
-  shared.count(it => it.is_outdone()) >= 3 and shared.sum(it => it.others - it.own) / F64(shared.size) >= 10.0
+  shared.count(it => it.is_outdone()) >= 3
+    and shared.sum(it => it.others - it.own) / F64(shared.size) >= 10.0
 }
 
 // The weak sweeps, under the name that the page should give to their cause.
@@ -87,6 +88,9 @@ fn cause_of(sweep: Swept, dry_here: [Swept], shared: [SharedRow]) -> Text {
   if robots.size >= 2 and not can_be_cleaned { return "Stubborn patch" }
   if sweep.dew >= 3 { return "Dew" }
   if robots.size == 1 { return "Can't tell" }
-  if not is_blamed(shared) or not shared.any(it => it.row == sweep.row and it.is_outdone()) { return "No pattern" }
+  if not is_blamed(shared) or not shared.any(it => it.row == sweep.row and it.is_outdone()) {
+    return "No pattern"
+  }
+
   if sweep.age >= 30 { "Worn brush" } else { "Robot, with a sound brush" }
 }
