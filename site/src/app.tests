@@ -35,7 +35,10 @@ fn totals_of(seed: Int) -> List<Text> {
 }
 
 test "the totals agree with the raw readings" {
-  expect open_tab("/").texts(css(".totals dd")) == totals_of(1)
+  tab = open_tab("/")
+  expect tab.texts(css(".totals dd")) == totals_of(1)
+  expect tab.texts(css(".totals dt"))
+    == ["Lost to dust", "Limited, so not dust", "Sweeps credited", "Weak recoveries"]
 }
 
 test "another season has its own address, and Back returns to the last one" {
@@ -62,6 +65,21 @@ test "the explanation keeps the season's faults hidden until they're asked for" 
   expect tab.is_visible("Dust had set hard on D1 and E3–E6.")
   tab.press("escape")
   expect tab.count(css("dialog")) == 0
+}
+
+test "the explanation gives the rules' own thresholds, and names no robot when no brush was worn" {
+  tab = open_tab("/?season=11")
+  tab.click("How it's measured")
+  tab.click("What was really wrong in season 11?")
+  for sentence in [
+    "Under 50% is weak. A row that had lost under 0.80% is too clean to judge.",
+    "A day needs 3 other hours to be measured at all.",
+    "They have to be 10 points ahead on at least 3 rows,",
+    "Nights with 3 or more hours of dew are held against nobody.",
+    "Every brush was changed on time.",
+  ] {
+    expect tab.has_text(css("dialog"), sentence)
+  }
 }
 
 test "the page fits a phone, a tablet and a laptop" {

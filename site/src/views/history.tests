@@ -77,6 +77,37 @@ test "a pass that didn't finish the row is crossed out" {
   expect marks.has("×") and tab.texts(css(".mark text")) == marks
 }
 
+test "each pass's note says who came, and what they get credit for" {
+  tab = open_tab("/")
+  records = plain.records_of(1)
+  sweeps = plain.measured(records)
+  var endings = Set<Text>()
+  for row in [Row(6), Row(7), Row(26)] {
+    tab.click("Row {row_name(row)}")
+    for at, pass in records.passes.filter(it => it.route.has(row)) {
+      (place, finished) = (pass.route.find(row) else 0, pass.stop?.rows_finished else 6)
+      sweep = sweeps.first_where(it => it.row == row and it.night == pass.night)
+      ending = if sweep is some(it) {
+        "won back {it.percent()}%"
+      } else if place < finished {
+        "finished the row, but the readings can't show what it won back"
+      } else if place == finished {
+        "stopped partway along, and gets no credit"
+      } else {
+        "stopped before this row, and gets no credit"
+      }
+
+      mark = "#row-output > g:nth-child({at + 1} of .mark)"
+      expect tab.attribute(css(mark), "data-tip")
+        == "{words.date(pass.night)}: {pass.robot.label} {ending}"
+      expect tab.count(css("{mark}.hollow")) == Int(sweep is none)
+      if sweep is none { endings.add(ending) }
+    }
+  }
+
+  expect endings.size == 3
+}
+
 test "the row picker steps round the farm" {
   tab = open_tab("/")
   tab.type("Row to show", "H6")

@@ -36,7 +36,26 @@ test "a limited noon is hatched, and the day's dust comes from its other hours" 
     clean = percent_at(tab, css(".hour:nth-of-type({at + 1}) .clean"), "height")
     expect made.is_near(per_kwh * F64(hour.output) / 1000.0, 0.05)
     expect clean.is_near(per_kwh * F64(hour.reference) * 0.36, 0.05)
+
+    bar = ".hour:nth-of-type({at + 1})"
+    (output, possible) = (F64(hour.output) / 1000.0, F64(360 * Int(hour.reference)) / 1000.0)
+    note = if hour.is_limited { ", while limited" } else { "" }
+    expect tab.count(css("{bar}.limited")) == Int(hour.is_limited)
+    expect tab.attribute(css(bar), "data-tip")
+      == "{(6 + at).zero_pad(2)}:00: made {output.to_fixed(1)} kWh of {possible.to_fixed(1)} kWh{note}"
   }
+}
+
+test "a day with no limit counts all of its hours" {
+  tab = open_tab("/")
+  tab.click("Row E3")
+  records = plain.records_of(1)
+  day = records.readings[26].find_where(it => not it.any(hour => hour.is_limited))
+    else panic("always limited")
+  open_day(tab, day)
+  loss = F64(plain.loss_on(records, 26, day) else 0) / 100.0
+  expect reckoned(tab) == "Dust took {loss.to_fixed(2)}% over 12 hours. No hours were limited."
+  expect tab.count(css(".hour.limited")) == 0
 }
 
 test "a day when the row was switched off reports no dust" {

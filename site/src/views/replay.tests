@@ -38,6 +38,20 @@ test "an interrupted pass shows where it stalled, and the log credits only the r
   expect tab.count(css("[aria-label='Row {row_name(pass.route[5])}'] .sweeper")) == 0
 }
 
+test "the log names a completed pass's rows, and none for a pass that stopped on its first" {
+  log = plain.records_of(1).passes
+  stalled = log.first_where(it => it.stop?.rows_finished == 0) else panic("no such pass")
+  completed =
+    log.first_where(it => it.night == stalled.night and it.stop is none) else panic("no such pass")
+  tab = open_replay(stalled.night + 1)
+  deeds = tab.texts(css(".night-log")).join("").cut(':').1 else ""
+  expect deeds.replace(".", "").split(';').list().map(deed => "{deed.trim()}").sorted()
+    == [
+      "{stalled.robot.label} finished nothing and stopped on {row_name(stalled.route[0])}",
+      "{completed.robot.label} swept {words.rows(completed.route)}",
+    ].sorted()
+}
+
 test "the first day has no night before it" {
   expect open_replay(0).is_visible("No robots were out the night before.")
 }

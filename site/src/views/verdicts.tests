@@ -1,7 +1,8 @@
 import test_tabs { BrowserTab, css, open_tab }
 import ../invent/world
 import ../plain
-import ../rules/farm { Robot }
+import ../rules/farm { Robot, Row }
+import ../rules/recovery { swept }
 import ./bars { click_bar }
 import ./scatter { lasso_round, percent_at }
 
@@ -34,6 +35,39 @@ test "a robot's grounds and dots come from the rows that it shared" {
   }
 
   expect tab.count(css(".robot-vega .shared-row")) == 0
+}
+
+test "only the rows where a robot was outdone are marked, and they lie in the shaded corner" {
+  tab = open_tab("/?season=895")
+  shared = plain.shared_by(:rigel, plain.measured(plain.records_of(895)))
+  expect shared.count(it => it.is_outdone()) == 5
+  expect tab.count(css(".robot-rigel .outdone")) == 5
+  for it in shared {
+    tip = "{row_name(Row(it.row))}: won back {it.own.to_fixed(0)}%, and the others {it.others.to_fixed(0)}%"
+    expect tab.count(css(".robot-rigel .shared-row[data-tip='{tip}']")) == 1
+    expect tab.count(css(".robot-rigel .outdone[data-tip='{tip}']")) == Int(it.is_outdone())
+  }
+
+  ten_points = percent_at(tab, css(".robot-rigel .tick.x", text: "100%"), "x") / 10.0
+  points = tab.attribute(css(".robot-rigel .corner"), "points") else ""
+  corner = points.replace(",", " ").words().list().filter_map(number => number.to_float())
+  for at, expected in [ten_points, 100.0, 100.0, 100.0, 100.0, ten_points] {
+    expect corner[at].is_near(expected, 0.05)
+  }
+
+  // Five such rows aren't enough, since Rigel did better than the others over all.
+  expect tab.texts(css(".robot.blamed h3")) == ["Suhail"]
+  expect tab.texts(css(".robot:has(.badge.danger) h3")) == ["Suhail"]
+  expect tab.texts(css(".robot:has(.badge.success) h3")) == ["Altair", "Deneb", "Mizar", "Rigel"]
+}
+
+// No season has a robot that shared just one or two rows, so these are made up.
+test "a robot with too few shared rows is given no figures that could be held against it" {
+  poor = [swept(:mizar, 0, 5), swept(:mizar, 1, 5)].list()
+  expect grounds(blame.assess(:mizar, poor + [swept(:vega, 0, 95), swept(:vega, 1, 95)]))
+    == "It has only 2 shared rows, and a verdict takes 3."
+  expect grounds(blame.assess(:mizar, poor + [swept(:vega, 2, 95)]))
+    == "No other robot has swept its rows, so there's nothing to compare it with."
 }
 
 test "selecting only a sound robot's failures doesn't get it blamed" {
