@@ -66,6 +66,16 @@ test "pressing a robot's bar narrows the other charts, until its chip is removed
   expect_charts(tab, weak, all)
 }
 
+test "a robot, a brush age and dew narrow the selection together, and each has its chip" {
+  tab = open_tab("/")
+  for label in ["Rigel", "60+ nights", "45–59 nights", "No dew"] { click_bar(tab, label) }
+  left = plain.weak(plain.records_of(1))
+    .count(it => it.robot == :rigel and 45 <= it.age < 60 and it.dew == 0)
+  expect showing(tab) == "{left} weak recoveries"
+  expect tab.texts(css(".selection-bar .chip"))
+    == ["Robot: Rigel", "Brush: 45–59 nights", "Dew: No dew"]
+}
+
 test "a fresh loop isn't hidden by an earlier filter" {
   tab = open_tab("/")
   click_bar(tab, "Vega")

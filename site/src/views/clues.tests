@@ -2,6 +2,7 @@ import test_tabs { BrowserTab, css, open_tab }
 import ../invent/world
 import ../plain { Swept }
 import ../rules/farm { Row }
+import ./bars { click_bar }
 import ./scatter { lasso_round, showing, within }
 
 with test_tabs
@@ -110,4 +111,14 @@ test "pressing a clue filters by it, and the others stay in view" {
   expect showing(tab) == "{clue(tab, "dew", "count")} weak recoveries"
   expect tab.count(css(".dot.lit")) == tab.count(css(".dot.tone-dew"))
   expect tab.texts(css(".clue")) == before
+}
+
+test "with one robot chosen, the clues are about its sweeps alone" {
+  tab = open_tab("/")
+  click_bar(tab, "Altair")
+  counts = plain.weak_by_cause(plain.records_of(1))
+    .map((name, sweeps) => (name, sweeps.count(it => it.robot == :altair)))
+  expected = counts.filter(it => it.1 > 0).sorted_by(it => -it.1)
+  expect tab.texts(css(".clue strong")) == expected.map(it => it.0)
+  expect tab.texts(css(".clue .count")) == expected.map(it => "{it.1}")
 }

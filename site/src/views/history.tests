@@ -63,6 +63,13 @@ test "each measured day is drawn at its output, and each limited day is marked" 
 
   limited = records.readings[26].count(day => day.any(hour => hour.is_limited))
   expect tab.count(css("#row-output .limited")) == limited
+  limited_days = List
+    .filled_by(60, day => day)
+    .filter(day => records.readings[26][day].any(hour => hour.is_limited))
+  for at, day in limited_days {
+    left = percent_at(tab, css("#row-output > :nth-child({at + 1} of .limited)"), "x")
+    expect left.is_near(100.0 * F64(day) / 60.0, 0.05)
+  }
 }
 
 test "a pass that didn't finish the row is crossed out" {
@@ -101,6 +108,7 @@ test "each pass's note says who came, and what they get credit for" {
       expect tab.attribute(css(mark), "data-tip")
         == "{words.date(pass.night)}: {pass.robot.label} {ending}"
       expect tab.count(css("{mark}.hollow")) == Int(sweep is none)
+      expect (tab.texts(css("{mark} text")) == ["×"]) == (place >= finished)
       if sweep is none { endings.add(ending) }
     }
   }

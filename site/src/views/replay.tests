@@ -21,7 +21,10 @@ test "each row shows the day's loss, unless it was limited all day" {
     none => "limited"
   })
 
-  expect open_replay(day).texts(css(".strip .figure")) == expected
+  tab = open_replay(day)
+  expect tab.texts(css(".strip .figure")) == expected
+  expect tab.attribute("Row E3", "data-tip") == "E3: too limited to measure"
+  expect tab.attribute("Row A1", "data-tip") == "A1: {expected[0]} lost to dust"
 }
 
 test "an interrupted pass shows where it stalled, and the log credits only the rows before that" {

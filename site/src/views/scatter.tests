@@ -33,6 +33,8 @@ test "each measured sweep has a dot, where the axes say that it should be" {
     x = one + (ten - one) * (F64(sweep.before) / 100.0).log10()
     expect percent_at(tab, dot_of(sweep), "cy").is_near(y, 0.05)
     expect percent_at(tab, dot_of(sweep), "cx").is_near(x, 0.05)
+    tip = tab.attribute(dot_of(sweep), "data-tip") else ""
+    expect tip.ends_with("(loss {words.loss(sweep.before)} → {words.loss(sweep.after)})")
   }
 }
 

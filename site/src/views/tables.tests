@@ -72,3 +72,9 @@ test "the table says what each sweep points to" {
   tab.click(css(".clue.tone-worn-brush"))
   expect line(tab, 1)[2] == "Rigel" and line(tab, 1)[8] == "Worn brush"
 }
+
+test "a sweep that restored its row points to no fault" {
+  tab = open_tab("/")
+  lasso_round(tab, 70, 100)
+  expect line(tab, 1)[8] == "Restored"
+}
