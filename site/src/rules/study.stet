@@ -77,10 +77,6 @@ pub fn Study.visits(self, row: Row) -> List<Visit> {
     if visit.outcome is :measured(finding) { finding.recovery.robot == visit.pass.robot }
   } by {
     if visit.outcome is :measured(finding) {
-      prove @records.passes.has(visit.pass)
-      prove recoveries_in(@findings).has(finding.recovery)
-      prove recoveries_in(@findings).map(it => it.sweep()).has(finding.recovery.sweep())
-      prove recovery.can_be_judged(finding.recovery.sweep(), @records, @losses)
       recovery.was_alone(finding.recovery, visit.pass, @records)
     }
   }

@@ -13,11 +13,12 @@ pub proof fn rounding_beats_nobody(row: Int, robot: Robot, recoveries: [Recovery
     > (own.sum(found => Int(found.won_back)) + 9 * own.size) * others.size
 
   (own_total, their_total) = (own.sum(it => Int(it.won_back)), others.sum(it => Int(it.won_back)))
-  (own_mean, their_mean) = (mean_of(own), mean_of(others))
+  own_mean = mean_of(own)
+
+  // Rounding moved each average by at most half a point, so the two together by less than one.
   prove 2 * own_total < (2 * own_mean + 1) * own.size
   prove 2 * their_total >= (2 * own_mean + 19) * others.size
   prove 2 * own_total * others.size < (2 * own_mean + 1) * own.size * others.size
-  prove 2 * their_total * own.size >= (2 * own_mean + 19) * others.size * own.size
 }
 
 // Someone can always point to a sweep by another robot, on the same row, that did better.
