@@ -15,7 +15,11 @@ pub const least_rows = 3
 // What a robot won back on one row, beside what all the other robots won back there.
 pub data Comparison { row: Row, own: Percent, others: Percent }
 
-pub fn Comparison.is_outdone(self) -> Bool { @others >= @own + margin }
+pub fn Comparison.is_outdone(self) -> Bool {
+  claim result == (@others - @own >= 10)
+
+  @others >= @own + margin
+}
 
 pub table Verdict | label: Str {
   blamed          | "Blamed"
