@@ -7,7 +7,7 @@ sweeps really brought the output back. It runs in the browser, with no server.
 It's written in Stet, whose pages are experimental. It has only been tried in Chromium.
 
     stet run --watch    # serves it at http://127.0.0.1:8080, and needs Node 22.15 or later
-    stet test
+    stet test --scripts
     stet prove
 
 ## Using it
@@ -23,26 +23,51 @@ It's written in Stet, whose pages are experimental. It has only been tried in Ch
 
 ## The rules that it keeps
 
-**Hours when output was deliberately limited never count as dust loss.** It's proved that a day's
-loss comes from its other hours alone, that a limited hour changes nothing whatever it read, and
-that a row which keeps up whenever it's allowed to loses nothing. It's also proved that the daily
-losses and the season's total are made of those measurements.
+The page draws from one study of the season. The proofs are about that study, for any readings and
+any log. Their claims spell out the thresholds below, so changing one in the code alone fails.
 
-**An interrupted pass credits only the rows it finished.** It's proved that every finished row is
-credited, and that each credited sweep and each recovery is of a row that the log shows that robot
-finishing that night.
+**Hours when output was deliberately limited never count as dust loss.** It's proved that:
 
-**A robot is blamed only when other robots have done better on the same rows.** It's proved that a
-blamed robot was beaten by another on at least three different rows, on dry nights, and that a weak
-recovery is put down to a robot or its brush only if that robot was beaten on that very row.
+- each row's loss on each day comes from that day's other hours alone, and is missing only if there
+  are under three of them, or no sun
+- the season's totals of energy lost to dust and of clean output add up just those hours, and the
+  energy set aside and the count of limited hours add up just the limited ones
+- a limited hour changes nothing in a day's dust, whatever it read, and a row or a farm that keeps
+  up whenever it's allowed to loses nothing
 
-The rest is only tested:
+**An interrupted pass credits only the rows it finished.** It's proved that:
 
-- which sweeps can be measured, each row's rate of decline, the exact averages that robots are
-  compared by, and the finding of stubborn patches and dew
-- that the faults hidden in the first 60 seasons are found, and that no sound robot is blamed in them
-- the lasso, the filters and what's drawn. The page tests read the figures and the charts back, and
-  compare them with `site/src/plain.tests`, which works from the raw readings.
+- the credited sweeps are exactly the finished rows of the log's passes
+- the recoveries are exactly those sweeps that can be judged. Each has its pass's robot and brush
+  age, its night's dew, and its own row's losses on the days before and after
+- a row's history has every pass that was sent there, rightly says whether it finished, stopped on
+  the row or never reached it, and never gives it another robot's recovery
+- a line of decline joins two of that row's measured days, and never crosses a night when a brush
+  was on the row, even partway
+
+**A robot is blamed only when other robots have done better on the same rows.** It's proved that:
+
+- a robot is compared on every row that it shared on dry nights, and on no other. The two figures
+  are its average there and the average of all the other robots' sweeps there
+- it's blamed if, and only if, it was 10 points behind on three rows and on average over all that it
+  shared. The verdict is "Can't tell" just when it shared fewer than three
+- on a row that counts against it, it was over 9 points behind even before rounding. Wet nights, and
+  rows that it never swept, have no bearing on its blame
+- every weak recovery, and no other, has the cause that the rules below give it. So one is put down
+  to a robot or its brush only if that robot is blamed, was 10 points behind on that very row, and
+  the night was dry and the row isn't a stubborn patch
+
+The proofs stop there. They take the records as true, including which hours are marked as limited,
+and say nothing of records so ill-formed that the study panics. The rest is only tested:
+
+- inventing a season. `test/every_season.stet` studies all 9,999 that the address can name. None
+  panics, the robot with the worn brush is blamed and no other is, and only crusted rows are called
+  stubborn. That every crusted row is found is tested for the first 60, and isn't always so.
+- that no line of decline is left out, a row's rate of decline, and the two overall averages on a
+  robot's card
+- the lasso, the filters, and all that's drawn or put into words, including the advice and which
+  figure goes where. The page tests read these back in a few seasons, and compare them with
+  `site/src/plain.tests`, which works from the raw readings. Season 895 has all six causes.
 
 ## Where the brief was silent
 
@@ -51,10 +76,13 @@ The rest is only tested:
 - A day needs three hours that weren't limited. A sweep isn't judged if a day beside it has fewer,
   if the row had lost under 0.8%, or if two robots were on the row that night.
 - To be blamed, a robot has to be 10 points behind the others on three rows, and on average over all
-  the rows that it shared. Nights with three or more hours of dew are held against nobody.
+  the rows that it shared. A row's averages are rounded to whole percents first, as the page shows
+  them. Nights with three or more hours of dew are held against nobody.
 - A blamed robot's brush is called worn from 30 nights old.
 - A row is a stubborn patch if two or more robots have swept it on dry nights, and each was weak on
   average. If only one has, the page says that it can't tell.
+- A weak recovery's cause is the first of these that fits: a stubborn patch, a wet night, a blamed
+  robot that was behind on that row, a row that only one robot was measured on, or no pattern.
 - Verdicts and causes come from the whole season. A selection of weak sweeps would leave out the
   good ones that they're compared with.
 
