@@ -2,6 +2,7 @@ import test_tabs { BrowserTab, css, open_tab }
 import ../invent/world
 import ../plain { Swept }
 import ../rules/farm { Row }
+import ../rules/recovery { swept }
 import ./bars { click_bar }
 import ./scatter { lasso_round, showing, within }
 
@@ -80,6 +81,23 @@ test "when two robots each had rows to themselves, each is named with its own ro
   expect clue(open_tab("/?season=64"), "lone-robot", "advice")
     == "Only Suhail has been measured on B1–B4 in the dry, and only Vega on H1–H6. "
       + "Is it the robot or the rows? Send another."
+}
+
+test "a worn brush's age is the greatest in its robot's log" {
+  expect plain.records_of(1).passes.any(pass => pass.robot == :rigel and pass.brush_age == 74)
+  expect clue(open_tab("/"), "worn-brush", "advice").contains("Rigel, whose brush reached 74 ")
+}
+
+// No season blames two robots, so these are made up.
+test "two robots with worn brushes are each named with their own brush's age" {
+  worn = [
+    Recovery { ..swept(:mizar, 0, 10), brush_age: 41 },
+    Recovery { ..swept(:rigel, 1, 10), brush_age: 70 },
+  ]
+
+  expect advice(:worn_brush, worn)
+    == "Others did better on the same rows than Mizar, whose brush reached 41 nights, "
+      + "and than Rigel, whose brush reached 70 nights. Change them: they're made for 30."
 }
 
 test "a season with no worn brush doesn't mention one" {
