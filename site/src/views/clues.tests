@@ -1,7 +1,7 @@
 import test_tabs { BrowserTab, css, open_tab }
 import ../invent/world
 import ../plain { Swept }
-import ../rules/farm { Row }
+import ../rules/farm { Robot, Row }
 import ../rules/recovery { swept }
 import ./bars { click_bar }
 import ./scatter { lasso_round, showing, within }
@@ -86,6 +86,29 @@ test "when two robots each had rows to themselves, each is named with its own ro
 test "a worn brush's age is the greatest in its robot's log" {
   expect plain.records_of(1).passes.any(pass => pass.robot == :rigel and pass.brush_age == 74)
   expect clue(open_tab("/"), "worn-brush", "advice").contains("Rigel, whose brush reached 74 ")
+}
+
+fn oldest_brush(seed: Int, robot: Robot) -> Int {
+  ages = plain.records_of(seed).passes.filter(it => it.robot == robot).map(it => it.brush_age)
+  ages.max() else panic("it never went out")
+}
+
+test "whichever of its sweeps are selected, a worn brush is as old as the log says" {
+  set_time_limit(120s)
+  seed = each(1, 2, 895)
+  tab = open_tab("/?season={seed}")
+  worn = world.invent(seed).hidden.worn_robot else panic("this season should have a worn brush")
+  var advised = Set<Text>()
+  for label in ["30–44 nights", "45–59 nights", "60+ nights", "No dew", "1–2 hours"] {
+    click_bar(tab, label)
+    for sentence in tab.texts(css(".clue.tone-worn-brush .advice")) { advised.add(sentence) }
+    tab.click("All weak recoveries")
+  }
+
+  expect advised.keys() == [
+    "Others did better on the same rows than {worn.label}, whose brush reached {oldest_brush(seed, worn)} nights. "
+      + "Change it: it's made for 30.",
+  ]
 }
 
 // No season blames two robots, so these are made up.
