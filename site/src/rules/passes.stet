@@ -47,6 +47,19 @@ pub fn Pass.sweep_of(self, row: Row) -> Sweep {
   Sweep { robot: @robot, night: @night, brush_age: @brush_age, row }
 }
 
+// The greatest age at which the robot took a brush out. This is none if it never went out.
+pub fn oldest_brush(robot: Robot, log: [Pass]) -> Size? {
+  claim every pass in log {
+    if pass.robot == robot { result is some(age) and pass.brush_age <= age }
+  }
+
+  claim if result is some(age) {
+    any pass in log { pass.robot == robot and pass.brush_age == age }
+  }
+
+  log.filter(pass => pass.robot == robot).map(pass => pass.brush_age).max()
+}
+
 // The rows that a pass got to the end of, in order.
 pub spec fn finished_by(pass: Pass) -> [Row] {
   if pass.stop is some(stop) { pass.route[..stop.rows_finished] } else { pass.route }

@@ -1,6 +1,7 @@
 // What the selected sweeps point to, and what to do about it. It's also the key to the colors.
 import ../rules/causes { Cause }
 import ../rules/farm { Robot, brush_life }
+import ../rules/passes { Pass }
 import ../rules/recovery { Recovery, weak_below, wet_hours }
 import ../state
 import ../words
@@ -50,20 +51,17 @@ view ClueButton(clue: Clue) {
   >
     <strong>{clue.cause.label}</strong>
     <span class="count">"{clue.recoveries.size}"</span>
-    <span class="advice">{advice(clue.cause, clue.recoveries)}</span>
+    <span class="advice">{advice(clue.cause, clue.recoveries, state.results.records.passes)}</span>
   </button>
 }
 
-fn advice(cause: Cause, recoveries: [Recovery]) -> Text {
+fn advice(cause: Cause, recoveries: [Recovery], log: [Pass]) -> Text {
   robots = Robot.all.filter(robot => recoveries.any(found => found.robot == robot))
   names = words.series(robots.map(robot => robot.label))
   rows = words.rows(recoveries.map(found => found.row))
   nights = Set.of(recoveries.map(found => found.night)).size.with_noun("night", "nights")
-  oldest = recoveries.map(found => found.brush_age).max() else 0
   match cause {
-    :worn_brush =>
-      "Others did better on the same rows than {names}, whose brush reached {oldest} nights. "
-        + "Change it: it's made for {brush_life}."
+    :worn_brush => "Others did better on the same rows than {worn_brushes(robots, log)}."
     :robot => "Others did better on the same rows than {names}, though the brush wasn't due. Check the robot."
     :stubborn => "No robot gets {rows} clean, even on dry nights. Wash by hand."
     :dew =>
@@ -71,6 +69,17 @@ fn advice(cause: Cause, recoveries: [Recovery]) -> Text {
     :lone_robot => "{lone_robots(robots, recoveries)}. Is it the robot or the rows? Send another."
     :unexplained => "These were on dry nights, and no robot or row stands out."
   }
+}
+
+// A brush's age comes from the whole log, since its last nights may not be among those selected.
+fn worn_brushes(robots: [Robot], log: [Pass]) -> Text {
+  brushes = robots.map(robot => {
+    age = passes.oldest_brush(robot, log) else panic("a robot that swept is in the log")
+    "{robot.label}, whose brush reached {age} nights"
+  })
+
+  remedy = if robots.size == 1 { "Change it: it's" } else { "Change them: they're" }
+  "{brushes.join(", and than ")}. {remedy} made for {brush_life}"
 }
 
 // Each robot is named with its own rows, or it would seem that they had shared them.

@@ -12,6 +12,11 @@ fn clue(tab: BrowserTab, cause: Str, part: Str) -> Text {
   tab.texts(css(".clue.tone-{cause} .{part}")).join("")
 }
 
+fn oldest_brush(seed: Int, robot: Robot) -> Int {
+  ages = plain.records_of(seed).passes.filter(it => it.robot == robot).map(it => it.brush_age)
+  ages.max() else panic("it never went out")
+}
+
 test "the clues name the faults that were hidden, and count their weak recoveries" {
   seed = each(1, 2)
   tab = open_tab("/?season={seed}")
@@ -27,7 +32,7 @@ test "the clues name the faults that were hidden, and count their weak recoverie
   expect clue(tab, "dew", "count") == "{wet.size}"
   expect clue(tab, "dew", "advice").starts_with("On {Set.of(wet.map(it => it.night)).size} nights")
   expect clue(tab, "worn-brush", "count") == "{by_worn.size}"
-  oldest = by_worn.map(it => it.age).max() else 0
+  oldest = oldest_brush(seed, worn)
   expect clue(tab, "worn-brush", "advice").contains("{worn.label}, whose brush reached {oldest} ")
   expect clue(tab, "lone-robot", "advice").starts_with("Only Vega has been measured on H")
 }
@@ -39,7 +44,7 @@ test "a season with every cause has each one's count, advice and dots" {
   tab = open_tab("/?season=895")
   weak = plain.weak_by_cause(plain.records_of(895))
   expect world.invent(895).hidden.worn_robot == :suhail
-  oldest = weak["Worn brush"].map(it => it.age).max() else 0
+  oldest = oldest_brush(895, :suhail)
   nights = Set.of(weak["Dew"].map(it => it.night)).size
   expected = [
     (
@@ -88,11 +93,6 @@ test "a worn brush's age is the greatest in its robot's log" {
   expect clue(open_tab("/"), "worn-brush", "advice").contains("Rigel, whose brush reached 74 ")
 }
 
-fn oldest_brush(seed: Int, robot: Robot) -> Int {
-  ages = plain.records_of(seed).passes.filter(it => it.robot == robot).map(it => it.brush_age)
-  ages.max() else panic("it never went out")
-}
-
 test "whichever of its sweeps are selected, a worn brush is as old as the log says" {
   set_time_limit(120s)
   seed = each(1, 2, 895)
@@ -113,12 +113,12 @@ test "whichever of its sweeps are selected, a worn brush is as old as the log sa
 
 // No season blames two robots, so these are made up.
 test "two robots with worn brushes are each named with their own brush's age" {
-  worn = [
-    Recovery { ..swept(:mizar, 0, 10), brush_age: 41 },
-    Recovery { ..swept(:rigel, 1, 10), brush_age: 70 },
+  log = [
+    Pass { robot: :mizar, night: 0, brush_age: 41, route: [0] },
+    Pass { robot: :rigel, night: 0, brush_age: 70, route: [1] },
   ]
 
-  expect advice(:worn_brush, worn)
+  expect advice(:worn_brush, [swept(:mizar, 0, 10), swept(:rigel, 1, 10)], log)
     == "Others did better on the same rows than Mizar, whose brush reached 41 nights, "
       + "and than Rigel, whose brush reached 70 nights. Change them: they're made for 30."
 }
