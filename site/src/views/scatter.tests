@@ -112,6 +112,16 @@ test "dots light up as a loop is drawn, and Escape abandons it" {
   expect showing(tab) == all_weak(1) and tab.count(css(".loop")) == 0
 }
 
+test "Escape abandons a loop that Shift is adding" {
+  tab = open_tab("/")
+  lasso_round(tab, 0, 20)
+  tab.key_down("shift")
+  draw_round(tab, 70, 100)
+  tab.press("escape")
+  tab.pointer_up()
+  expect showing(tab) == "{within(0, 20).size} lassoed sweeps" and tab.count(css(".loop")) == 1
+}
+
 test "a touch that's interrupted selects nothing, and the next one works" {
   tab = open_tab("/")
   tab.finger_down(css("#sweeps"), 20.0, 20.0)
