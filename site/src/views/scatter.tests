@@ -122,6 +122,20 @@ test "Escape abandons a loop that Shift is adding" {
   expect showing(tab) == "{within(0, 20).size} lassoed sweeps" and tab.count(css(".loop")) == 1
 }
 
+test "Escape abandons a loop whichever other keys are held" {
+  tab = open_tab("/")
+  var kept = List<Text>()
+  for held in ["shift", "ctrl", "alt", "meta", "ctrl+shift"] {
+    draw_round(tab, 0, 40)
+    tab.press("{held}+escape")
+    tab.pointer_up()
+    if showing(tab) != all_weak(1) { kept.push(held) }
+    tab.click("All weak recoveries")
+  }
+
+  expect kept == []
+}
+
 test "a touch that's interrupted selects nothing, and the next one works" {
   tab = open_tab("/")
   tab.finger_down(css("#sweeps"), 20.0, 20.0)
