@@ -12,7 +12,8 @@ import ./views/tables { Tables }
 import ./views/verdicts { Verdicts }
 
 view Page() {
-  <div class="page" on.keydown.escape={scatter.cancel_loop()}>
+  // `on.keydown.escape` isn't run while Shift is held, as it is to add a loop.
+  <div class="page" on.keydown={if event.key == "Escape" { scatter.cancel_loop() }}>
     <Masthead/>
     <main>
       <SelectionBar/>
