@@ -156,6 +156,15 @@ test "a second finger doesn't end the first one's loop" {
   expect tab.count(css(".loop.drawing")) == 1
 }
 
+test "a palm that brushes the screen doesn't throw away the loop that's being drawn" {
+  tab = open_tab("/")
+  draw_round(tab, 0, 40)
+  tab.finger_down(css("#sweeps"), 20.0, 20.0)
+  tab.cancel_touch()
+  tab.pointer_up()
+  expect showing(tab) == "{within(0, 40).size} lassoed sweeps"
+}
+
 test "a click with a shaky hand isn't a loop" {
   tab = open_tab("/")
   tab.point_at(css("#sweeps"), 5.0, 5.0)
