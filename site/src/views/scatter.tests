@@ -165,6 +165,28 @@ test "a palm that brushes the screen doesn't throw away the loop that's being dr
   expect showing(tab) == "{within(0, 40).size} lassoed sweeps"
 }
 
+test "nothing that another pointer does changes a loop" {
+  set_time_limit(120s)
+  tab = open_tab("/")
+  var spoiled = List<Text>()
+  for slides in [false, true] {
+    for is_canceled in [false, true] {
+      draw_round(tab, 0, 40)
+      tab.finger_down(css("#sweeps"), 20.0, 20.0)
+      if slides { tab.finger_move(css("#sweeps"), 200.0, 100.0) }
+      if is_canceled { tab.cancel_touch() } else { tab.finger_up() }
+      tab.pointer_up()
+      if showing(tab) != "{within(0, 40).size} lassoed sweeps" {
+        spoiled.push("slides: {slides}, canceled: {is_canceled}")
+      }
+
+      tab.click("All weak recoveries")
+    }
+  }
+
+  expect spoiled == []
+}
+
 test "a click with a shaky hand isn't a loop" {
   tab = open_tab("/")
   tab.point_at(css("#sweeps"), 5.0, 5.0)
