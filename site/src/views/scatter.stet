@@ -72,6 +72,10 @@ fn press(event: PointerEvent) {
   if event.button == 0 and is_free { @stroke = Stroke(event) }
 }
 
+fn interrupt(event: PointerEvent) {
+  if @stroke?.pointer == event.id { cancel_loop() }
+}
+
 fn drag(event: PointerEvent) {
   if edit @stroke is some(drawing) and drawing.pointer == event.id { drawing.extend(event) }
 }
@@ -133,7 +137,7 @@ pub view Scatter() {
       on.pointerdown={press(event)}
       on.pointermove={drag(event)}
       on.pointerup={release(event)}
-      on.pointercancel={cancel_loop()}
+      on.pointercancel={interrupt(event)}
     >
       <rect class="weak-zone" y="{@weak_line}%" width="100%" height="{100.0 - @weak_line}%"/>
       <text class="zone-name" x="8" y="{@weak_line}%" dy="16">"Weak"</text>
