@@ -1,5 +1,5 @@
-import test_tabs { BrowserTab, css, open_tab }
-import ../plain
+import test_tabs { BrowserTab, css, open_tab, role, wait }
+import ../plain { Swept }
 import ../rules/season { Season }
 import ./scatter { dot_of, percent_at, showing }
 
@@ -131,6 +131,34 @@ test "a click on a dot opens its row, and keeps the selection" {
   dustiest = plain.measured(plain.records_of(1)).max_by(it => it.before) else panic("no sweeps")
   tab.click(dot_of(dustiest))
   expect title(tab) == "Row {row_name(dustiest.row)}" and showing(tab) == before
+}
+
+// Points `aside` pixels to the right of a sweep's dot, and clicks. Returns the row and the day that
+// the tooltip there spoke of, and then those that were opened.
+fn named_and_opened(tab: BrowserTab, sweeps: [Swept], sweep: Swept, aside: F64) -> (Text, Text) {
+  box = tab.bounding_box(css("#sweeps"))
+  x = percent_at(tab, dot_of(sweep), "cx") * box.width / 100.0 + aside
+  tab.point_at(css("#sweeps"), x, percent_at(tab, dot_of(sweep), "cy") * box.height / 100.0)
+  wait(500ms)
+  tip = tab.texts(role(:tooltip)).join("")
+  named = sweeps.first_where(it => tip.starts_with("{row_name(it.row)}, {words.date(it.night)}:"))
+    else panic("no sweep has the tooltip {tip}")
+  tab.pointer_down()
+  tab.pointer_up()
+  (
+    "{row_name(named.row)} on {words.date(named.night + 1)}, in kWh",
+    tab.texts(css(".hours h2")).join(""),
+  )
+}
+
+test "where one dot covers another, a click opens the one on top" {
+  sweeps = plain.measured(plain.records_of(1))
+  covered = sweeps.first_where(it => sweeps.any(later => {
+    later.night > it.night and later.percent() == it.percent() and later.before == it.before + 1
+  })) else panic("no dot is covered")
+
+  (named, opened) = named_and_opened(open_tab("/"), sweeps, covered, 0.0)
+  expect opened == named
 }
 
 fn ends(tab: BrowserTab, line: Str) -> List<F64> {
