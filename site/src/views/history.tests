@@ -133,22 +133,27 @@ test "a click on a dot opens its row, and keeps the selection" {
   expect title(tab) == "Row {row_name(dustiest.row)}" and showing(tab) == before
 }
 
-// Points `aside` pixels to the right of a sweep's dot, and clicks. Returns the row and the day that
-// the tooltip there spoke of, and then those that were opened.
-fn named_and_opened(tab: BrowserTab, sweeps: [Swept], sweep: Swept, aside: F64) -> (Text, Text) {
+// Points this many pixels to the right of the center of a sweep's dot.
+fn point_beside(tab: BrowserTab, sweep: Swept, aside: F64) {
   box = tab.bounding_box(css("#sweeps"))
   x = percent_at(tab, dot_of(sweep), "cx") * box.width / 100.0 + aside
   tab.point_at(css("#sweeps"), x, percent_at(tab, dot_of(sweep), "cy") * box.height / 100.0)
+}
+
+fn day_after(sweep: Swept) -> Text {
+  "{row_name(sweep.row)} on {words.date(sweep.night + 1)}, in kWh"
+}
+
+// Clicks there. Returns the row and the day that the tooltip spoke of, and those that were opened.
+fn named_and_opened(tab: BrowserTab, sweeps: [Swept], sweep: Swept, aside: F64) -> (Text, Text) {
+  point_beside(tab, sweep, aside)
   wait(500ms)
   tip = tab.texts(role(:tooltip)).join("")
   named = sweeps.first_where(it => tip.starts_with("{row_name(it.row)}, {words.date(it.night)}:"))
     else panic("no sweep has the tooltip {tip}")
   tab.pointer_down()
   tab.pointer_up()
-  (
-    "{row_name(named.row)} on {words.date(named.night + 1)}, in kWh",
-    tab.texts(css(".hours h2")).join(""),
-  )
+  (day_after(named), tab.texts(css(".hours h2")).join(""))
 }
 
 test "where one dot covers another, a click opens the one on top" {
@@ -159,6 +164,29 @@ test "where one dot covers another, a click opens the one on top" {
 
   (named, opened) = named_and_opened(open_tab("/"), sweeps, covered, 0.0)
   expect opened == named
+}
+
+test "anywhere on the dots, in either layout, a click opens the sweep that the tooltip names" {
+  set_time_limit(3m)
+  tab = open_tab("/")
+  tab.click(each("By dust", "By night"))
+  wait(1s)
+  sweeps = plain.measured(plain.records_of(1))
+  var clicks = List<(Text, Text)>()
+  for at in 0..sweeps.size by 53 {
+    clicks.push(named_and_opened(tab, sweeps, sweeps[at], F64(at % 5 - 2)))
+  }
+
+  expect clicks.count(((named, opened)) => opened != named) == 0
+}
+
+test "a click just beside a dot still opens it" {
+  tab = open_tab("/")
+  dustiest = plain.measured(plain.records_of(1)).max_by(it => it.before) else panic("no sweeps")
+  point_beside(tab, dustiest, 6.5)
+  tab.pointer_down()
+  tab.pointer_up()
+  expect tab.texts(css(".hours h2")) == [day_after(dustiest)]
 }
 
 fn ends(tab: BrowserTab, line: Str) -> List<F64> {
