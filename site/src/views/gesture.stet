@@ -1,23 +1,26 @@
 // Follows one pointer from its press to its release.
 import ../rules/lasso { Point }
+import ../rules/recovery { Recovery }
 
 // A press that stays within this many pixels is a click, since no hand is quite still.
 const click_slack = 6.0
 
-// `outline` is in percents of the element, and `start` and `size` are in pixels.
+// `outline` is in percents of the element, and `start` and `size` are in pixels. `dot` is the one
+// that the press landed on.
 pub type Stroke {
   pub readonly pointer: Int,
   pub readonly adds: Bool,
+  pub readonly dot: Recovery?,
   pub readonly outline: List<Point>,
   pub readonly is_loop: Bool = false,
   start: Point,
   size: Point,
 }
 
-pub fn Stroke.new(press: PointerEvent) -> Stroke {
+pub fn Stroke.new(press: PointerEvent, dot: Recovery?) -> Stroke {
   start = Point { x: press.x, y: press.y }
   size = Point { x: press.width, y: press.height }
-  Stroke { pointer: press.id, adds: press.shift, outline: [in_percents(press)], start, size }
+  Stroke { pointer: press.id, adds: press.shift, dot, outline: [in_percents(press)], start, size }
 }
 
 pub fn Stroke.extend(edit self, move: PointerEvent) {

@@ -1,4 +1,4 @@
-import test_tabs { BrowserTab, css, open_tab, role, wait }
+import test_tabs { BrowserTab, css, open_tab, wait }
 import ../plain { Swept }
 import ../rules/season { Season }
 import ./scatter { dot_of, percent_at, showing }
@@ -147,10 +147,11 @@ fn day_after(sweep: Swept) -> Text {
 // Clicks there. Returns the row and the day that the tooltip spoke of, and those that were opened.
 fn named_and_opened(tab: BrowserTab, sweeps: [Swept], sweep: Swept, aside: F64) -> (Text, Text) {
   point_beside(tab, sweep, aside)
-  wait(500ms)
-  tip = tab.texts(role(:tooltip)).join("")
+
+  // The tooltip itself may be hidden, by the scroll back up from the last row that was opened.
+  tip = tab.attribute(css(".dot:hover"), "data-tip") else panic("no dot is under the pointer")
   named = sweeps.first_where(it => tip.starts_with("{row_name(it.row)}, {words.date(it.night)}:"))
-    else panic("no sweep has the tooltip {tip}")
+    else panic("no sweep has this tooltip")
   tab.pointer_down()
   tab.pointer_up()
   (day_after(named), tab.texts(css(".hours h2")).join(""))

@@ -25,6 +25,10 @@ var layout = Layout.dust
 // The loop that's being drawn.
 var stroke: Stroke? = none
 
+// Where dots overlap, the browser knows which is on top. That one leaves its sweep here, just
+// before the press bubbles up to the plot.
+var pressed_dot: Recovery? = none
+
 live x_axis = match @layout {
   :dust => dust_axis(state.results.findings)
   :night => plot.season_axis()
@@ -68,8 +72,9 @@ live preview = if @stroke is some(drawing) and drawing.is_loop {
 
 // A second finger is ignored. If the same pointer presses again, its release was lost.
 fn press(event: PointerEvent) {
+  dot = @pressed_dot.take()
   is_free = (@stroke?.pointer else event.id) == event.id
-  if event.button == 0 and is_free { @stroke = Stroke(event) }
+  if event.button == 0 and is_free { @stroke = Stroke(event, dot) }
 }
 
 fn interrupt(event: PointerEvent) {
@@ -85,19 +90,20 @@ fn release(event: PointerEvent) {
   if drawing.pointer != event.id { return }
   if drawing.is_loop {
     state.select_loop(drawing.outline, caught_by(drawing.outline), drawing.adds)
-  } else {
-    open_nearest(drawing)
+  } else if clicked(drawing) is some(found) {
+    inspector.pick_day(found.night + 1)
+    inspector.open(found.row)
   }
 
   @stroke = none
 }
 
-fn open_nearest(click: Stroke) {
-  findings = state.results.findings
-  nearest = findings.min_by(finding => click.distance_to(position(finding.recovery))) else return
-  if click.distance_to(position(nearest.recovery)) > click_reach { return }
-  inspector.pick_day(nearest.recovery.night + 1)
-  inspector.open(nearest.recovery.row)
+// The dot that was pressed, or else the nearest, if that was only just missed.
+fn clicked(click: Stroke) -> Recovery? {
+  if click.dot is some(dot) { return dot }
+  nearest = try state.results.findings.min_by(it => click.distance_to(position(it.recovery)))
+  if click.distance_to(position(nearest.recovery)) > click_reach { return none }
+  nearest.recovery
 }
 
 pub fn cancel_loop() { @stroke = none }
@@ -173,6 +179,7 @@ view Dot(finding: Finding, is_lit: Bool) {
     cy="{@place.y}%"
     r="3.6"
     data-tip={describe(finding.recovery)}
+    on.pointerdown={@pressed_dot = finding.recovery}
   />
 }
 
