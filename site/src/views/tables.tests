@@ -78,3 +78,21 @@ test "a sweep that restored its row points to no fault" {
   lasso_round(tab, 70, 100)
   expect line(tab, 1)[8] == "Restored"
 }
+
+fn search_log(tab: BrowserTab, wanted: Str) -> List<Text> {
+  tab.type(css(".tables input[type=search]"), wanted)
+  wait(1s)
+  tab.texts(css(".tables tbody tr > :nth-child(-n + 2)")).chunks(2).map(cells => cells.join(" "))
+}
+
+fn open_whole_log() -> BrowserTab {
+  tab = open_tab("/")
+  tab.click(role(:tab, "Robot log"))
+  tab.type("Rows per page", "100")
+  tab
+}
+
+test "searching the log for a row in the middle of a block finds all its passes" {
+  expect search_log(open_whole_log(), "B3").size
+    == plain.records_of(1).passes.count(pass => pass.route.has(8))
+}
