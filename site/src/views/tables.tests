@@ -96,3 +96,17 @@ test "searching the log for a row in the middle of a block finds all its passes"
   expect search_log(open_whole_log(), "B3").size
     == plain.records_of(1).passes.count(pass => pass.route.has(8))
 }
+
+test "a search for any row lists just the passes that were sent to it" {
+  set_time_limit(3m)
+  tab = open_whole_log()
+  log = plain.records_of(1).passes
+  var missed = List<Text>()
+  for row in farm.all_rows() {
+    sent = log.filter(pass => pass.route.has(row))
+    expected = sent.map(pass => "{words.date(pass.night)} {pass.robot.label}")
+    if search_log(tab, row_name(row)) != expected { missed.push(row_name(row)) }
+  }
+
+  expect missed.size == 0
+}
