@@ -131,7 +131,8 @@ view SweepTable() {
   <data_table.Footer table={@table}/>
 }
 
-data PassLine { night: Int, robot: Text, route: Text, credited: Text, ending: Text }
+// The route shows only its ends, so `each_row` names them all for the search.
+data PassLine { night: Int, robot: Text, route: Text, each_row: Text, credited: Text, ending: Text }
 
 PassLine is fields.Fields
 
@@ -141,6 +142,7 @@ fn pass_line(pass: Pass) -> PassLine {
     night: pass.night,
     robot: pass.robot.label,
     route: "{row_name(pass.route[0])} → {row_name(pass.route[pass.route.size - 1])}",
+    each_row: pass.route.map(row => row_name(row)).join(" "),
     credited: if finished.is_empty() { "None" } else { words.rows(finished) },
     ending: if pass.stop is some(stop) { "Interrupted: {stop.reason.label}" } else { "Completed" },
   }
@@ -151,7 +153,7 @@ view LogTable() {
   live columns = [
     column("night", "Night", searchable: false),
     column("robot", "Robot", filter: true),
-    column("route", "Route"),
+    column("route", "Route", also_shows: ["each_row"]),
     column("credited", "Rows credited"),
     column("ending", "Ending", filter: true),
   ]
