@@ -145,6 +145,15 @@ test "a loop around nothing says what to do" {
   expect tab.is_visible("No sweeps are selected. Draw a wider loop, or remove a filter.")
 }
 
+const nothing_selected = "No sweeps are selected. Draw a wider loop, or remove a filter."
+
+test "a cause that the chosen robot never had selects nothing, and the clues say so" {
+  tab = open_tab("/")
+  tab.click(css(".clue.tone-worn-brush"))
+  click_bar(tab, "Altair")
+  expect showing(tab) == "0 weak recoveries" and tab.is_visible(nothing_selected)
+}
+
 test "pressing a clue filters by it, and the others stay in view" {
   tab = open_tab("/")
   before = tab.texts(css(".clue"))
