@@ -154,6 +154,25 @@ test "a cause that the chosen robot never had selects nothing, and the clues say
   expect showing(tab) == "0 weak recoveries" and tab.is_visible(nothing_selected)
 }
 
+test "the clues say that nothing is selected just when that's so, for any cause and robot" {
+  set_time_limit(3m)
+  tab = open_tab("/")
+  var wrong = List<Text>()
+  for cause, sweeps in plain.weak_by_cause(plain.records_of(1)) {
+    tab.click(css(".clue strong", text: cause))
+    for robot in Robot.all {
+      click_bar(tab, robot.label)
+      if tab.is_visible(nothing_selected) == sweeps.any(it => it.robot == robot) {
+        wrong.push("{cause} and {robot.label}")
+      }
+    }
+
+    tab.click("All weak recoveries")
+  }
+
+  expect wrong == []
+}
+
 test "pressing a clue filters by it, and the others stay in view" {
   tab = open_tab("/")
   before = tab.texts(css(".clue"))
