@@ -25,7 +25,7 @@ live clues = Cause.all
 pub view Clues() {
   <section class="panel clues">
     <header><h2>"What they point to"</h2></header>
-    if @candidates.is_empty() {
+    if state.selected.is_empty() {
       <p class="nothing">"No sweeps are selected. Draw a wider loop, or remove a filter."</p>
     } else {
       <Stack findings={@candidates} total={@candidates.size}/>

@@ -8,6 +8,8 @@ import ./scatter { lasso_round, showing, within }
 
 with test_tabs
 
+const nothing_selected = "No sweeps are selected. Draw a wider loop, or remove a filter."
+
 fn clue(tab: BrowserTab, cause: Str, part: Str) -> Text {
   tab.texts(css(".clue.tone-{cause} .{part}")).join("")
 }
@@ -142,10 +144,8 @@ test "a loop around nothing says what to do" {
   tab = open_tab("/")
   lasso_round(tab, 63, 68)
   expect showing(tab) == "0 lassoed sweeps"
-  expect tab.is_visible("No sweeps are selected. Draw a wider loop, or remove a filter.")
+  expect tab.is_visible(nothing_selected)
 }
-
-const nothing_selected = "No sweeps are selected. Draw a wider loop, or remove a filter."
 
 test "a cause that the chosen robot never had selects nothing, and the clues say so" {
   tab = open_tab("/")
