@@ -204,3 +204,25 @@ test "a selection outlasts a change of layout, but not a change of season" {
   tab.click("Invent another season")
   expect showing(tab) == all_weak(2)
 }
+
+// Each step is a key, and how many times it's pressed.
+fn press_keys(tab: BrowserTab, steps: [(Str, Int)]) {
+  for (key, times) in steps {
+    for _ in 0..times { tab.press(key) }
+  }
+}
+
+test "a loop can be drawn with the keyboard alone" {
+  set_time_limit(120s)
+  tab = open_tab("/")
+  tab.focus("By night")
+  tab.press("tab")
+  expect tab.is_focused(css("#sweeps"))
+
+  // The pen starts in the middle, and a step is a fiftieth of the plot. This goes round the foot of
+  // the whole plot, from just under 25%.
+  press_keys(tab, [("down", 11), ("left", 25), ("space", 1), ("right", 50), ("down", 14)])
+  press_keys(tab, [("left", 50), ("space", 1)])
+  weakest = plain.measured(plain.records_of(1)).count(it => it.percent() < 25)
+  expect showing(tab) == "{weakest} lassoed sweeps" and tab.count(css(".loop")) == 1
+}
