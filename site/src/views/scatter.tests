@@ -226,3 +226,45 @@ test "a loop can be drawn with the keyboard alone" {
   weakest = plain.measured(plain.records_of(1)).count(it => it.percent() < 25)
   expect showing(tab) == "{weakest} lassoed sweeps" and tab.count(css(".loop")) == 1
 }
+
+// Has the pen or the pointer go from the middle of the plot by these steps.
+fn walk_pen(tab: BrowserTab, steps: [(Str, Int)], adds: Bool) {
+  tab.press_in(css("#sweeps"), if adds { "shift+space" } else { "space" })
+  press_keys(tab, steps)
+  tab.press("enter")
+}
+
+fn walk_pointer(tab: BrowserTab, steps: [(Str, Int)], adds: Bool) {
+  box = tab.bounding_box(css("#sweeps"))
+  var x = 50, y = 50
+  tab.point_at(css("#sweeps"), box.width / 2.0, box.height / 2.0)
+  if adds { tab.key_down("shift") }
+  tab.pointer_down()
+  for (key, times) in steps {
+    x += 2 * times * (Int(key == "right") - Int(key == "left"))
+    y += 2 * times * (Int(key == "down") - Int(key == "up"))
+    tab.point_at(css("#sweeps"), F64(x) * box.width / 100.0, F64(y) * box.height / 100.0)
+  }
+
+  tab.pointer_up()
+  if adds { tab.key_up("shift") }
+}
+
+test "the keys select whatever the pointer would by the same path" {
+  set_time_limit(3m)
+  (choice, adds) = each(("By dust", false), ("By night", true))
+  (by_keys, by_pointer) = (open_tab("/"), open_tab("/"))
+  paths: List<List<(Str, Int)>> = [
+    [("down", 18), ("left", 12), ("up", 6), ("right", 5), ("up", 8), ("right", 7), ("up", 4)],
+    [("up", 21), ("right", 9), ("down", 7), ("left", 9), ("down", 14)],
+  ]
+
+  for tab in [by_keys, by_pointer] { tab.click(choice) }
+  for path in paths {
+    walk_pen(by_keys, path, adds)
+    walk_pointer(by_pointer, path, adds)
+    expect showing(by_keys) == showing(by_pointer) and showing(by_keys) != "0 lassoed sweeps"
+    expect by_keys.texts(css(".bar")) == by_pointer.texts(css(".bar"))
+    expect by_keys.count(css(".loop")) == by_pointer.count(css(".loop"))
+  }
+}
