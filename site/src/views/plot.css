@@ -9,6 +9,9 @@ svg {
   overflow: visible;
 }
 
+/* Browsers ring a drawing that has the focus, even if a click gave it. */
+.plot :global(:focus:not(:focus-visible)) { outline: none; }
+
 .grid { stroke: var(--rule); }
 .tick { font-size: 11.5px; fill: var(--muted-foreground); pointer-events: none; }
 .y { text-anchor: end; dominant-baseline: middle; }

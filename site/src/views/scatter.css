@@ -14,6 +14,13 @@
 
 .loop.drawing { stroke-dasharray: 5 4; }
 
+/* The pen and its keys only show for someone who's using the keyboard. */
+.pen { visibility: hidden; pointer-events: none; }
+.scatter :global(#sweeps:focus-visible) .pen { visibility: visible; }
+.pen circle { fill: var(--paper); fill-opacity: 0.6; stroke: var(--foreground); stroke-width: 2; }
+.pen.down circle { fill: var(--foreground); }
+.pen text { font-size: 11.5px; font-weight: 600; fill: var(--foreground); }
+
 .weak-zone { fill: var(--weak); opacity: 0.06; }
 .zone-name { font-size: 11.5px; font-weight: 600; fill: var(--weak); pointer-events: none; }
 

@@ -25,6 +25,9 @@ var layout = Layout.dust
 // The loop that's being drawn.
 var stroke: Stroke? = none
 
+// The keyboard's stand-in for the pointer, in percents of the plot.
+var pen = Point { x: 50.0, y: 50.0 }
+
 // Where dots overlap, the browser knows which is on top. That one leaves its sweep here, just
 // before the press bubbles up to the plot.
 var pressed_dot: Recovery? = none
@@ -89,13 +92,37 @@ fn release(event: PointerEvent) {
   drawing = @stroke else return
   if drawing.pointer != event.id { return }
   if drawing.is_loop {
-    state.select_loop(drawing.outline, caught_by(drawing.outline), drawing.adds)
+    select_within(drawing)
   } else if clicked(drawing) is some(found) {
     inspector.pick_day(found.night + 1)
     inspector.open(found.row)
   }
 
   @stroke = none
+}
+
+fn select_within(drawing: Stroke) {
+  state.select_loop(drawing.outline, caught_by(drawing.outline), drawing.adds)
+}
+
+// The browser keeps its shortcuts, and a pointer keeps the loop that it's drawing.
+fn steer_pen(event: KeyEvent) {
+  if event.ctrl or event.alt or event.meta or @stroke?.pointer is not none { return }
+  if gesture.pen_after(event.key, @pen) is some(place) {
+    event.prevent_default()
+    @pen = place
+    if edit @stroke is some(drawing) { drawing.follow_pen(place) }
+  } else if event.key is " " | "Enter" {
+    event.prevent_default()
+    if not event.repeat { lower_or_lift_pen(event.shift) }
+  }
+}
+
+fn lower_or_lift_pen(adds: Bool) {
+  match @stroke.take() {
+    none => @stroke = Stroke.with_pen(@pen, adds)
+    some(drawing) => if drawing.is_loop { select_within(drawing) }
+  }
 }
 
 // The dot that was pressed, or else the nearest, if that was only just missed.
@@ -138,8 +165,12 @@ pub view Scatter() {
       x={@x_axis}
       y={y_axis}
       id="sweeps"
-      role="img"
+      role="application"
+      tabindex="0"
       aria-label="Every measured sweep"
+      aria-describedby="pen-keys"
+      on.keydown={steer_pen(event)}
+      on.blur={if @stroke?.pointer is none { cancel_loop() }}
       on.pointerdown={press(event)}
       on.pointermove={drag(event)}
       on.pointerup={release(event)}
@@ -151,6 +182,12 @@ pub view Scatter() {
       for finding in state.results.findings key finding.recovery.id() {
         <Dot finding={finding} is_lit={@preview.has(finding)}/>
       }
+      <g class="pen" class.down={@stroke is not none}>
+        <circle cx="{@pen.x}%" cy="{@pen.y}%" r="6"/>
+        <text id="pen-keys" x="8" y="100%" dy="-5">
+          "Arrows move. Space starts and ends a loop."
+        </text>
+      </g>
     </Plot>
     <p class="caption">{@layout.caption}</p>
   </section>

@@ -268,3 +268,24 @@ test "the keys select whatever the pointer would by the same path" {
     expect by_keys.count(css(".loop")) == by_pointer.count(css(".loop"))
   }
 }
+
+test "the pen shows while the keyboard is on the plot, and Escape or Tab abandons its loop" {
+  tab = open_tab("/")
+  expect not tab.is_visible(css(".pen circle"))
+  tab.focus("By night")
+  press_keys(tab, [("tab", 1), ("space", 1), ("down", 3), ("right", 3)])
+  expect tab.is_visible(css(".pen circle")) and tab.count(css(".loop.drawing")) == 1
+  tab.press(each("escape", "tab"))
+  expect showing(tab) == all_weak(1) and tab.count(css(".loop")) == 0
+}
+
+test "the pen changes nothing if it's lifted where it was put down, or during a pointer's loop" {
+  tab = open_tab("/")
+  tab.focus(css("#sweeps"))
+  press_keys(tab, [("space", 2)])
+  expect showing(tab) == all_weak(1)
+  draw_round(tab, 0, 40)
+  press_keys(tab, [("up", 1), ("space", 1)])
+  tab.pointer_up()
+  expect showing(tab) == "{within(0, 40).size} lassoed sweeps"
+}
