@@ -1,4 +1,4 @@
-import test_tabs { BrowserTab, css, open_tab }
+import test_tabs { BrowserTab, css, open_tab, role, wait }
 import ../invent/world
 import ../plain
 import ../rules/farm { Robot, Row }
@@ -77,4 +77,14 @@ test "selecting only a sound robot's failures doesn't get it blamed" {
   click_bar(tab, "Altair")
   expect tab.texts(css(".robot")) == before
   expect tab.count(css(".clue.tone-stubborn")) == 1 and tab.count(css(".clue.tone-worn-brush")) == 0
+}
+
+test "the keyboard can find out which rows a robot was compared on" {
+  tab = open_tab("/")
+  first = plain.shared_by(:altair, plain.measured(plain.records_of(1)))[0]
+  tab.focus(css(".robot-altair .shared-row:first-of-type"))
+  wait(500ms)
+  expect tab.texts(role(:tooltip)) == [
+    "{row_name(Row(first.row))}: won back {first.own.to_fixed(0)}%, and the others {first.others.to_fixed(0)}%",
+  ]
 }
