@@ -1,4 +1,4 @@
-import test_tabs { css, open_tab }
+import test_tabs { css, open_tab, role }
 import ./plain
 
 with test_tabs
@@ -80,6 +80,29 @@ test "the explanation gives the rules' own thresholds, and names no robot when n
   ] {
     expect tab.has_text(css("dialog"), sentence)
   }
+}
+
+// The table of sweeps and the log repeat the tips of the dots and of a history's marks, and "How
+// it's measured" repeats the reference panel's. Any other tooltip has to open from the keyboard.
+test "Tab and the arrow keys reach every tooltip that isn't repeated elsewhere" {
+  set_time_limit(5m)
+  tab = open_tab("/")
+  wanted = "[data-tip]:not(.dot, .mark, .reference)"
+  var reached = 0
+  tab.focus("How it's measured")
+  while not tab.is_focused(role(:tab, "Selected sweeps")) {
+    tab.press("tab")
+    var last: Text? = none
+    while tab.count(css("{wanted}:focus")) == 1 {
+      tip = tab.attribute(css("{wanted}:focus"), "data-tip")
+      if tip == last { break }
+      reached += 1
+      last = tip
+      tab.press("right")
+    }
+  }
+
+  expect reached == tab.count(css(wanted))
 }
 
 test "the page fits a phone, a tablet and a laptop" {
