@@ -48,7 +48,14 @@ pub view Hours() {
       </div>
     </header>
     <p class="reckoning">{reckoning(@readings)}</p>
-    <Plot x={x_axis} y={y_axis} id="hourly" role="img" aria-label="The row's output in each hour">
+    <Plot
+      x={x_axis}
+      y={y_axis}
+      id="hourly"
+      role="group"
+      aria-label="The row's output in each hour"
+      on.keydown={plot.step_through_marks("hourly", event)}
+    >
       <pattern
         id="hatching"
         width="5"
@@ -82,11 +89,15 @@ view Hour(index: Int, reading: Reading) {
   live (left, width) = (x_axis.across(F64(index) + 0.08), x_axis.across(0.84))
   live (clean, made) = (F64(reading.clean_output()), F64(reading.output))
   live note = if reading.is_limited { ", while limited" } else { "" }
+  live tip = "{clock(index)}: made {words.kilowatt_hours(reading.output)} of {words.kilowatt_hours(reading.clean_output())}{@note}"
 
   <g
     class="hour"
     class.limited={reading.is_limited}
-    data-tip="{clock(index)}: made {words.kilowatt_hours(reading.output)} of {words.kilowatt_hours(reading.clean_output())}{@note}"
+    role="img"
+    tabindex={if index == 0 { 0 } else { -1 }}
+    aria-label={@tip}
+    data-tip={@tip}
   >
     <rect
       class="clean"

@@ -1,5 +1,6 @@
 // The frame that the charts share. Everything in it is placed in percents, so a chart can take any
 // shape while its text and its dots keep their size.
+import widgets/list_keys
 import ../rules/farm { day_count }
 import ../words
 
@@ -29,6 +30,19 @@ pub fn percent_ticks(values: [Int]) -> List<Tick> {
 pub fn season_axis() -> Axis {
   ticks = [0, 14, 30, 44].map(day => Tick { value: F64(day) + 0.5, label: words.date(day) })
   Axis { low: 0.0, high: F64(day_count), ticks }
+}
+
+// Tab goes to the first mark in a plot, and this lets the arrow keys go on through the others. Each
+// shows its tooltip while it has the focus.
+pub fn step_through_marks(plot_id: Str, event: KeyEvent) {
+  if event.ctrl or event.alt or event.meta { return }
+  move = list_keys.move_for(event.key, :row) else return
+  selector = "#{plot_id} [data-tip]"
+  marks = Window.find(selector, "data-tip")
+  current = marks.find_where(((_, has_focus)) => has_focus)
+  next = list_keys.item_after(move, current, marks.size, :stop, _ => true) else return
+  event.prevent_default()
+  Window.focus_match(selector, next)
 }
 
 pub view Plot(x: Axis, y: Axis, children: view(), ...svg) {

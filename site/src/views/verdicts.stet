@@ -33,31 +33,47 @@ pub view Verdicts() {
 
 view Card(assessment: Assessment) {
   live (edge, top) = (axis.across(F64(margin)), axis.down(axis.high - F64(margin)))
+  live id: HtmlName = "shared-by-{assessment.robot.name}"
 
   <article class="robot robot-{assessment.robot.name}" class.blamed={assessment.verdict == :blamed}>
     <header>
       <h3>{assessment.robot.label}</h3>
       <span class="badge {badge(assessment.verdict)}">{assessment.verdict.label}</span>
     </header>
-    <Plot x={axis} y={axis} role="img" aria-label="{assessment.robot.label} against the others">
+    <Plot
+      x={axis}
+      y={axis}
+      id={@id}
+      role="group"
+      aria-label="{assessment.robot.label} against the others"
+      on.keydown={plot.step_through_marks(@id, event)}
+    >
       <svg viewBox="0 0 100 100" preserveAspectRatio="none">
         <polygon class="corner" points="{@edge},100 100,100 100,{@top}"/>
       </svg>
       <line class="even" y1="100%" x2="100%"/>
-      for comparison in assessment.shared key comparison.row { <RowDot comparison={comparison}/> }
+      for at, comparison in assessment.shared key comparison.row {
+        <RowDot comparison={comparison} is_first={at == 0}/>
+      }
     </Plot>
     <p class="grounds">{grounds(assessment)}</p>
   </article>
 }
 
-view RowDot(comparison: Comparison) {
+view RowDot(comparison: Comparison, is_first: Bool) {
+  live tip =
+    "{row_name(comparison.row)}: won back {comparison.own}%, and the others {comparison.others}%"
+
   <circle
     class="shared-row"
     class.outdone={comparison.is_outdone()}
     cx="{axis.across(F64(comparison.others))}%"
     cy="{axis.down(F64(comparison.own))}%"
     r="3.2"
-    data-tip="{row_name(comparison.row)}: won back {comparison.own}%, and the others {comparison.others}%"
+    role="img"
+    tabindex={if is_first { 0 } else { -1 }}
+    aria-label={@tip}
+    data-tip={@tip}
   />
 }
 

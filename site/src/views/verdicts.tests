@@ -81,10 +81,17 @@ test "selecting only a sound robot's failures doesn't get it blamed" {
 
 test "the keyboard can find out which rows a robot was compared on" {
   tab = open_tab("/")
-  first = plain.shared_by(:altair, plain.measured(plain.records_of(1)))[0]
+  shared = plain.shared_by(:altair, plain.measured(plain.records_of(1)))
+
+  // This scrolls the page, which hides a tooltip until the focus moves again.
   tab.focus(css(".robot-altair .shared-row:first-of-type"))
   wait(500ms)
-  expect tab.texts(role(:tooltip)) == [
-    "{row_name(Row(first.row))}: won back {first.own.to_fixed(0)}%, and the others {first.others.to_fixed(0)}%",
-  ]
+  for (key, at) in [("right", 1), ("left", 0), ("end", shared.size - 1)] {
+    tab.press(key)
+    wait(500ms)
+    it = shared[at]
+    expect tab.texts(role(:tooltip)) == [
+      "{row_name(Row(it.row))}: won back {it.own.to_fixed(0)}%, and the others {it.others.to_fixed(0)}%",
+    ]
+  }
 }
