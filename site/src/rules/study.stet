@@ -61,6 +61,19 @@ pub fn Study.stretches(self, row: Row) -> List<Stretch> {
     }
   }
 
+  // Any two measured days with no brush between them are on one line.
+  claim every last in 0..@losses[row].size {
+    every first in 0..last {
+      if @losses[row][first] is not none
+          and @losses[row][last] is not none
+          and every pass in @records.passes {
+            not (passes.was_on(pass, row) and first <= pass.night < last)
+          } {
+        any stretch in result { stretch.first_day <= first and last <= stretch.last_day }
+      }
+    }
+  }
+
   decline.stretches(@losses[row], decline.brushed_nights(@records.passes, row))
 }
 

@@ -61,4 +61,6 @@ fn in_percents(event: PointerEvent) -> Point {
 }
 
 // A loop may stray past the plot's edge, and is then drawn along it.
-fn within_edges(x: F64, y: F64) -> Point { Point { x: x.clamp(0.0, 100.0), y: y.clamp(0.0, 100.0) } }
+fn within_edges(x: F64, y: F64) -> Point {
+  Point { x: x.clamp(0.0, 100.0), y: y.clamp(0.0, 100.0) }
+}
