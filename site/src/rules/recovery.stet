@@ -30,6 +30,11 @@ pub data Recovery {
 // A row has at most one recovery a night, so this tells them apart.
 pub fn Recovery.id(self) -> Int { @night * farm.row_count + @row }
 
+// A loop that catches one sweep never selects another row's, or another night's.
+pub proof fn ids_differ(one: Recovery, other: Recovery) {
+  claim (one.id() == other.id()) == (one.row == other.row and one.night == other.night)
+}
+
 pub fn Recovery.is_weak(self) -> Bool {
   claim result == (@won_back < 50)
 

@@ -26,6 +26,13 @@ fn Selection.is_in_scope(self, finding: Finding) -> Bool {
 
 // A loop that doesn't add to earlier ones starts afresh, so that no filter hides what it caught.
 pub fn Selection.lasso(edit self, caught: [Int], adds: Bool) {
+  // Adding a loop never loses what an earlier one caught, and nothing else comes in with it.
+  claim @scope is :lassoed(_) and every id: Int {
+    has_caught(@scope, id) == (caught.has(id) or (adds and has_caught(old @scope, id)))
+  }
+
+  claim if adds { @filters == old @filters } else { @filters.is_empty() }
+
   var ids = Set.of(caught)
   if adds and @scope is :lassoed(earlier) {
     for id in earlier { ids.add(id) }
@@ -35,8 +42,19 @@ pub fn Selection.lasso(edit self, caught: [Int], adds: Bool) {
   if not adds { @filters = [] }
 }
 
+spec fn has_caught(scope: Scope, id: Int) -> Bool { scope is :lassoed(ids) and ids.has(id) }
+
 // Filters by this group in place of any other of its facet, or stops if it already does.
 pub fn Selection.toggle(edit self, group: Group) {
+  claim @filters.has(group) == not (old @filters).has(group)
+  claim every other: Group {
+    if other != group {
+      @filters.has(other) == ((old @filters).has(other) and other.facet() != group.facet())
+    }
+  }
+
+  claim identical(@scope, old @scope)
+
   was_on = @filters.has(group)
   @filters.retain(other => other.facet() != group.facet())
   if not was_on { @filters.push(group) }
