@@ -2,7 +2,38 @@
 // the faults that each one hid.
 import ../site/src/invent/faults { far_robot }
 import ../site/src/invent/world { World }
+import ../site/src/rules/decline
+import ../site/src/rules/dust { Reading }
+import ../site/src/rules/farm { Row }
 import ../site/src/rules/study { Study }
+
+// The proofs trust the marks on limited hours. A day's dust is the same all day, so its unmarked
+// hours can differ only by the meter's noise, which is 0.2% either way.
+fn has_unmarked_limit(day: [Reading]) -> Bool {
+  var least = Int.max_value(), most = 0
+  for hour in day {
+    if hour.is_limited { continue }
+    share = Int(hour.output) * 10_000 / hour.clean_output()
+    (least, most) = (min(least, share), max(most, share))
+  }
+
+  most - least > 41
+}
+
+fn mistake_on(row: Row, study: Study, invented: World) -> Text? {
+  if invented.records.readings[row].any(day => has_unmarked_limit(day)) {
+    return "has a limited hour that isn't marked"
+  }
+
+  // About 0.5% falls on a day, of which a row catches from 0.8 to 1.25 times. Storms add to that.
+  rate = decline.daily_decline(study.stretches(row)) else return "has no decline"
+  if not (25.0 < rate < 100.0) { return "loses {rate} hundredths of a percent a day" }
+
+  here = study.findings.filter(finding => finding.recovery.row == row)
+  is_found = here.any(finding => finding.cause is some(:stubborn | :lone_robot))
+  if invented.hidden.crusted_rows.has(row) and not is_found { return "has a crust that's missed" }
+  none
+}
 
 fn mistake_in(invented: World) -> Text? {
   (study, hidden) = (Study(invented.records), invented.hidden)
@@ -17,6 +48,10 @@ fn mistake_in(invented: World) -> Text? {
     if finding.cause == :stubborn and not hidden.crusted_rows.has(finding.recovery.row) {
       return "row {finding.recovery.row} is called stubborn, but has no crust"
     }
+  }
+
+  for row in farm.all_rows() {
+    if mistake_on(row, study, invented) is some(mistake) { return "row {row} {mistake}" }
   }
 
   // The lasso and the dots tell recoveries apart by their ids.
