@@ -1,9 +1,8 @@
 // What must never happen to a robot, and then the lemmas that blame.stet uses.
 part of blame
 
-// A row counts against a robot only if the others really won back over nine points more there, on
-// average and before any rounding. So one lucky sweep of theirs, or one poor one of its own, is not
-// enough.
+// A row counts against a robot only if the others won back over nine points more there, before the
+// two averages are rounded. Each sweep's share is already a whole percent, rounded down.
 pub proof fn rounding_beats_nobody(row: Int, robot: Robot, recoveries: [Recovery]) {
   require was_beaten_on(row, robot, recoveries)
 
