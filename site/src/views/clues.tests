@@ -191,3 +191,9 @@ test "with one robot chosen, the clues are about its sweeps alone" {
   expect tab.texts(css(".clue strong")) == expected.map(it => it.0)
   expect tab.texts(css(".clue .count")) == expected.map(it => "{it.1}")
 }
+
+test "a sweep that a dust storm undid doesn't send anyone to check its robot" {
+  tab = open_tab("/?season=578")
+  expect clue(tab, "worn-brush", "advice").contains("than Altair")
+  expect clue(tab, "robot", "advice") == ""
+}
