@@ -2,6 +2,8 @@
 // the faults that each one hid.
 import ../site/src/invent/faults { far_robot }
 import ../site/src/invent/world { World }
+import ../site/src/rules/blame
+import ../site/src/rules/causes
 import ../site/src/rules/decline
 import ../site/src/rules/dust { Reading }
 import ../site/src/rules/farm { Row }
@@ -35,6 +37,25 @@ fn mistake_on(row: Row, study: Study, invented: World) -> Text? {
   none
 }
 
+// The robots, the rows and the other sweeps have to be judged as if nobody had gone out in a storm.
+fn storm_mistake(study: Study, storm_nights: [Int]) -> Text? {
+  for finding in study.findings {
+    if storm_nights.has(finding.recovery.night)
+        and finding.cause is some(:worn_brush | :robot | :lone_robot | :unexplained) {
+      return "a sweep in a storm is put down to something else"
+    }
+  }
+
+  calm = study.findings.filter(finding => not storm_nights.has(finding.recovery.night))
+  recoveries = calm.map(finding => finding.recovery)
+  if study.assessments.any(it => it != blame.assess(it.robot, recoveries)) {
+    return "a storm counts for or against a robot"
+  }
+
+  if causes.explain(recoveries) != calm { return "a storm changes another sweep's cause" }
+  none
+}
+
 fn mistake_in(invented: World) -> Text? {
   (study, hidden) = (Study(invented.records), invented.hidden)
   for assessment in study.assessments {
@@ -50,6 +71,7 @@ fn mistake_in(invented: World) -> Text? {
     }
   }
 
+  if storm_mistake(study, invented.storm_nights) is some(mistake) { return mistake }
   for row in farm.all_rows() {
     if mistake_on(row, study, invented) is some(mistake) { return "row {row} {mistake}" }
   }

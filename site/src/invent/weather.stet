@@ -4,8 +4,8 @@ import random { Rng }
 import ../rules/farm { day_count, hour_count }
 
 // `sun` is what the reference panel makes in each hour. `dustfall` is the share of the light that
-// the evening's dust will block, and `dew_hours` is for the night that follows.
-pub data Weather { sun: List<u16>, dustfall: F64, dew_hours: Size }
+// the evening's dust will block, and `dew_hours` and `is_storm` are for the night that follows.
+pub data Weather { sun: List<u16>, dustfall: F64, dew_hours: Size, is_storm: Bool }
 
 const peak_watts = 520.0
 
@@ -22,6 +22,7 @@ pub fn invent(edit rng: Rng) -> List<Weather> {
         between(edit rng, 0.003, 0.007)
       },
       dew_hours: dew(edit rng),
+      is_storm,
     })
   }
 

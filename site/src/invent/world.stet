@@ -8,7 +8,8 @@ import ./faults { Faults }
 import ./schedule
 import ./weather { Weather, between }
 
-pub data World { records: Season, hidden: Faults }
+// The rules see only the records. The rest is what they should find there.
+pub data World { records: Season, hidden: Faults, storm_nights: List<Int> }
 
 // An order to hold some blocks' output down to `cap` watts a panel, from one hour until another.
 data Limit { day: Int, blocks: List<Int>, from_hour: Int, to_hour: Int, cap: Int }
@@ -29,7 +30,8 @@ pub fn invent(seed: Int) -> World {
   })
 
   records = Season { readings, passes: log, dew_hours: days.map(day => day.dew_hours) }
-  World { records, hidden }
+  storm_nights = List.filled_by(day_count, day => day).filter(day => days[day].is_storm)
+  World { records, hidden, storm_nights }
 }
 
 // The grid often can't take the noon peak, and now and then a block is off all day for repairs.
