@@ -39,6 +39,10 @@ fn mistake_on(row: Row, study: Study, invented: World) -> Text? {
 
 // The robots, the rows and the other sweeps have to be judged as if nobody had gone out in a storm.
 fn storm_mistake(study: Study, storm_nights: [Int]) -> Text? {
+  if storm_nights.size != 2 or study.storm_nights != storm_nights {
+    return "the storms found aren't the two that were invented"
+  }
+
   for finding in study.findings {
     if storm_nights.has(finding.recovery.night)
         and finding.cause is some(:worn_brush | :robot | :lone_robot | :unexplained) {

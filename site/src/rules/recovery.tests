@@ -8,11 +8,11 @@ pub fn swept(robot: Robot, row: Row, won_back: Percent) -> Recovery {
 }
 
 // Three hours in which a row loses this many hundredths of a percent.
-fn day_losing(loss: Loss) -> List<Reading> {
+pub fn day_losing(loss: Loss) -> List<Reading> {
   List.filled(3, Reading { reference: 500, output: u32(180_000 - 18 * loss) })
 }
 
-fn limited_day() -> List<Reading> {
+pub fn limited_day() -> List<Reading> {
   List.filled(3, Reading { reference: 500, output: 0, is_limited: true })
 }
 
@@ -21,7 +21,7 @@ fn recoveries_of(readings: List<List<List<Reading>>>, log: List<Pass>) -> List<R
   measure_all(records, records.daily_losses())
 }
 
-fn pass_over(route: List<Row>, robot: Robot = :vega, stop: Stop? = none) -> Pass {
+pub fn pass_over(route: List<Row>, robot: Robot = :vega, stop: Stop? = none) -> Pass {
   Pass { robot, night: 0, brush_age: 12, route, stop }
 }
 

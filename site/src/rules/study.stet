@@ -6,12 +6,14 @@ import ./farm { Robot, Row }
 import ./passes
 import ./recovery { Recovery }
 import ./season { Energy, Losses, Season }
+import ./storms
 import ./visits { Visit }
 
 pub type Study {
   pub readonly records: Season,
   pub readonly losses: List<Losses>,
   pub readonly energy: Energy,
+  pub readonly storm_nights: List<Int>,
   pub readonly findings: List<Finding>,
   pub readonly assessments: List<Assessment>,
 }
@@ -19,6 +21,7 @@ pub type Study {
   // so that any later way of making or changing a Study has to keep them too.
   claim season.are_losses_of(@losses, @records)
   claim season.is_energy_of(@energy, @records)
+  claim storms.are_storm_nights_of(@storm_nights, @records, @losses)
   claim recovery.are_recoveries_of(recoveries_in(@findings), @records, @losses)
   claim every found in recoveries_in(@findings) {
     passes.is_logged(found.robot, found.night, found.row, @records.passes)
@@ -44,11 +47,12 @@ pub fn Study.new(take records: Season) -> Study {
   }
 
   losses = records.daily_losses()
+  storm_nights = storms.find(records, losses)
   recoveries = recovery.measure_all(records, losses)
   energy = records.energy()
   findings = causes.explain(recoveries)
   assessments = Robot.all.map(robot => blame.assess(robot, recoveries))
-  Study { records, losses, energy, findings, assessments }
+  Study { records, losses, energy, storm_nights, findings, assessments }
 }
 
 pub fn Study.stretches(self, row: Row) -> List<Stretch> {

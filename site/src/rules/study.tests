@@ -6,6 +6,7 @@ test "the rules find the faults that were hidden, and no others" {
   invented = world.invent(each(1..=60))
   study = Study(invented.records)
   hidden = invented.hidden
+  expect study.storm_nights == invented.storm_nights and study.storm_nights.size == 2
 
   for assessment in study.assessments {
     expect (assessment.verdict == :blamed) == (hidden.worn_robot == assessment.robot)
@@ -36,6 +37,6 @@ test "whatever the meters read in limited hours, the study finds the same dust a
   (real, garbled) = (Study(records), Study(Season { ..records, readings }))
   expect garbled.energy.set_aside != real.energy.set_aside
   expect Energy { ..garbled.energy, set_aside: real.energy.set_aside } == real.energy
-  expect garbled.losses == real.losses
+  expect garbled.losses == real.losses and garbled.storm_nights == real.storm_nights
   expect garbled.findings == real.findings and garbled.assessments == real.assessments
 }
