@@ -81,5 +81,6 @@ main { display: grid; gap: 0.85rem; padding: 0.85rem var(--gutter) 2rem; }
 .tone-robot { --tone: light-dark(#a31d1d, #ff8b7a); }
 .tone-stubborn { --tone: light-dark(#e08c0b, #f5b133); }
 .tone-dew { --tone: light-dark(#3a90e8, #62b0ff); }
+.tone-storm { --tone: light-dark(#859400, #d3e34d); }
 .tone-lone-robot { --tone: light-dark(#9670dc, #b99bf7); }
 .tone-unexplained { --tone: light-dark(#8b8578, #a9a6b8); }

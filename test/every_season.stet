@@ -70,6 +70,7 @@ fn mistake_in(invented: World) -> Text? {
   }
 
   for finding in study.findings {
+    if finding.cause == :robot { return "a robot with a sound brush is to be checked" }
     if finding.cause == :stubborn and not hidden.crusted_rows.has(finding.recovery.row) {
       return "row {finding.recovery.row} is called stubborn, but has no crust"
     }

@@ -4,9 +4,11 @@ import ./invent/world
 import ./rules/farm { Robot }
 import ./rules/season { Season }
 
-pub data Swept { robot: Robot, night: Int, row: Int, age: Int, dew: Int, before: Int, after: Int }
+pub data Swept { robot: Robot, night: Int, row: Int, age: Int, dew: Int, storm: Bool, before: Int, after: Int }
 
 pub fn Swept.percent(self) -> Int { max(0, (@before - @after) * 100 / @before) }
+
+fn Swept.counts(self) -> Bool { @dew < 3 and not @storm }
 
 pub fn records_of(seed: Int) -> Season { world.invent(seed).records }
 
@@ -22,7 +24,28 @@ pub fn loss_on(records: Season, row: Int, day: Int) -> Int? {
   if hours < 3 { none } else { max(0, clean - made) * 10_000 / clean }
 }
 
+fn is_storm(records: Season, night: Int) -> Bool {
+  var brushed = Set<Int>()
+  for pass in records.passes.filter(it => it.night == night) {
+    for at, row in pass.route {
+      if at <= (pass.stop?.rows_finished else at) { brushed.add(row) }
+    }
+  }
+
+  var rows = 0, extra = 0
+  for row in 0..48 {
+    if brushed.has(row) { continue }
+    before = loss_on(records, row, night) else continue
+    after = loss_on(records, row, night + 1) else continue
+    rows += 1
+    extra += after - before
+  }
+
+  rows > 0 and F64(extra) / F64(rows) >= 150.0
+}
+
 pub fn measured(records: Season) -> List<Swept> {
+  storms = List.filled_by(59, night => is_storm(records, night))
   var found = List<Swept>()
   for pass in records.passes {
     for at, row in pass.route {
@@ -30,9 +53,9 @@ pub fn measured(records: Season) -> List<Swept> {
       before = loss_on(records, row, pass.night) else continue
       after = loss_on(records, row, pass.night + 1) else continue
       (robot, night, age) = (pass.robot, pass.night, pass.brush_age)
-      dew = records.dew_hours[night]
+      (dew, storm) = (records.dew_hours[night], storms[night])
       if before >= 80 {
-        found.push(Swept { robot, night, row, age, dew, before, after })
+        found.push(Swept { robot, night, row, age, dew, storm, before, after })
       }
     }
   }
@@ -46,7 +69,7 @@ fn mean(sweeps: [Swept]) -> F64 {
   (F64(sweeps.sum(it => it.percent())) / F64(sweeps.size)).round()
 }
 
-// A robot's average on a row that it shared on dry nights, and the others' average there.
+// A robot's average on a row that it shared on nights that count, and the others' average there.
 pub data SharedRow { row: Int, own: F64, others: F64 }
 
 pub fn SharedRow.is_outdone(self) -> Bool { @others - @own >= 10.0 }
@@ -54,8 +77,8 @@ pub fn SharedRow.is_outdone(self) -> Bool { @others - @own >= 10.0 }
 pub fn shared_by(robot: Robot, sweeps: [Swept]) -> List<SharedRow> {
   var shared = List<SharedRow>()
   for row in 0..48 {
-    dry = sweeps.filter(it => it.row == row and it.dew < 3)
-    (own, others) = (dry.filter(it => it.robot == robot), dry.filter(it => it.robot != robot))
+    here = sweeps.filter(it => it.row == row and it.counts())
+    (own, others) = (here.filter(it => it.robot == robot), here.filter(it => it.robot != robot))
     if own.size > 0 and others.size > 0 {
       shared.push(SharedRow { row, own: mean(own), others: mean(others) })
     }
@@ -75,18 +98,19 @@ pub fn weak_by_cause(records: Season) -> Map<Text, List<Swept>> {
   shared = Robot.all.map(robot => shared_by(robot, sweeps))
   var groups = Map<Text, List<Swept>>()
   for sweep in sweeps.filter(it => it.percent() < 50) {
-    dry = sweeps.filter(it => it.row == sweep.row and it.dew < 3)
-    groups.get_or_insert(cause_of(sweep, dry, shared[Int(sweep.robot)]), []).push(sweep)
+    here = sweeps.filter(it => it.row == sweep.row and it.counts())
+    groups.get_or_insert(cause_of(sweep, here, shared[Int(sweep.robot)]), []).push(sweep)
   }
 
   groups
 }
 
-fn cause_of(sweep: Swept, dry_here: [Swept], shared: [SharedRow]) -> Text {
-  robots = Robot.all.filter(robot => dry_here.any(it => it.robot == robot))
-  can_be_cleaned = robots.any(robot => mean(dry_here.filter(it => it.robot == robot)) >= 50.0)
+fn cause_of(sweep: Swept, here: [Swept], shared: [SharedRow]) -> Text {
+  robots = Robot.all.filter(robot => here.any(it => it.robot == robot))
+  can_be_cleaned = robots.any(robot => mean(here.filter(it => it.robot == robot)) >= 50.0)
   if robots.size >= 2 and not can_be_cleaned { return "Stubborn patch" }
   if sweep.dew >= 3 { return "Dew" }
+  if sweep.storm { return "Dust storm" }
   if robots.size == 1 { return "Can't tell" }
   if not is_blamed(shared) or not shared.any(it => it.row == sweep.row and it.is_outdone()) {
     return "No pattern"

@@ -8,6 +8,8 @@ pub fn date(day: Int) -> Text {
   if day < days_in_september { "{day + 1} Sep" } else { "{day + 1 - days_in_september} Oct" }
 }
 
+pub fn dates(days: [Int]) -> Text { series(days.map(day => date(day))) }
+
 // A loss is kept in hundredths of a percent.
 pub fn loss(hundredths: Int) -> Text { "{hundredths / 100}.{(hundredths % 100).zero_pad(2)}%" }
 

@@ -2,7 +2,7 @@
 //
 // The rule kept here: a robot is blamed only when other robots have done better on the same rows.
 import ./farm { Robot, Row }
-import ./recovery { Percent, Recovery, average, mean_of }
+import ./recovery { Percent, Recovery, average, had_fair_weather, mean_of }
 
 part proofs/blame
 
@@ -27,19 +27,19 @@ pub table Verdict | label: Str {
   untested        | "Can't tell"
 }
 
-// Dew spoils any robot's sweep, so only dry nights are held against one.
-pub fn dry_on(row: Row, recoveries: [Recovery]) -> List<Recovery> {
-  recoveries.filter(found => found.row == row and not found.is_wet())
+// The sweeps of a row that can be compared with each other.
+pub fn comparable_on(row: Row, recoveries: [Recovery]) -> List<Recovery> {
+  recoveries.filter(found => found.row == row and found.is_in_fair_weather())
 }
 
-// This is none unless both the robot and some other one have swept the row on a dry night.
+// This is none unless both the robot and some other one have swept the row in fair weather.
 pub fn compare(robot: Robot, row: Row, recoveries: [Recovery]) -> Comparison? {
   claim (result is not none) == has_shared(row, robot, recoveries)
   claim if result is some(comparison) {
     comparison.row == row and is_fair(comparison, robot, recoveries)
   }
 
-  here = dry_on(row, recoveries)
+  here = comparable_on(row, recoveries)
   proof splits_by_robot(row, robot, recoveries)
   own = try average(here.filter(found => found.robot == robot))
   others = try average(here.filter(found => found.robot != robot))
@@ -122,14 +122,14 @@ pub fn Assessment.averages(self) -> (F64, F64)? {
 // calls none of the code above, so that a slip there can't change both.
 
 pub spec fn own_sweeps(row: Int, robot: Robot, recoveries: [Recovery]) -> [Recovery] {
-  recoveries.filter(found => found.row == row and found.dew_hours < 3 and found.robot == robot)
+  recoveries.filter(found => found.row == row and had_fair_weather(found) and found.robot == robot)
 }
 
 pub spec fn other_sweeps(row: Int, robot: Robot, recoveries: [Recovery]) -> [Recovery] {
-  recoveries.filter(found => found.row == row and found.dew_hours < 3 and found.robot != robot)
+  recoveries.filter(found => found.row == row and had_fair_weather(found) and found.robot != robot)
 }
 
-// Whether this robot and some other were both measured on the row on dry nights.
+// Whether this robot and some other were both measured on the row in fair weather.
 pub spec fn has_shared(row: Int, robot: Robot, recoveries: [Recovery]) -> Bool {
   own_sweeps(row, robot, recoveries).size > 0 and other_sweeps(row, robot, recoveries).size > 0
 }
@@ -154,7 +154,7 @@ pub spec fn deserves_blame(robot: Robot, recoveries: [Recovery]) -> Bool {
     and rows.sum(row => points_behind(row, robot, recoveries)) >= 10 * rows.size
 }
 
-// Whether a comparison's two figures are the averages of all the dry sweeps of its row.
+// Whether a comparison's two figures are the averages of all its row's sweeps in fair weather.
 pub spec fn is_fair(comparison: Comparison, robot: Robot, recoveries: [Recovery]) -> Bool {
   has_shared(comparison.row, robot, recoveries)
     and comparison.own == mean_of(own_sweeps(comparison.row, robot, recoveries))

@@ -53,4 +53,11 @@ test "wet nights aren't held against a robot" {
   expect verdict_on_mizar(wet + others + on_rows(:mizar, [0, 1, 2], 88)) == :cleared
 }
 
+test "a storm night counts neither against a robot nor for it" {
+  in_storm = on_rows(each(:mizar, :vega), [0, 1, 2, 3], each(0, 100))
+    .map(found => Recovery { ..found, is_in_storm: true })
+  calm = on_rows(:mizar, [0, 1, 2], each(50, 60)) + on_rows(:vega, [0, 1, 2, 3], 60)
+  expect assess(:mizar, in_storm + calm) == assess(:mizar, calm)
+}
+
 expect verdict_on_mizar([]) == :untested

@@ -1,25 +1,26 @@
 // Says what most likely made a recovery weak.
-import ./blame { Assessment, dry_on, own_sweeps }
+import ./blame { Assessment, comparable_on, own_sweeps }
 import ./farm { Robot, Row, brush_life }
-import ./recovery { Recovery, average, mean_of, weak_below }
+import ./recovery { Recovery, average, had_fair_weather, mean_of, weak_below }
 
 pub table Cause | label: Str {
   worn_brush    | "Worn brush"
   robot         | "Robot, with a sound brush"
   stubborn      | "Stubborn patch"
   dew           | "Dew"
+  storm         | "Dust storm"
   lone_robot    | "Can't tell"
   unexplained   | "No pattern"
 }
 
-// What a row's dry nights show. It's stubborn if several robots have tried, and all were weak.
+// What a row shows in fair weather. It's stubborn if several robots have tried, and all were weak.
 pub type RowKind = ordinary | stubborn | one_robot_only
 
 pub fn kind_of(row: Row, recoveries: [Recovery]) -> RowKind {
   claim (result == :stubborn) == is_stubborn(row, recoveries)
   claim (result == :one_robot_only) == (robots_on(row, recoveries).size == 1)
 
-  here = dry_on(row, recoveries)
+  here = comparable_on(row, recoveries)
   prove every robot in Robot.all {
     identical(here.filter(found => found.robot == robot), own_sweeps(row, robot, recoveries))
   } by {
@@ -39,23 +40,30 @@ pub fn cause_of(found: Recovery, kind: RowKind, assessment: Assessment) -> Cause
   claim if result is some(:worn_brush | :robot) {
     assessment.verdict == :blamed
       and assessment.outdone_rows().has(found.row)
-      and not found.is_wet()
+      and had_fair_weather(found)
   }
 
   claim if result == :worn_brush { found.brush_age >= brush_life }
 
   if not found.is_weak() { return none }
   is_at_fault = assessment.verdict == :blamed and assessment.outdone_rows().has(found.row)
-  likeliest(kind, found.is_wet(), is_at_fault, found.brush_age >= brush_life)
+  likeliest(kind, found.is_wet(), found.is_in_storm, is_at_fault, found.brush_age >= brush_life)
 }
 
-table likeliest(kind: RowKind, is_wet: Bool, is_at_fault: Bool, is_brush_old: Bool) -> Cause {
-  :stubborn       | _    | _    | _     => :stubborn
-  _               | true | _    | _     => :dew
-  _               | _    | true | true  => :worn_brush
-  _               | _    | true | false => :robot
-  :one_robot_only | _    | _    | _     => :lone_robot
-  _               | _    | _    | _     => :unexplained
+table likeliest(
+  kind: RowKind,
+  is_wet: Bool,
+  is_in_storm: Bool,
+  is_at_fault: Bool,
+  is_brush_old: Bool,
+) -> Cause {
+  :stubborn       | _    | _    | _    | _     => :stubborn
+  _               | true | _    | _    | _     => :dew
+  _               | _    | true | _    | _     => :storm
+  _               | _    | _    | true | true  => :worn_brush
+  _               | _    | _    | true | false => :robot
+  :one_robot_only | _    | _    | _    | _     => :lone_robot
+  _               | _    | _    | _    | _     => :unexplained
 }
 
 // A recovery, with its cause if it was weak.
@@ -85,7 +93,7 @@ pub fn explain(recoveries: [Recovery]) -> List<Finding> {
 
 // The rest is what the claims mean by their words, with the README's numbers written out.
 
-// The robots that were measured on the row on a dry night.
+// The robots that were measured on the row in fair weather.
 pub spec fn robots_on(row: Row, recoveries: [Recovery]) -> [Robot] {
   Robot.all.filter(robot => own_sweeps(row, robot, recoveries).size > 0)
 }
@@ -101,6 +109,7 @@ pub spec fn is_explained(finding: Finding, recoveries: [Recovery]) -> Bool {
   found = finding.recovery
   is_patch = is_stubborn(found.row, recoveries)
   is_dry = found.dew_hours < 3
+  is_fair = had_fair_weather(found)
   is_alone = robots_on(found.row, recoveries).size == 1
   is_at_fault = blame.deserves_blame(found.robot, recoveries)
     and blame.was_beaten_on(found.row, found.robot, recoveries)
@@ -108,9 +117,10 @@ pub spec fn is_explained(finding: Finding, recoveries: [Recovery]) -> Bool {
   found.won_back < 50 and match cause {
     :stubborn => is_patch
     :dew => not is_patch and not is_dry
-    :worn_brush => not is_patch and is_dry and is_at_fault and found.brush_age >= 30
-    :robot => not is_patch and is_dry and is_at_fault and found.brush_age < 30
-    :lone_robot => is_dry and is_alone
-    :unexplained => not is_patch and is_dry and not is_at_fault and not is_alone
+    :storm => not is_patch and is_dry and found.is_in_storm
+    :worn_brush => not is_patch and is_fair and is_at_fault and found.brush_age >= 30
+    :robot => not is_patch and is_fair and is_at_fault and found.brush_age < 30
+    :lone_robot => is_fair and is_alone
+    :unexplained => not is_patch and is_fair and not is_at_fault and not is_alone
   }
 }

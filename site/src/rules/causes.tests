@@ -35,3 +35,22 @@ test "a wet night is put down to dew, and doesn't make a row stubborn" {
   expect first_cause(wet + mizar_outdone(40)) == :dew
   expect kind_of(0, wet) == :ordinary
 }
+
+fn in_storm(found: Recovery) -> Recovery { Recovery { ..found, is_in_storm: true } }
+
+test "a storm comes after a stubborn patch and dew, and before a robot or its brush" {
+  (weak, outdone) = (in_storm(swept(:mizar, 0, 10)), mizar_outdone(40))
+  patch = [swept(:mizar, 9, 10), swept(:vega, 9, 10)].list()
+  expect first_cause([Recovery { ..weak, row: 9 }].list() + patch) == :stubborn
+  expect first_cause([Recovery { ..weak, dew_hours: 3 }].list() + outdone) == :dew
+  expect first_cause([Recovery { ..weak, brush_age: each(29, 30) }].list() + outdone) == :storm
+  expect first_cause([weak, swept(:mizar, 0, 10)]) == :storm
+  expect first_cause([in_storm(swept(:mizar, 0, 50))]) is none
+}
+
+test "a sweep in a storm, good or weak, says nothing of its row" {
+  stormy = in_storm(swept(:rigel, 9, each(10, 90)))
+  expect kind_of(9, [stormy]) == :ordinary
+  expect kind_of(9, [stormy, swept(:mizar, 9, 10)]) == :one_robot_only
+  expect kind_of(9, [stormy, swept(:mizar, 9, 10), swept(:vega, 9, 10)]) == :stubborn
+}

@@ -22,6 +22,7 @@ pub data Recovery {
   row: Row,
   brush_age: Size,
   dew_hours: Size,
+  is_in_storm: Bool,
   before: Loss,
   after: Loss,
   won_back: Percent,
@@ -47,6 +48,13 @@ pub fn Recovery.is_wet(self) -> Bool {
   @dew_hours >= wet_hours
 }
 
+// Dew or a storm spoils anyone's sweep, so only the other nights say anything of a robot or a row.
+pub fn Recovery.is_in_fair_weather(self) -> Bool {
+  claim result == had_fair_weather(self)
+
+  not @is_wet() and not @is_in_storm
+}
+
 pub fn share_won_back(before: Loss, after: Loss) -> Percent {
   require before > 0
   claim if after < before { result == (before - after) * 100 / before }
@@ -59,10 +67,12 @@ pub fn share_won_back(before: Loss, after: Loss) -> Percent {
 }
 
 // This is none if either day has no measurement, or if the row was already clean.
-pub fn measure(sweep: Sweep, losses: [Loss?], dew_hours: Size) -> Recovery? {
+pub fn measure(sweep: Sweep, losses: [Loss?], dew_hours: Size, is_in_storm: Bool) -> Recovery? {
   claim (result is not none) == has_days_to_compare(sweep.night, losses)
   claim if result is some(found) {
-    found.sweep() == sweep and is_measured_by(found, losses, dew_hours)
+    found.sweep() == sweep
+      and is_measured_by(found, losses, dew_hours)
+      and found.is_in_storm == is_in_storm
   }
 
   Sweep { robot, night, brush_age, row } = sweep
@@ -71,12 +81,13 @@ pub fn measure(sweep: Sweep, losses: [Loss?], dew_hours: Size) -> Recovery? {
   after = try losses[night + 1]
   if before < least_dust { return none }
   won_back = share_won_back(before, after)
-  Recovery { robot, night, row, brush_age, dew_hours, before, after, won_back }
+  Recovery { robot, night, row, brush_age, dew_hours, is_in_storm, before, after, won_back }
 }
 
 // Every recovery that can be measured, in the log's order.
-pub fn measure_all(records: Season, losses: [Losses]) -> List<Recovery> {
+pub fn measure_all(records: Season, losses: [Losses], storm_nights: [Int]) -> List<Recovery> {
   claim are_recoveries_of(result, records, losses)
+  claim every found in result { found.is_in_storm == storm_nights.has(found.night) }
 
   // So nothing that's worked out from these can credit a robot with a row that it didn't finish.
   claim every found in result {
@@ -90,7 +101,8 @@ pub fn measure_all(records: Season, losses: [Losses]) -> List<Recovery> {
       == sweeps[..at].filter(it => can_be_judged(it, records, losses))
 
     if is_shared(sweep, records) { continue }
-    if measure(sweep, losses[sweep.row], records.dew_hours[sweep.night]) is some(found) {
+    (dew_hours, is_in_storm) = (records.dew_hours[sweep.night], storm_nights.has(sweep.night))
+    if measure(sweep, losses[sweep.row], dew_hours, is_in_storm) is some(found) {
       measured.push(found)
     }
   }
@@ -125,6 +137,10 @@ pub fn average(recoveries: [Recovery]) -> Percent? {
 
 pub spec fn Recovery.sweep(self) -> Sweep {
   Sweep { robot: @robot, night: @night, brush_age: @brush_age, row: @row }
+}
+
+pub spec fn had_fair_weather(found: Recovery) -> Bool {
+  found.dew_hours < 3 and not found.is_in_storm
 }
 
 // Whether the days on both sides of the night were measured, and the first had dust to win back.

@@ -1,10 +1,21 @@
 import ./dust { Reading }
 import ./passes { Pass, Stop }
 
-// A dry sweep for the other rules' tests, in which only the robot, the row and the result matter.
+// A sweep in fair weather for the other rules' tests, in which only the robot, the row and the
+// result matter.
 pub fn swept(robot: Robot, row: Row, won_back: Percent) -> Recovery {
   after = 500 - 5 * won_back
-  Recovery { robot, night: 0, row, brush_age: 0, dew_hours: 0, before: 500, after, won_back }
+  Recovery {
+    robot,
+    night: 0,
+    row,
+    brush_age: 0,
+    dew_hours: 0,
+    is_in_storm: false,
+    before: 500,
+    after,
+    won_back,
+  }
 }
 
 // Three hours in which a row loses this many hundredths of a percent.
@@ -18,7 +29,7 @@ pub fn limited_day() -> List<Reading> {
 
 fn recoveries_of(readings: List<List<List<Reading>>>, log: List<Pass>) -> List<Recovery> {
   records = Season { readings, passes: log, dew_hours: [4, 0] }
-  measure_all(records, records.daily_losses())
+  measure_all(records, records.daily_losses(), [])
 }
 
 pub fn pass_over(route: List<Row>, robot: Robot = :vega, stop: Stop? = none) -> Pass {

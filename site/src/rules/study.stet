@@ -26,6 +26,9 @@ pub type Study {
   claim every found in recoveries_in(@findings) {
     passes.is_logged(found.robot, found.night, found.row, @records.passes)
   }
+  claim every found in recoveries_in(@findings) {
+    found.is_in_storm == @storm_nights.has(found.night)
+  }
   claim every finding in @findings { causes.is_explained(finding, recoveries_in(@findings)) }
   claim @assessments.map(assessment => assessment.robot) == Robot.all
   claim every assessment in @assessments { blame.is_just(assessment, recoveries_in(@findings)) }
@@ -48,7 +51,7 @@ pub fn Study.new(take records: Season) -> Study {
 
   losses = records.daily_losses()
   storm_nights = storms.find(records, losses)
-  recoveries = recovery.measure_all(records, losses)
+  recoveries = recovery.measure_all(records, losses, storm_nights)
   energy = records.energy()
   findings = causes.explain(recoveries)
   assessments = Robot.all.map(robot => blame.assess(robot, recoveries))

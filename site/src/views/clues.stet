@@ -59,15 +59,15 @@ fn advice(cause: Cause, recoveries: [Recovery], log: [Pass]) -> Text {
   robots = Robot.all.filter(robot => recoveries.any(found => found.robot == robot))
   names = words.series(robots.map(robot => robot.label))
   rows = words.rows(recoveries.map(found => found.row))
-  nights = Set.of(recoveries.map(found => found.night)).size.with_noun("night", "nights")
+  nights = Set.of(recoveries.map(found => found.night)).keys().sorted()
   match cause {
     :worn_brush => "Others did better on the same rows than {worn_brushes(robots, log)}."
     :robot => "Others did better on the same rows than {names}, though the brush wasn't due. Check the robot."
-    :stubborn => "No robot gets {rows} clean, even on dry nights. Wash by hand."
-    :dew =>
-      "On {nights}, {wet_hours} or more hours of dew turned the dust to mud. Wait for dry glass."
+    :stubborn => "No robot gets {rows} clean, even on dry nights with no storm. Wash by hand."
+    :dew => "On {nights.size.with_noun("night", "nights")}, {wet_hours} or more hours of dew turned the dust to mud. Wait for dry glass."
+    :storm => "On {words.dates(nights)}, new dust hid their work."
     :lone_robot => "{lone_robots(robots, recoveries)}. Is it the robot or the rows? Send another."
-    :unexplained => "These were on dry nights, and no robot or row stands out."
+    :unexplained => "These were on dry nights with no storm, and no robot or row stands out."
   }
 }
 
@@ -88,7 +88,7 @@ fn lone_robots(robots: [Robot], recoveries: [Recovery]) -> Text {
   for at, robot in robots {
     rows = words.rows(recoveries.filter(found => found.robot == robot).map(found => found.row))
     sentence += if at == 0 {
-      "Only {robot.label} has been measured on {rows} in the dry"
+      "Wet and storm nights aside, only {robot.label} has been measured on {rows}"
     } else {
       ", and only {robot.label} on {rows}"
     }

@@ -27,42 +27,42 @@ test "the clues name the faults that were hidden, and count their weak recoverie
   worn = hidden.worn_robot else panic("this season should have a worn brush")
   elsewhere = weak.filter(it => not hidden.crusted_rows.has(Row(it.row)))
   wet = elsewhere.filter(it => it.dew >= 3)
-  by_worn = elsewhere.filter(it => it.dew < 3 and it.robot == worn)
+  dry = elsewhere.filter(it => it.dew < 3)
+  by_worn = dry.filter(it => it.robot == worn and not invented.storm_nights.has(it.night))
 
   expect clue(tab, "stubborn", "count") == "{weak.size - elsewhere.size}"
   expect clue(tab, "stubborn", "advice").contains("gets {words.rows(hidden.crusted_rows)} clean")
   expect clue(tab, "dew", "count") == "{wet.size}"
   expect clue(tab, "dew", "advice").starts_with("On {Set.of(wet.map(it => it.night)).size} nights")
   expect clue(tab, "worn-brush", "count") == "{by_worn.size}"
+  expect tab.count(css(".dot.tone-storm")) == dry.count(it => invented.storm_nights.has(it.night))
   oldest = oldest_brush(seed, worn)
   expect clue(tab, "worn-brush", "advice").contains("{worn.label}, whose brush reached {oldest} ")
-  expect clue(tab, "lone-robot", "advice").starts_with("Only Vega has been measured on H")
+  expect clue(tab, "lone-robot", "advice")
+    .starts_with("Wet and storm nights aside, only Vega has been measured on H")
 }
 
 fn rows_of(sweeps: [Swept]) -> Text { words.rows(sweeps.map(it => Row(it.row))) }
 
-// Few seasons have a weak recovery by a blamed robot whose brush wasn't yet due. The first is 578.
-test "a season with every cause has each one's count, advice and dots" {
-  tab = open_tab("/?season=895")
-  weak = plain.weak_by_cause(plain.records_of(895))
-  expect world.invent(895).hidden.worn_robot == :suhail
-  oldest = oldest_brush(895, :suhail)
+// Few seasons have a weak recovery with no pattern. The first that has the other five too is 358.
+test "a season with six causes has each one's count, advice and dots" {
+  tab = open_tab("/?season=358")
+  weak = plain.weak_by_cause(plain.records_of(358))
+  worn = world.invent(358).hidden.worn_robot else panic("this season should have a worn brush")
+  oldest = oldest_brush(358, worn)
+  storms = Set.of(weak["Dust storm"].map(it => words.date(it.night))).keys().join(" and ")
   nights = Set.of(weak["Dew"].map(it => it.night)).size
   expected = [
     (
       "worn-brush",
       "Worn brush",
-      "Others did better on the same rows than Suhail, whose brush reached {oldest} nights. Change it: it's made for 30.",
+      "Others did better on the same rows than {worn.label}, whose brush reached {oldest} nights. Change it: it's made for 30.",
     ),
-    (
-      "robot",
-      "Robot, with a sound brush",
-      "Others did better on the same rows than Suhail, though the brush wasn't due. Check the robot.",
-    ),
+    ("storm", "Dust storm", "On {storms}, new dust hid their work."),
     (
       "stubborn",
       "Stubborn patch",
-      "No robot gets {rows_of(weak["Stubborn patch"])} clean, even on dry nights. Wash by hand.",
+      "No robot gets {rows_of(weak["Stubborn patch"])} clean, even on dry nights with no storm. Wash by hand.",
     ),
     (
       "dew",
@@ -72,9 +72,13 @@ test "a season with every cause has each one's count, advice and dots" {
     (
       "lone-robot",
       "Can't tell",
-      "Only Vega has been measured on {rows_of(weak["Can't tell"])} in the dry. Is it the robot or the rows? Send another.",
+      "Wet and storm nights aside, only Vega has been measured on {rows_of(weak["Can't tell"])}. Is it the robot or the rows? Send another.",
     ),
-    ("unexplained", "No pattern", "These were on dry nights, and no robot or row stands out."),
+    (
+      "unexplained",
+      "No pattern",
+      "These were on dry nights with no storm, and no robot or row stands out.",
+    ),
   ]
 
   expect tab.count(css(".clue")) == expected.size
@@ -84,9 +88,20 @@ test "a season with every cause has each one's count, advice and dots" {
   }
 }
 
+// No season has a weak recovery by a blamed robot whose brush wasn't yet due, so these are made up.
+test "a blamed robot with a sound brush is to be checked" {
+  rows: List<Row> = [0, 1, 2]
+  sweeps = rows.flat_map(row => [swept(:mizar, row, 20), swept(:vega, row, 90)])
+  weak = causes.explain(sweeps).filter(it => it.cause == :robot).map(it => it.recovery)
+  expect weak.size == 3
+  expect (Cause.robot.label, tone(:robot)) == ("Robot, with a sound brush", "robot")
+  expect advice(:robot, weak, [])
+    == "Others did better on the same rows than Mizar, though the brush wasn't due. Check the robot."
+}
+
 test "when two robots each had rows to themselves, each is named with its own rows" {
   expect clue(open_tab("/?season=64"), "lone-robot", "advice")
-    == "Only Suhail has been measured on B1–B4 in the dry, and only Vega on H1–H6. "
+    == "Wet and storm nights aside, only Suhail has been measured on B1–B4, and only Vega on H1–H6. "
       + "Is it the robot or the rows? Send another."
 }
 
@@ -196,4 +211,53 @@ test "a sweep that a dust storm undid doesn't send anyone to check its robot" {
   tab = open_tab("/?season=578")
   expect clue(tab, "worn-brush", "advice").contains("than Altair")
   expect clue(tab, "robot", "advice") == ""
+}
+
+fn listed(tab: BrowserTab) -> Text { tab.texts(css(".clue :is(strong, .count)")).join(" ") }
+
+// The row, the night, the robot, the share won back and the cause of each selected sweep.
+fn selected_sweeps(tab: BrowserTab) -> List<Text> {
+  cells = ".tables tbody tr > :is(:nth-child(-n + 3), :nth-child(n + 8))"
+  tab.texts(css(cells)).chunks(5).map(line => line.join(", "))
+}
+
+test "a storm's weak sweeps are put down to it, unless their rows are stubborn anyway" {
+  tab = open_tab("/?season=578")
+  expect tab.texts(css(".totals dd")).last() == "209 of 663 measured"
+  expect listed(tab) == "Worn brush 71 Stubborn patch 70 Dew 43 Can't tell 23 Dust storm 2"
+  for row in ["C2", "C3", "C4"] {
+    expect tab.count(css(".dot.tone-stubborn[data-tip^='{row}, 11 Sep: Rigel']")) == 1
+  }
+
+  tab.click(css(".clue.tone-storm"))
+  expect tab.texts(css(".selection-bar .chip")) == ["Cause: Dust storm"]
+  expect selected_sweeps(tab)
+    == ["C5, 11 Sep, Rigel, 0%, Dust storm", "G4, 11 Sep, Altair, 47%, Dust storm"]
+  expect tab.count(css(".dot.lit")) == 2 and tab.count(css(".cell.lit.tone-storm")) == 2
+}
+
+test "what was called a robot's fault or no pattern can be one storm" {
+  tab = open_tab("/?season=895")
+  expect listed(tab) == "Dew 117 Stubborn patch 68 Worn brush 36 Can't tell 15 Dust storm 4"
+  tab.click(css(".clue.tone-storm"))
+  expect selected_sweeps(tab).map(line => line.first_bytes(10)).sorted()
+    == ["B4, 14 Sep", "B6, 14 Sep", "F5, 14 Sep", "F6, 14 Sep"]
+}
+
+test "storms on wet nights aren't listed" {
+  expect listed(open_tab("/")) == "Dew 90 Stubborn patch 66 Worn brush 50 Can't tell 27"
+}
+
+test "rows that a second robot only swept in a storm aren't a stubborn patch" {
+  tab = open_tab("/?season=450")
+  expect listed(tab) == "Dew 122 Worn brush 59 Can't tell 43 Stubborn patch 12 Dust storm 10"
+  expect clue(tab, "lone-robot", "advice")
+    .starts_with("Wet and storm nights aside, only Deneb has been measured on E3–E6,")
+}
+
+test "a storm's advice names the nights of the sweeps that it counts, and no others" {
+  tab = open_tab("/?season=450")
+  expect clue(tab, "storm", "advice") == "On 23 Sep and 11 Oct, new dust hid their work."
+  click_bar(tab, "Suhail")
+  expect clue(tab, "storm", "advice") == "On 11 Oct, new dust hid their work."
 }

@@ -7,6 +7,7 @@ pub table tone(cause: Cause?) -> Literal {
   some(:robot)       => "robot"
   some(:stubborn)    => "stubborn"
   some(:dew)         => "dew"
+  some(:storm)       => "storm"
   some(:lone_robot)  => "lone-robot"
   some(:unexplained) => "unexplained"
 }

@@ -19,7 +19,7 @@ pub view Verdicts() {
         <h2>"Is it the robot, or the rows that it was given?"</h2>
         <p class="hint">
           "Each dot is a row: what this robot won back there (up), against what the others did (across). "
-          "In the shaded corner they did {margin} or more points better. This uses every dry night, whatever is selected."
+          "In the shaded corner they did {margin} or more points better. This uses every dry night with no storm, whatever is selected."
         </p>
       </hgroup>
     </header>

@@ -38,27 +38,27 @@ test "a robot's grounds and dots come from the rows that it shared" {
 }
 
 test "only the rows where a robot was outdone are marked, and they lie in the shaded corner" {
-  tab = open_tab("/?season=895")
-  shared = plain.shared_by(:rigel, plain.measured(plain.records_of(895)))
+  tab = open_tab("/?season=6750")
+  shared = plain.shared_by(:mizar, plain.measured(plain.records_of(6750)))
   expect shared.count(it => it.is_outdone()) == 5
-  expect tab.count(css(".robot-rigel .outdone")) == 5
+  expect tab.count(css(".robot-mizar .outdone")) == 5
   for it in shared {
     tip = "{row_name(Row(it.row))}: won back {it.own.to_fixed(0)}%, and the others {it.others.to_fixed(0)}%"
-    expect tab.count(css(".robot-rigel .shared-row[data-tip='{tip}']")) == 1
-    expect tab.count(css(".robot-rigel .outdone[data-tip='{tip}']")) == Int(it.is_outdone())
+    expect tab.count(css(".robot-mizar .shared-row[data-tip='{tip}']")) == 1
+    expect tab.count(css(".robot-mizar .outdone[data-tip='{tip}']")) == Int(it.is_outdone())
   }
 
-  ten_points = percent_at(tab, css(".robot-rigel .tick.x", text: "100%"), "x") / 10.0
-  points = tab.attribute(css(".robot-rigel .corner"), "points") else ""
+  ten_points = percent_at(tab, css(".robot-mizar .tick.x", text: "100%"), "x") / 10.0
+  points = tab.attribute(css(".robot-mizar .corner"), "points") else ""
   corner = points.replace(",", " ").words().list().filter_map(number => number.to_float())
   for at, expected in [ten_points, 100.0, 100.0, 100.0, 100.0, ten_points] {
     expect corner[at].is_near(expected, 0.05)
   }
 
-  // Five such rows aren't enough, since Rigel did better than the others over all.
-  expect tab.texts(css(".robot.blamed h3")) == ["Suhail"]
-  expect tab.texts(css(".robot:has(.badge.danger) h3")) == ["Suhail"]
-  expect tab.texts(css(".robot:has(.badge.success) h3")) == ["Altair", "Deneb", "Mizar", "Rigel"]
+  // Five such rows aren't enough, since Mizar did better than the others over all.
+  expect tab.texts(css(".robot.blamed h3")) == ["Deneb"]
+  expect tab.texts(css(".robot:has(.badge.danger) h3")) == ["Deneb"]
+  expect tab.texts(css(".robot:has(.badge.success) h3")) == ["Altair", "Mizar", "Rigel", "Suhail"]
 }
 
 // No season has a robot that shared just one or two rows, so these are made up.
@@ -94,4 +94,14 @@ test "the keyboard can find out which rows a robot was compared on" {
       "{row_name(Row(it.row))}: won back {it.own.to_fixed(0)}%, and the others {it.others.to_fixed(0)}%",
     ]
   }
+}
+
+test "a robot's card leaves out the storm nights" {
+  tab = open_tab("/?season=578")
+  expect tab.texts(css(".robot.blamed h3")) == ["Altair"]
+  expect tab.texts(css(".robot-altair .grounds"))
+    == ["Won back 41% where the others won 82%. Outdone on 36 of 36 shared rows."]
+  expect tab.has_text(css(".verdicts .hint"), "This uses every dry night with no storm,")
+  tab.visit("/?season=895")
+  expect tab.has_text(css(".robot-suhail .grounds"), "Outdone on 24 of 36 shared rows.")
 }

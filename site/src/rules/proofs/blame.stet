@@ -24,10 +24,10 @@ pub proof fn rounding_beats_nobody(row: Int, robot: Robot, recoveries: [Recovery
 pub proof fn a_better_sweep_is_on_record(row: Int, robot: Robot, recoveries: [Recovery]) {
   require was_beaten_on(row, robot, recoveries)
   claim any own in recoveries {
-    own.row == row and own.robot == robot and not own.is_wet() and any other in recoveries {
+    own.row == row and own.robot == robot and had_fair_weather(own) and any other in recoveries {
       other.row == row
         and other.robot != robot
-        and not other.is_wet()
+        and had_fair_weather(other)
         and other.won_back > own.won_back
     }
   }
@@ -36,8 +36,8 @@ pub proof fn a_better_sweep_is_on_record(row: Int, robot: Robot, recoveries: [Re
   mean_is_between(other_sweeps(row, robot, recoveries))
 }
 
-// However well the others did on wet nights, or on rows that this robot never swept, it has no
-// bearing on its blame. Nor has anything that it did itself on a wet night.
+// However well the others did on wet or storm nights, or on rows that this robot never swept, it
+// has no bearing on its blame. Nor has anything that it did itself on such a night.
 pub proof fn only_the_same_rows_count(
   robot: Robot,
   recoveries: [Recovery],
@@ -46,7 +46,9 @@ pub proof fn only_the_same_rows_count(
 ) {
   require all == recoveries + more
   require every found in more {
-    found.is_wet() or not all.any(own => own.robot == robot and own.row == found.row)
+    found.is_wet()
+      or found.is_in_storm
+      or not all.any(own => own.robot == robot and own.row == found.row)
   }
 
   claim deserves_blame(robot, all) == deserves_blame(robot, recoveries)
@@ -88,7 +90,7 @@ proof fn mean_is_between(sweeps: [Recovery]) {
 }
 
 pub proof fn splits_by_robot(row: Int, robot: Robot, recoveries: [Recovery]) {
-  spec here = recoveries.filter(found => found.row == row and not found.is_wet())
+  spec here = recoveries.filter(found => found.row == row and found.is_in_fair_weather())
   claim identical(here.filter(found => found.robot == robot), own_sweeps(row, robot, recoveries))
   claim identical(here.filter(found => found.robot != robot), other_sweeps(row, robot, recoveries))
 }
