@@ -76,10 +76,19 @@ test "the explanation gives the rules' own thresholds, and names no robot when n
     "A day needs 3 other hours to be measured at all.",
     "They have to be 10 points ahead on at least 3 rows,",
     "Nights with 3 or more hours of dew are held against nobody.",
+    "If their losses rose by 1.50 points or more on average, it's a storm night.",
     "Every brush was changed on time.",
   ] {
     expect tab.has_text(css("dialog"), sentence)
   }
+}
+
+test "the explanation lists the season's storm nights" {
+  (seed, nights) =
+    each((1, "23 Sep and 15 Oct"), (578, "11 Sep and 8 Oct"), (895, "14 Sep and 19 Oct"))
+  tab = open_tab("/?season={seed}")
+  tab.click("How it's measured")
+  expect tab.has_text(css("dialog"), "This season's storm nights are {nights}.")
 }
 
 // The table of sweeps and the log repeat the tips of the dots and of a history's marks, and "How

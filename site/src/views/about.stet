@@ -5,6 +5,7 @@ import ../rules/blame { least_rows, margin }
 import ../rules/dust { least_free_hours }
 import ../rules/farm { block_name, panels_per_row }
 import ../rules/recovery { least_dust, weak_below, wet_hours }
+import ../rules/storms { least_rise }
 import ../state
 import ../words
 
@@ -41,6 +42,13 @@ view Rules() {
     <dd>
       "They have to be {margin} points ahead on at least {least_rows} rows, and on average over all the rows that they shared. "
       "Nights with {wet_hours} or more hours of dew are held against nobody."
+    </dd>
+    <dt>"A dust storm is held against nobody."</dt>
+    <dd>
+      "Take the rows that no brush was on that night, even partway, and that were measured on both days beside it. "
+      "If their losses rose by {(F64(least_rise) / 100.0).to_fixed(2)} points or more on average, it's a storm night. "
+      "Its sweeps are still credited and measured, but count for or against no robot, and make no row a stubborn patch. "
+      "This season's storm nights are " <strong>{words.dates(state.results.storm_nights)}</strong> "."
     </dd>
   </dl>
 }

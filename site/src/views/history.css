@@ -6,6 +6,7 @@
 
 .picked { fill: var(--foreground); opacity: 0.09; }
 .limited { fill: var(--limited); }
+.storm { fill: var(--tone); opacity: 0.3; }
 .day { fill: var(--foreground); }
 .decline { stroke: var(--foreground); stroke-width: 1.4; opacity: 0.6; }
 
@@ -22,3 +23,4 @@
 .key-dot { border-radius: 50%; background: var(--tone); }
 .key-ring { border: 1px solid var(--muted-foreground); border-radius: 50%; }
 .key-limited { height: 0.4rem; background: var(--limited); }
+.key-storm { background: var(--tone); opacity: 0.4; }

@@ -56,6 +56,7 @@ pub view History() {
       )}
     >
       for day in 0..day_count { <DayBand day={day}/> }
+      for night in state.results.storm_nights { <StormBand night={night}/> }
       for stretch in @stretches key stretch.first_day { <Decline stretch={stretch}/> }
       for visit in state.results.visits(inspector.row) key visit.pass.night {
         <Mark visit={visit}/>
@@ -70,6 +71,7 @@ pub view History() {
       <li><i class="key-dot tone-restored"></i>"Sweep, with its robot's initial"</li>
       <li><i class="key-ring"></i>"Not measured, or × not finished"</li>
       <li><i class="key-limited"></i>"Day with limited hours"</li>
+      <li><i class="key-storm tone-storm"></i>"Storm night"</li>
     </ul>
   </section>
 }
@@ -116,6 +118,11 @@ view DayBand(day: Int) {
   if @is_limited {
     <rect class="limited" x="{@left}%" y="97%" width="{@width}%" height="3%"/>
   }
+}
+
+// The band spans the two days' dots, since the storm's dust fell between them.
+view StormBand(night: Int) {
+  <rect class="storm tone-storm" x="{noon(night)}%" width="{@x_axis.across(1.0)}%" height="100%"/>
 }
 
 view Decline(stretch: Stretch) {

@@ -72,6 +72,23 @@ test "each measured day is drawn at its output, and each limited day is marked" 
   }
 }
 
+test "every row's chart marks both storm nights, whether or not it was swept on them" {
+  set_time_limit(3m)
+  tab = open_tab("/")
+  expect tab.texts(css(".history .key li:has(.tone-storm)")) == ["Storm night"]
+  for row in farm.all_rows() {
+    tab.type("Row to show", row_name(row))
+    expect tab.count(css("#row-output .storm")) == 2
+
+    // These are 23 Sep and 15 Oct. A night's band runs from one noon to the next.
+    for at, night in [22.0, 44.0] {
+      band = css("#row-output > :nth-child({at + 1} of .storm)")
+      expect percent_at(tab, band, "x").is_near(100.0 * (night + 0.5) / 60.0, 0.05)
+      expect percent_at(tab, band, "width").is_near(100.0 / 60.0, 0.05)
+    }
+  }
+}
+
 test "a pass that didn't finish the row is crossed out" {
   tab = open_tab("/")
   tab.click("Row B1")
