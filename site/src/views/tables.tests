@@ -110,3 +110,13 @@ test "a search for any row lists just the passes that were sent to it" {
 
   expect missed.size == 0
 }
+
+test "searching the log for a date finds that night's passes" {
+  tab = open_whole_log()
+  for date in ["1 Oct", "1 oct"] {
+    expect search_log(tab, date) == ["1 Oct Suhail", "1 Oct Altair"]
+    expect tab.texts(css(".tables tbody tr > :nth-child(3)")) == ["C6 → C1", "G1 → G6"]
+  }
+
+  expect search_log(tab, "B3").size == 15
+}
