@@ -120,3 +120,48 @@ test "searching the log for a date finds that night's passes" {
 
   expect search_log(tab, "B3").size == 15
 }
+
+fn passes_on(night: Int, log: [Pass]) -> List<Text> {
+  log.filter(pass => pass.night == night).map(pass => "{words.date(night)} {pass.robot.label}")
+}
+
+test "a search for any date, in any letter case, lists just that night's passes" {
+  set_time_limit(3m)
+  tab = open_whole_log()
+  log = plain.records_of(1).passes
+  var missed = List<Text>()
+  for night in 0..farm.day_count {
+    date = words.date(night)
+    typed = [date, date.lower_ascii(), date.upper_ascii(), " {date} "][night % 4]
+    if search_log(tab, typed) != passes_on(night, log) { missed.push(date) }
+  }
+
+  expect missed.size == 0
+}
+
+test "a search for a date keeps to the log's filters" {
+  tab = open_whole_log()
+  tab.click("Filter by Robot")
+  tab.click(css(".tables label", showing: "Suhail"))
+  tab.press("escape")
+  log = plain.records_of(1).passes.filter(pass => pass.robot == :suhail)
+  expect passes_on(30, log).size == 1 and passes_on(31, log).size + passes_on(32, log).size < 2
+  for night in 28..36 {
+    expect search_log(tab, words.date(night)) == passes_on(night, log)
+  }
+}
+
+test "a search for a date needs none of the columns that can be hidden" {
+  tab = open_whole_log()
+  tab.click("Columns")
+  for name in ["Route", "Rows credited", "Ending"] { tab.click(role(:checkbox, name)) }
+  tab.press("escape")
+  expect search_log(tab, "1 Oct") == ["1 Oct Suhail", "1 Oct Altair"]
+}
+
+test "a search that isn't a whole date doesn't look at the nights" {
+  tab = open_whole_log()
+  for wanted in ["Oct", "Oct 1", "1 Oc", "01 Oct", "1 Oct Altair", "30", "31 Sep"] {
+    expect search_log(tab, wanted) == []
+  }
+}
