@@ -4,7 +4,7 @@ import extra/data_table { DataTable, Query, column }
 import widgets/tabs
 import ../inspector
 import ../rules/causes { Finding }
-import ../rules/farm { Row, row_name }
+import ../rules/farm { Row, day_count, row_name }
 import ../rules/passes { Pass }
 import ../state
 import ../words
@@ -131,15 +131,32 @@ view SweepTable() {
   <data_table.Footer table={@table}/>
 }
 
-// The route shows only its ends, so `each_row` names them all for the search.
-data PassLine { night: Int, robot: Text, route: Text, each_row: Text, credited: Text, ending: Text }
+// The route shows only its ends, so `each_row` names them all for the search. That goes word by
+// word, and would find "1 Oct" in "11 Oct", so a line has `searched_date` only if it's the very
+// one.
+data PassLine {
+  night: Int,
+  searched_date: Text,
+  robot: Text,
+  route: Text,
+  each_row: Text,
+  credited: Text,
+  ending: Text,
+}
 
 PassLine is fields.Fields
 
-fn pass_line(pass: Pass) -> PassLine {
+// This is none unless the whole search is one date.
+fn night_named_by(query: Query) -> Int? {
+  search = query.search_words().join(" ")
+  List.filled_by(day_count, day => day).first_where(day => words.date(day).lower_ascii() == search)
+}
+
+fn pass_line(pass: Pass, searched_night: Int?) -> PassLine {
   finished = pass.finished_rows()
   PassLine {
     night: pass.night,
+    searched_date: if searched_night == pass.night { words.date(pass.night) } else { "" },
     robot: pass.robot.label,
     route: "{row_name(pass.route[0])} → {row_name(pass.route[pass.route.size - 1])}",
     each_row: pass.route.map(row => row_name(row)).join(" "),
@@ -150,8 +167,11 @@ fn pass_line(pass: Pass) -> PassLine {
 
 view LogTable() {
   var query = Query { page_size }
+  live searched_night = night_named_by(@query)
   live columns = [
-    column("night", "Night", searchable: false),
+    column("night", "Night", searchable: @searched_night is not none, also_shows: [
+      "searched_date",
+    ]),
     column("robot", "Robot", filter: true),
     column("route", "Route", also_shows: ["each_row"]),
     column("credited", "Rows credited"),
@@ -159,7 +179,7 @@ view LogTable() {
   ]
 
   live table = data_table.table(
-    state.results.records.passes.map(pass_line),
+    state.results.records.passes.map(pass => pass_line(pass, @searched_night)),
     line => "{line.robot} {line.night}",
     @columns,
     @query,
