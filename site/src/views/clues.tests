@@ -261,3 +261,38 @@ test "a storm's advice names the nights of the sweeps that it counts, and no oth
   click_bar(tab, "Suhail")
   expect clue(tab, "storm", "advice") == "On 11 Oct, new dust hid their work."
 }
+
+fn open_sized(seed: Int, width: Int, height: Int) -> BrowserTab {
+  tab = open_tab("/?season={seed}")
+  tab.resize(width, height)
+  tab
+}
+
+// The names, counts and advice that don't lie wholly inside the panel.
+fn cut_off(tab: BrowserTab) -> List<Text> {
+  (panel, parts) = (tab.bounding_box(css(".clues")), css(".clue > *"))
+  texts = tab.texts(parts)
+  var outside = List<Text>()
+  for at, box in tab.bounding_boxes(parts) {
+    is_inside = panel.y <= box.y
+      and box.y + box.height <= panel.y + panel.height
+      and panel.x <= box.x
+      and box.x + box.width <= panel.x + panel.width
+    if not is_inside { outside.push(texts[at]) }
+  }
+
+  outside
+}
+
+test "five causes fit their panel on a laptop" {
+  expect cut_off(open_sized(each(895, 450), 1366, 768)) == []
+}
+
+test "six causes and Restored fit their panel on a laptop, and are on the first screen" {
+  tab = open_sized(358, 1366, 768)
+  tab.click("Every sweep")
+  expect listed(tab)
+    == "Dew 80 Stubborn patch 72 Worn brush 50 Can't tell 28 Dust storm 6 No pattern 1 Restored 408"
+  expect cut_off(tab) == []
+  expect tab.bounding_boxes(css(".clue > *")).all(box => box.y + box.height <= 768.0)
+}
