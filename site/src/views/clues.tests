@@ -1,4 +1,4 @@
-import test_tabs { BrowserTab, css, open_tab }
+import test_tabs { BrowserTab, css, open_tab, role }
 import ../invent/world
 import ../plain { Swept }
 import ../rules/farm { Robot, Row }
@@ -295,4 +295,34 @@ test "six causes and Restored fit their panel on a laptop, and are on the first 
     == "Dew 80 Stubborn patch 72 Worn brush 50 Can't tell 28 Dust storm 6 No pattern 1 Restored 408"
   expect cut_off(tab) == []
   expect tab.bounding_boxes(css(".clue > *")).all(box => box.y + box.height <= 768.0)
+}
+
+// Where each bar is on the page, however far that has scrolled.
+fn bar_places(tab: BrowserTab) -> List<(F64, F64)> {
+  top = tab.bounding_box(css(".masthead")).y
+  tab.bounding_boxes(css(".bar")).map(box => (box.x, (box.y - top).round_to(1)))
+}
+
+// Of all the seasons, 6145 has the most causes with the most to say, and 1140 the longest advice.
+test "whatever is pressed, in any wide window, no clue is cut off and no bar moves" {
+  set_time_limit(5m)
+  tab = open_tab("/?season={each(6145, 1140)}")
+  var faults = List<Text>()
+  for (width, height) in [(1024, 768), (1232, 700), (1366, 768), (1536, 864), (2560, 1440)] {
+    tab.resize(width, height)
+    tab.click("All weak recoveries")
+    places = bar_places(tab)
+    for target in [
+      role(:button, "Every sweep"),
+      css(".clue.tone-storm"),
+      css(".bar .name", text: "Vega"),
+      css(".bar .name", text: "5+ hours"),
+    ] {
+      tab.click(target)
+      if not cut_off(tab).is_empty() { faults.push("cut off at {width}") }
+      if bar_places(tab) != places { faults.push("moved at {width}") }
+    }
+  }
+
+  expect faults == []
 }
