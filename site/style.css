@@ -47,8 +47,10 @@ main { display: grid; gap: 0.85rem; padding: 0.85rem var(--gutter) 2rem; }
 }
 
 @media (width >= 77rem) {
-  .board { grid-template-columns: minmax(0, 1fr) minmax(0, 1.1fr) minmax(21rem, 0.68fr); }
-  .board > .clues { grid-area: 1 / 3; contain: size; overflow-y: auto; }
+  /* The clues run down beside both rows. If they need more, it goes below the bars. */
+  .board { grid-template: auto 1fr / minmax(0, 1fr) minmax(0, 1.1fr) minmax(21rem, 0.78fr); }
+  .board > .clues { grid-area: 1 / 3 / 3; }
+  .board > .bar-charts { grid-column: 1 / 3; grid-template-columns: repeat(3, minmax(0, 1fr)); align-self: start; }
 }
 
 .panel {
@@ -81,6 +83,6 @@ main { display: grid; gap: 0.85rem; padding: 0.85rem var(--gutter) 2rem; }
 .tone-robot { --tone: light-dark(#a31d1d, #ff8b7a); }
 .tone-stubborn { --tone: light-dark(#e08c0b, #f5b133); }
 .tone-dew { --tone: light-dark(#3a90e8, #62b0ff); }
-.tone-storm { --tone: light-dark(#859400, #d3e34d); }
+.tone-storm { --tone: light-dark(#859400, #b9e03f); }
 .tone-lone-robot { --tone: light-dark(#9670dc, #b99bf7); }
 .tone-unexplained { --tone: light-dark(#8b8578, #a9a6b8); }

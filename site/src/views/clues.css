@@ -6,7 +6,7 @@
   gap: 0.1rem 0.5rem;
   align-items: center;
   align-content: start;
-  padding: 0.35rem 0.5rem;
+  padding: 0.25rem 0.5rem;
   border-radius: 8px;
   text-align: start;
   white-space: normal;
@@ -17,5 +17,5 @@ button.clue:hover, .clue[aria-pressed="true"] { background: color-mix(in srgb, v
 .clue[aria-pressed="true"] { box-shadow: inset 0 0 0 1.5px var(--tone); }
 
 .count { font: 600 1.3rem/1 var(--font-heading); }
-.advice { grid-column: 2 / -1; font-size: 0.85rem; font-weight: 400; line-height: 1.4; color: var(--muted-foreground); }
+.advice { grid-column: 2 / -1; font-size: 0.85rem; font-weight: 400; line-height: 1.3; color: var(--muted-foreground); }
 .nothing { padding-block: 1.5rem; color: var(--muted-foreground); }
