@@ -4,7 +4,16 @@ import ./invent/world
 import ./rules/farm { Robot }
 import ./rules/season { Season }
 
-pub data Swept { robot: Robot, night: Int, row: Int, age: Int, dew: Int, storm: Bool, before: Int, after: Int }
+pub data Swept {
+  robot: Robot,
+  night: Int,
+  row: Int,
+  age: Int,
+  dew: Int,
+  storm: Bool,
+  before: Int,
+  after: Int,
+}
 
 pub fn Swept.percent(self) -> Int { max(0, (@before - @after) * 100 / @before) }
 

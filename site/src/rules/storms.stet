@@ -1,4 +1,5 @@
 // Finds the nights of dust storms, from the rows that no brush was on.
+import ./dust { Loss }
 import ./farm { Row }
 import ./passes
 import ./season { Losses, Season }
@@ -18,12 +19,19 @@ fn is_storm(night: Int, records: Season, losses: [Losses]) -> Bool {
   claim result == is_storm_night(night, records, losses)
 
   tonight = records.passes.filter(pass => pass.night == night)
-  rises = farm.all_rows()
-    .filter(row => not tonight.any(pass => pass.touched(row)))
-    .filter_map(row => rise_over(night, try losses.get(row)))
+  var rows = 0, total_rise = 0
+  for row in 0..farm.row_count {
+    invariant rows == witnesses(row, night, records, losses).size
+    invariant total_rise
+      == witnesses(row, night, records, losses).sum(it => rise_of(night, losses[it]))
+
+    if row >= losses.size or tonight.any(pass => pass.touched(row)) { continue }
+    total_rise += rise_over(night, losses[row]) else continue
+    rows += 1
+  }
 
   // Comparing totals leaves no average to round.
-  not rises.is_empty() and rises.sum() >= least_rise * rises.size
+  rows > 0 and total_rise >= least_rise * rows
 }
 
 // This is none unless the days on both sides of the night were measured.
@@ -44,15 +52,41 @@ pub spec fn is_witness(row: Row, night: Int, records: Season, losses: [Losses]) 
     and every pass in records.passes { not (pass.night == night and passes.was_on(pass, row)) }
 }
 
+// Those of the farm's first `count` rows that are witnesses.
+pub spec fn witnesses(count: Int, night: Int, records: Season, losses: [Losses]) -> [Int] {
+  range_list(0, count).filter(row => is_witness(Row(row), night, records, losses))
+}
+
+pub spec fn rise_of(night: Int, losses: [Loss?]) -> Int {
+  (losses[night + 1] else 0) - (losses[night] else 0)
+}
+
 pub spec fn is_storm_night(night: Int, records: Season, losses: [Losses]) -> Bool {
-  rows = range_list(0, farm.row_count).filter(row => is_witness(Row(row), night, records, losses))
-  rows.size > 0
-    and rows.sum(row => (losses[row][night + 1] else 0) - (losses[row][night] else 0))
-      >= 150 * rows.size
+  rows = witnesses(farm.row_count, night, records, losses)
+  rows.size > 0 and rows.sum(row => rise_of(night, losses[row])) >= 150 * rows.size
 }
 
 // Whether these are all the storm nights and no others, each once and in order.
 pub spec fn are_storm_nights_of(nights: [Int], records: Season, losses: [Losses]) -> Bool {
   (every night: Int { nights.has(night) == is_storm_night(night, records, losses) })
     and every later in 1..nights.size { nights[later - 1] < nights[later] }
+}
+
+// Two seasons that differ only in their limited hours have the same storms.
+pub proof fn limited_hours_decide_nothing(
+  night: Int,
+  one: Season,
+  losses: [Losses],
+  other: Season,
+  other_losses: [Losses],
+) {
+  require season.are_losses_of(losses, one) and season.are_losses_of(other_losses, other)
+  require one.passes == other.passes and one.readings.size == other.readings.size
+  require every row, days in one.readings {
+    days.size == other.readings[row].size and every day, hours in days {
+      dust.unlimited(hours) == dust.unlimited(other.readings[row][day])
+    }
+  }
+
+  claim is_storm_night(night, one, losses) == is_storm_night(night, other, other_losses)
 }

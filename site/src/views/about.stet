@@ -48,7 +48,8 @@ view Rules() {
       "Take the rows that no brush was on that night, even partway, and that were measured on both days beside it. "
       "If their losses rose by {(F64(least_rise) / 100.0).to_fixed(2)} points or more on average, it's a storm night. "
       "Its sweeps are still credited and measured, but count for or against no robot, and make no row a stubborn patch. "
-      "This season's storm nights are " <strong>{words.dates(state.results.storm_nights)}</strong> "."
+      "This season's storm nights are "
+      <strong>{words.dates(state.results.storm_nights)}</strong> "."
     </dd>
   </dl>
 }

@@ -65,22 +65,53 @@ pub proof fn only_the_same_rows_count(
     }
   }
 
+  same_gaps_same_blame(robot, all, recoveries)
+}
+
+// Whatever was swept in storms, a robot is compared and judged as if nobody had gone out in them.
+pub proof fn storms_count_for_no_robot(robot: Robot, all: [Recovery], calm: [Recovery]) {
+  require calm == all.filter(found => not found.is_in_storm)
+  claim every row: Int {
+    identical(own_sweeps(row, robot, all), own_sweeps(row, robot, calm))
+      and identical(other_sweeps(row, robot, all), other_sweeps(row, robot, calm))
+  }
+
+  claim deserves_blame(robot, all) == deserves_blame(robot, calm)
+
+  prove every row: Int {
+    identical(own_sweeps(row, robot, all), own_sweeps(row, robot, calm))
+      and identical(other_sweeps(row, robot, all), other_sweeps(row, robot, calm))
+  } by {
+    storms_are_left_out(row, robot, all, calm)
+  }
+
+  same_gaps_same_blame(robot, all, calm)
+}
+
+pub proof fn storms_are_left_out(row: Int, robot: Robot, all: [Recovery], calm: [Recovery]) {
+  require calm == all.filter(found => not found.is_in_storm)
+  claim identical(own_sweeps(row, robot, all), own_sweeps(row, robot, calm))
+  claim identical(other_sweeps(row, robot, all), other_sweeps(row, robot, calm))
+}
+
+proof fn same_gaps_same_blame(robot: Robot, one: [Recovery], other: [Recovery]) {
+  require every row in 0..farm.row_count {
+    has_shared(row, robot, one) == has_shared(row, robot, other)
+      and if has_shared(row, robot, one) {
+        points_behind(row, robot, one) == points_behind(row, robot, other)
+      }
+  }
+
+  claim deserves_blame(robot, one) == deserves_blame(robot, other)
+
   filter_same(
     range_list(0, farm.row_count),
-    row => has_shared(row, robot, all),
-    row => has_shared(row, robot, recoveries),
+    row => has_shared(row, robot, one),
+    row => has_shared(row, robot, other),
   )
-  rows = rows_shared(robot, all)
-  count_same(
-    rows,
-    row => was_beaten_on(row, robot, all),
-    row => was_beaten_on(row, robot, recoveries),
-  )
-  sum_same(
-    rows,
-    row => points_behind(row, robot, all),
-    row => points_behind(row, robot, recoveries),
-  )
+  rows = rows_shared(robot, one)
+  count_same(rows, row => was_beaten_on(row, robot, one), row => was_beaten_on(row, robot, other))
+  sum_same(rows, row => points_behind(row, robot, one), row => points_behind(row, robot, other))
 }
 
 proof fn mean_is_between(sweeps: [Recovery]) {
