@@ -53,6 +53,7 @@ pub proof fn only_the_same_rows_count(
 
   claim deserves_blame(robot, all) == deserves_blame(robot, recoveries)
 
+  // The extra sweeps are never its own that count, nor the others' on a row that it shared.
   prove every row in 0..farm.row_count {
     has_shared(row, robot, all) == has_shared(row, robot, recoveries)
       and if has_shared(row, robot, all) {
