@@ -10,24 +10,6 @@ It's written in Stet, whose pages are experimental. It has only been tried in Ch
     stet test --scripts
     stet prove
 
-## Questions for the owner
-
-The brief is silent on these, so each is left as it was built. The first can mislead someone.
-
-1. **Should a dust storm's night be held against a robot?** It is now, since dust that falls between
-   two days counts against the sweep. In 27 of the 9,999 seasons, such as 578, the page says "Check
-   the robot" of a sweep with a sound brush. Each time the real cause is a storm, and only the
-   robot's brush was ever at fault. In 554 seasons a storm's weak sweeps are called "No pattern".
-   Storms could be told from the rows that weren't swept, and set aside as wet nights are.
-2. **Should "10 points behind" be judged before rounding?** It's judged on the whole percents that
-   the page shows, so a true gap as small as 8.6 counts, on some row of some season. In 7 seasons,
-   such as 1064, a sweep is put down to a robot or its brush on a row where the gap is under 10.
-3. **Is one better robot enough?** The others' sweeps are averaged together, so a robot at 60% is
-   behind three at 99%, 56% and 55%. Blame could require that most of them did better. No season
-   blames the wrong robot as it is.
-4. **Should a selection be kept?** A reload, another season or a new loop drops it, and there's no
-   undo. It could be kept in the address, as the season is.
-
 ## Using it
 
 - **Draw a loop around some dots.** Each is a sweep, and the low ones won back little. The farm plan
@@ -38,7 +20,9 @@ The brief is silent on these, so each is left as it was built. The first can mis
   on a robot's card.
 - **Press a bar or a cause** to narrow the selection. These work from the keyboard too.
 - **Click a row or a dot** for that row's decline and recoveries, and then a day for its hours.
+  Its chart marks the storm nights, swept or not.
 - **Day by day** replays the dust and the robots on the plan.
+- **Search the robot log** for a robot, a row or a date.
 - **Invent another season** hides new faults, and **How it's measured** will tell you what they were.
   The season is in the address, as in `?season=7`.
 
@@ -69,16 +53,26 @@ any log. Their claims spell out the thresholds below, so changing one in the cod
 
 **A robot is blamed only when other robots have done better on the same rows.** It's proved that:
 
-- a robot is compared on every row that it shared on dry nights, and on no other. The two figures
-  are its average there and the average of all the other robots' sweeps there
+- a robot is compared on every row that it shared in fair weather, which is a night that was
+  neither wet nor a storm night, and on no other. The two figures are the average of its own such
+  sweeps there and the average of all the other robots'
 - it's blamed if, and only if, it was 10 points behind on three rows and on average over all that it
   shared. The verdict is "Can't tell" just when it shared fewer than three
 - on a row that counts against it, it was over 9 points behind before the two averages were
-  rounded, taking each sweep as the whole percent that's shown. Wet nights, and rows that it never
-  swept, have no bearing on its blame
+  rounded, taking each sweep as the whole percent that's shown. Wet nights, storm nights and rows
+  that it never swept have no bearing on its blame
 - every weak recovery, and no other, has the cause that the rules below give it. So one is put down
   to a robot or its brush only if that robot is blamed, was 10 points behind on that very row, and
-  the night was dry and the row isn't a stubborn patch
+  the weather was fair and the row isn't a stubborn patch
+
+**A dust storm is held against nobody.** It's proved that:
+
+- the storm nights are exactly those that the rule below gives, and a recovery is taken to be in a
+  storm just when it's on one of them
+- two seasons that differ only in what their limited hours read have the same storm nights
+- a sweep on a storm night is never put down to a robot or its brush
+- leaving out all such sweeps changes neither the sweeps that a robot is compared on nor its blame,
+  nor whether a row is a stubborn patch, nor which robots count as measured there
 
 It's also proved that a loop's sweeps replace the selection's, or with Shift join those of earlier
 loops, and that pressing a bar or a cause changes only its own chart's filter.
@@ -88,14 +82,16 @@ and say nothing of records so ill-formed that the study panics. A route that nam
 be credited twice, though no invented one does. The rest is only tested:
 
 - inventing a season. `test/every_season.stet` studies all 9,999 that the address can name. None
-  panics or has an unmarked limit that shows in its readings. The robot with the worn brush is blamed
-  and no other is, and only crusted rows are called stubborn. A crusted row that isn't, as in season
-  64, is one where the page says that it can't tell.
+  panics or has an unmarked limit that shows in its readings. The storm nights found are the two that
+  were invented. The robot with the worn brush is blamed and no other is, and only crusted rows are
+  called stubborn. A crusted row that isn't, as in season 64, is one where the page says that it
+  can't tell.
 - a row's rate of decline, and the two overall averages on a robot's card
 - which dots are inside a loop, which sweeps pass a filter, and all that's drawn or put into words,
   including the advice and which figure goes where. The page tests read these back in a few seasons,
-  and compare them with `site/src/plain.tests`, which works from the raw readings. Season 895 has all
-  six causes.
+  and compare them with `site/src/plain.tests`, which works from the raw readings. Season 358 has six
+  of the seven causes. No season has "Robot, with a sound brush", so that's tested on made-up records.
+- the search of the log, and that no cause is cut off
 
 ## Where the brief was silent
 
@@ -104,19 +100,32 @@ be credited twice, though no invented one does. The rest is only tested:
   rounded down to a whole percent.
 - A day needs three hours that weren't limited. A sweep isn't judged if a day beside it has fewer,
   if the row had lost under 0.8%, or if two robots were on the row that night.
+- A night is wet if it had three or more hours of dew.
+- A night is a storm night if the rows that no brush was on, even partway, and that were measured on
+  both days beside it, lost on average 1.50 points or more extra from the one day to the next. Each
+  day's loss is in whole hundredths, as the page shows it, and the average isn't rounded. With no
+  such row, it isn't a storm night.
+- Wet nights and storm nights are held against nobody. Their sweeps, good or weak, have no bearing on
+  a robot's comparisons or on the kind of row. They're still credited, measured and drawn, and count
+  in the season's totals and in a row's average.
 - To be blamed, a robot has to be 10 points behind the others on three rows, and on average over all
-  the rows that it shared. A row's averages are rounded to whole percents first, as the page shows
-  them. Nights with three or more hours of dew are held against nobody.
+  the rows that it shared. That's judged on the whole percents that the page shows, so that an
+  operator can check it.
+- The other robots' sweeps of a row are averaged together, so one much better robot can be enough.
 - A blamed robot's brush is called worn from 30 nights old. The advice gives the greatest age in
   that robot's log, whatever is selected.
-- A row is a stubborn patch if two or more robots have swept it on dry nights, and each was weak on
-  average. If only one has, the page says that it can't tell.
-- A weak recovery's cause is the first of these that fits: a stubborn patch, a wet night, a blamed
-  robot that was behind on that row, a row that only one robot was measured on, or no pattern.
+- A row is a stubborn patch if two or more robots have swept it in fair weather, and each was weak
+  on average. If only one has, the page says that it can't tell.
+- A weak recovery's cause is the first of these that fits: a stubborn patch, a wet night, a storm
+  night, a blamed robot that was behind on that row, a row that only one robot was measured on in
+  fair weather, or no pattern.
 - Verdicts and causes come from the whole season. A selection of weak sweeps would leave out the
   good ones that they're compared with.
-- A search of the robot log for a row finds every pass that was sent there, finished or not. Dates
-  aren't searched.
+- A search of the robot log for a row finds every pass that was sent there, finished or not. A
+  search that's a whole date, such as "1 Oct" in either letter case, finds just that night's passes,
+  within the log's filters. Part of a date, or a date with other words, isn't taken for one.
+- A selection isn't kept. A reload, another season or a new loop drops it, and there's no undo.
+- "What they point to" never scrolls, and pressing a bar or a cause doesn't move the bars.
 
 ## The code
 
