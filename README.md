@@ -19,12 +19,43 @@ It's written in Stet, whose pages are experimental. It has only been tried in Ch
   loop, and Shift+Space starts one that adds. The arrows also go through a day's hours, and the rows
   on a robot's card.
 - **Press a bar or a cause** to narrow the selection. These work from the keyboard too.
+- **Press a job for the crew** to select just its sweeps and see them on the plan. "Finish
+  interrupted passes" shows those passes in the robot log instead, and keeps the selection.
+  **Download jobs** saves the list for a spreadsheet.
+- **Set the price,** a whole number of SAR per MWh from 1 to 2,000. It's 90 at first, and is kept in
+  the address, as in `?season=1&price=120`. It changes only the riyals.
 - **Click a row or a dot** for that row's decline and recoveries, and then a day for its hours.
   Its chart marks the storm nights, swept or not.
 - **Day by day** replays the dust and the robots on the plan.
 - **Search the robot log** for a robot, a row or a date.
 - **Invent another season** hides new faults, and **How it's measured** will tell you what they were.
   The season is in the address, as in `?season=7`.
+
+## What a fault costs
+
+Each row's energy lost to dust on each day is split by the last night before that day when a pass was
+sent to the row.
+
+- The **dust left** is the row's loss on the day after that night, as shown, times this day's clean
+  output in unlimited hours, rounded down to a watt-hour. It's capped at this day's lost energy, and
+  is nothing if the day after wasn't measured.
+- If that night's recovery on the row was weak, the dust left adds to that sweep's **cost**.
+- If no pass finished the row that night, it's the cost of interrupted passes, even on a stubborn
+  patch.
+- Everything else is "Ordinary dust".
+
+A cost is what was lost, not a promised saving: a sweep at 50% or more costs nothing. Each figure in
+kWh or riyals is rounded on its own from exact watt-hours, halves up, so the lines may not quite add
+up to the total that's shown.
+
+"Jobs for the crew" covers the whole season. It has a job for each block with a stubborn patch or with
+rows where the page can't tell, for each robot to check or to give a new brush, for dew, and for
+interrupted passes. "Dust storm", "No pattern" and "Ordinary dust" are nobody's job. Three things
+must hold:
+
+- Every watt-hour lost to dust is on exactly one line of that panel.
+- What a deliberately limited hour read never changes any cost.
+- A job names a robot only if it's blamed, and charges it only for rows where others did better.
 
 ## The rules that it keeps
 
@@ -124,6 +155,12 @@ be credited twice, though no invented one does. The rest is only tested:
 - A search of the robot log for a row finds every pass that was sent there, finished or not. A
   search that's a whole date, such as "1 Oct" in either letter case, finds just that night's passes,
   within the log's filters. Part of a date, or a date with other words, isn't taken for one.
+- Jobs, causes and sweeps are put in order by their exact watt-hours, so only equal watt-hours are a
+  tie. Tied jobs are alphabetical, and of tied causes the one with more sweeps comes first.
+- A job is left out only if it cost no energy at all, so one under half a kWh shows as 0. It names
+  and selects all its sweeps, even those that cost nothing.
+- A price is taken at Enter or on leaving the field, so the 200 on the way to 2001 is never used.
+  Spaces round it are ignored, and it may be written as 1500 or 1,500. Back doesn't undo it.
 - A selection isn't kept. A reload, another season or a new loop drops it, and there's no undo.
 - "What they point to" never scrolls, and pressing a bar or a cause doesn't move the bars.
 
