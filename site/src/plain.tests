@@ -127,3 +127,39 @@ fn cause_of(sweep: Swept, here: [Swept], shared: [SharedRow]) -> Text {
 
   if sweep.age >= 30 { "Worn brush" } else { "Robot, with a sound brush" }
 }
+
+// In watt-hours. A weak sweep is known by its row and its night.
+pub data Costs { sweeps: Map<(Int, Int), Int> = Map(), interrupted: Int = 0, ordinary: Int = 0 }
+
+pub fn Costs.of(self, sweep: Swept) -> Int { @sweeps.get((sweep.row, sweep.night)) else 0 }
+
+// Walks through each row's days, remembering what the last night with a pass left behind.
+pub fn costs(records: Season) -> Costs {
+  were_weak = Set.of(weak(records).map(it => (it.row, it.night)))
+  var found = Costs {}
+  for row, days in records.readings {
+    var night = -1, left_behind = 0, was_finished = true
+    for day, hours in days {
+      for pass in records.passes.filter(it => it.night == day - 1) {
+        at = pass.route.find_where(it => it == row) else continue
+        was_finished = (night == pass.night and was_finished) or at < (pass.stop?.rows_finished else 99)
+        (night, left_behind) = (pass.night, loss_on(records, row, day) else 0)
+      }
+
+      free = hours.filter(hour => not hour.is_limited)
+      clean = 360 * free.sum(hour => Int(hour.reference))
+      lost = max(0, clean - free.sum(hour => Int(hour.output)))
+      left = min(lost, left_behind * clean / 10_000)
+      found.ordinary += lost - left
+      if were_weak.has((row, night)) {
+        found.sweeps.get_or_insert((row, night), 0) += left
+      } else if was_finished {
+        found.ordinary += left
+      } else {
+        found.interrupted += left
+      }
+    }
+  }
+
+  found
+}

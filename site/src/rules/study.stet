@@ -1,6 +1,7 @@
 // Runs all the rules over a season, once, and keeps their answers for the page to draw.
 import ./blame { Assessment }
 import ./causes { Finding }
+import ./costs { Costs }
 import ./decline { Stretch }
 import ./farm { Robot, Row }
 import ./passes
@@ -16,6 +17,7 @@ pub type Study {
   pub readonly storm_nights: List<Int>,
   pub readonly findings: List<Finding>,
   pub readonly assessments: List<Assessment>,
+  pub readonly costs: Costs,
 }
   // The rules are claimed again here, of the very values that the page draws. They're on the type,
   // so that any later way of making or changing a Study has to keep them too.
@@ -55,8 +57,12 @@ pub fn Study.new(take records: Season) -> Study {
   energy = records.energy()
   findings = causes.explain(recoveries)
   assessments = Robot.all.map(robot => blame.assess(robot, recoveries))
-  Study { records, losses, energy, storm_nights, findings, assessments }
+  charged = costs.split(records, losses, findings)
+  Study { records, losses, energy, storm_nights, findings, assessments, costs: charged }
 }
+
+// In watt-hours.
+pub fn Study.cost_of(self, finding: Finding) -> Int { costs.charged_to(:sweep(finding), @costs) }
 
 pub fn Study.stretches(self, row: Row) -> List<Stretch> {
   claim every stretch in result { decline.is_from(stretch, @losses[row]) }
