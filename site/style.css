@@ -74,6 +74,9 @@ main { display: grid; gap: 0.85rem; padding: 0.85rem var(--gutter) 2rem; }
 .key li { display: flex; gap: 0.35rem; align-items: center; margin: 0; }
 :where(.key i) { width: 0.8rem; height: 0.8rem; }
 
+/* The table of sweeps has too many columns for a small laptop at the usual spacing. */
+@media (width < 77rem) { .tables table { --spacing: 3px; } }
+
 .picker { display: flex; gap: 0.3rem; align-items: center; }
 .picker select { width: auto; }
 

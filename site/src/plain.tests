@@ -142,7 +142,8 @@ pub fn costs(records: Season) -> Costs {
     for day, hours in days {
       for pass in records.passes.filter(it => it.night == day - 1) {
         at = pass.route.find_where(it => it == row) else continue
-        was_finished = (night == pass.night and was_finished) or at < (pass.stop?.rows_finished else 99)
+        was_finished =
+          (night == pass.night and was_finished) or at < (pass.stop?.rows_finished else 99)
         (night, left_behind) = (pass.night, loss_on(records, row, day) else 0)
       }
 
@@ -162,4 +163,13 @@ pub fn costs(records: Season) -> Costs {
   }
 
   found
+}
+
+// A cost's energy and its riyals, as the page should write them.
+pub fn priced(watt_hours: Int, price: Int) -> (Text, Text) {
+  ("{nearest(watt_hours, 1000)} kWh", "{nearest(watt_hours * price, 1_000_000)} SAR")
+}
+
+fn nearest(amount: Int, unit: Int) -> Text {
+  (amount / unit + if 2 * (amount % unit) >= unit { 1 } else { 0 }).with_commas()
 }

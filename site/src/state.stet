@@ -3,6 +3,7 @@ import router
 import ./invent/world
 import ./rules/groups { Group }
 import ./rules/lasso { Point }
+import ./rules/prices { Price, usual_price }
 import ./rules/selection { Scope, Selection }
 import ./rules/study { Study }
 
@@ -11,6 +12,8 @@ type Seed = Int where 1 <= it <= 9999
 // The seed is in the address, so a link or a reload gives the same season.
 pub live seed: Seed = Seed.of(router.query("season")?.to_int() else 1) else 1
 pub live next_seed = @seed % 9999 + 1
+
+pub live price: Price = usual_price
 
 pub live invented = world.invent(@seed)
 pub live results = Study(@invented.records)

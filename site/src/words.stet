@@ -1,5 +1,6 @@
 // Turns the rules' numbers into what the page says.
 import ./rules/farm { Row, block_of, row_name }
+import ./rules/prices { Price }
 
 const days_in_september = 30
 
@@ -17,6 +18,14 @@ pub fn kilowatt_hours(watt_hours: Int) -> Text { "{(F64(watt_hours) / 1000.0).to
 
 pub fn megawatt_hours(watt_hours: Int) -> Text {
   "{(F64(watt_hours) / 1_000_000.0).to_fixed(1)} MWh"
+}
+
+pub fn cost_in_energy(watt_hours: Int) -> Text {
+  "{prices.kilowatt_hours(watt_hours).with_commas()} kWh"
+}
+
+pub fn cost_in_riyals(watt_hours: Int, price: Price) -> Text {
+  "{prices.riyals(watt_hours, price).with_commas()} SAR"
 }
 
 // Joins names as "a, b and c".

@@ -1,5 +1,6 @@
 // What the selected sweeps point to, and what to do about it. It's also the key to the colors.
-import ../rules/causes { Cause }
+import ../rules/causes { Cause, Finding }
+import ../rules/costs { Costs }
 import ../rules/farm { Robot, brush_life }
 import ../rules/passes { Pass }
 import ../rules/recovery { Recovery, weak_below, wet_hours }
@@ -7,20 +8,25 @@ import ../state
 import ../words
 import ./tones { Stack, tone }
 
-data Clue { cause: Cause, recoveries: List<Recovery> }
+data Clue { cause: Cause, recoveries: List<Recovery>, cost: Int }
 
 // As in the charts, the other causes stay in view while one of them filters the page.
 live candidates = state.chosen.ignoring(:cause).among(state.results.findings)
 live restored = @candidates.count(finding => finding.cause is none)
 
-// The cause of the most weak recoveries comes first.
-live clues = Cause.all
-  .map(cause => Clue {
-    cause,
-    recoveries: @candidates.filter(it => it.cause == cause).map(it => it.recovery),
-  })
-  .filter(clue => not clue.recoveries.is_empty())
-  .sorted_by(clue => -clue.recoveries.size)
+live clues = clues_among(@candidates, state.results.costs)
+
+// The dearest cause comes first, and in a tie the one with more weak recoveries.
+fn clues_among(findings: [Finding], charged: Costs) -> List<Clue> {
+  Cause.all
+    .map(cause => {
+      counted = findings.filter(it => it.cause == cause)
+      cost = counted.sum(it => costs.charged_to(:sweep(it), charged))
+      Clue { cause, recoveries: counted.map(it => it.recovery), cost }
+    })
+    .filter(clue => not clue.recoveries.is_empty())
+    .sorted_by(clue => (-clue.cost, -clue.recoveries.size))
+}
 
 pub view Clues() {
   <section class="panel clues">
@@ -51,6 +57,9 @@ view ClueButton(clue: Clue) {
   >
     <strong>{clue.cause.label}</strong>
     <span class="count">"{clue.recoveries.size}"</span>
+    <span class="cost">
+      "{words.cost_in_energy(clue.cost)} · {words.cost_in_riyals(clue.cost, state.price)}"
+    </span>
     <span class="advice">{advice(clue.cause, clue.recoveries, state.results.records.passes)}</span>
   </button>
 }

@@ -82,8 +82,11 @@ test "a season with six causes has each one's count, advice and dots" {
   ]
 
   expect tab.count(css(".clue")) == expected.size
+  charged = plain.costs(plain.records_of(358))
   for (color, name, advice) in expected {
-    expect tab.texts(css(".clue.tone-{color}")) == ["{name} {weak[name].size} {advice}"]
+    (energy, riyals) = plain.priced(weak[name].sum(it => charged.of(it)), 90)
+    expect tab.texts(css(".clue.tone-{color}"))
+      == ["{name} {weak[name].size} {energy} · {riyals} {advice}"]
     expect tab.count(css(".dot.tone-{color}")) == weak[name].size
   }
 }
@@ -200,9 +203,13 @@ test "pressing a clue filters by it, and the others stay in view" {
 test "with one robot chosen, the clues are about its sweeps alone" {
   tab = open_tab("/")
   click_bar(tab, "Altair")
-  counts = plain.weak_by_cause(plain.records_of(1))
-    .map((name, sweeps) => (name, sweeps.count(it => it.robot == :altair)))
-  expected = counts.filter(it => it.1 > 0).sorted_by(it => -it.1)
+  charged = plain.costs(plain.records_of(1))
+  counts = plain.weak_by_cause(plain.records_of(1)).map((name, sweeps) => {
+    own = sweeps.filter(it => it.robot == :altair)
+    (name, own.size, own.sum(it => charged.of(it)))
+  })
+
+  expected = counts.filter(it => it.1 > 0).sorted_by(it => -it.2)
   expect tab.texts(css(".clue strong")) == expected.map(it => it.0)
   expect tab.texts(css(".clue .count")) == expected.map(it => "{it.1}")
 }
@@ -215,16 +222,49 @@ test "a sweep that a dust storm undid doesn't send anyone to check its robot" {
 
 fn listed(tab: BrowserTab) -> Text { tab.texts(css(".clue :is(strong, .count)")).join(" ") }
 
+// Each clue's name, count and cost. Only the last, Restored, can be without a cost.
+pub fn priced(tab: BrowserTab) -> List<Text> {
+  tab.texts(css(".clue > :not(.advice)")).chunks(3).map(parts => parts.join(" "))
+}
+
+test "each cause has the cost of the sweeps that it counts, and the dearest comes first" {
+  tab = open_tab("/")
+  expect priced(tab) == [
+    "Stubborn patch 66 16,750 kWh · 1,507 SAR",
+    "Dew 90 7,002 kWh · 630 SAR",
+    "Worn brush 50 4,943 kWh · 445 SAR",
+    "Can't tell 27 2,149 kWh · 193 SAR",
+  ]
+
+  click_bar(tab, "Rigel")
+  expect priced(tab) == [
+    "Worn brush 50 4,943 kWh · 445 SAR",
+    "Stubborn patch 14 2,469 kWh · 222 SAR",
+    "Dew 21 2,173 kWh · 196 SAR",
+  ]
+}
+
+test "causes that cost the same go by their counts, and then in their usual order" {
+  sweeps: List<(Cause, Int)> = [
+    (:storm, 10), (:dew, 5), (:dew, 5), (:stubborn, 10), (:unexplained, 11),
+  ]
+  findings =
+    List.filled_by(5, at => Finding { recovery: swept(:vega, Row(at), 0), cause: sweeps[at].0 })
+  charged = Map.of(findings, it => (costs.Account.sweep(it), sweeps[it.recovery.row].1))
+  expect clues_among(findings, charged).map(it => it.cause)
+    == [:unexplained, :dew, :stubborn, :storm]
+}
+
 // The row, the night, the robot, the share won back and the cause of each selected sweep.
 fn selected_sweeps(tab: BrowserTab) -> List<Text> {
-  cells = ".tables tbody tr > :is(:nth-child(-n + 3), :nth-child(n + 8))"
+  cells = ".tables tbody tr > :is(:nth-child(-n + 3), :nth-child(8), :nth-child(9))"
   tab.texts(css(cells)).chunks(5).map(line => line.join(", "))
 }
 
 test "a storm's weak sweeps are put down to it, unless their rows are stubborn anyway" {
   tab = open_tab("/?season=578")
   expect tab.texts(css(".totals dd")).last() == "209 of 663 measured"
-  expect listed(tab) == "Worn brush 71 Stubborn patch 70 Dew 43 Can't tell 23 Dust storm 2"
+  expect listed(tab) == "Stubborn patch 70 Worn brush 71 Dew 43 Can't tell 23 Dust storm 2"
   for row in ["C2", "C3", "C4"] {
     expect tab.count(css(".dot.tone-stubborn[data-tip^='{row}, 11 Sep: Rigel']")) == 1
   }
@@ -238,19 +278,19 @@ test "a storm's weak sweeps are put down to it, unless their rows are stubborn a
 
 test "what was called a robot's fault or no pattern can be one storm" {
   tab = open_tab("/?season=895")
-  expect listed(tab) == "Dew 117 Stubborn patch 68 Worn brush 36 Can't tell 15 Dust storm 4"
+  expect listed(tab) == "Stubborn patch 68 Dew 117 Worn brush 36 Can't tell 15 Dust storm 4"
   tab.click(css(".clue.tone-storm"))
   expect selected_sweeps(tab).map(line => line.first_bytes(10)).sorted()
     == ["B4, 14 Sep", "B6, 14 Sep", "F5, 14 Sep", "F6, 14 Sep"]
 }
 
 test "storms on wet nights aren't listed" {
-  expect listed(open_tab("/")) == "Dew 90 Stubborn patch 66 Worn brush 50 Can't tell 27"
+  expect listed(open_tab("/")) == "Stubborn patch 66 Dew 90 Worn brush 50 Can't tell 27"
 }
 
 test "rows that a second robot only swept in a storm aren't a stubborn patch" {
   tab = open_tab("/?season=450")
-  expect listed(tab) == "Dew 122 Worn brush 59 Can't tell 43 Stubborn patch 12 Dust storm 10"
+  expect listed(tab) == "Dew 122 Can't tell 43 Worn brush 59 Stubborn patch 12 Dust storm 10"
   expect clue(tab, "lone-robot", "advice")
     .starts_with("Wet and storm nights aside, only Deneb has been measured on E3–E6,")
 }
@@ -291,8 +331,16 @@ test "five causes fit their panel on a laptop" {
 test "six causes and Restored fit their panel on a laptop, and are on the first screen" {
   tab = open_sized(358, 1366, 768)
   tab.click("Every sweep")
-  expect listed(tab)
-    == "Dew 80 Stubborn patch 72 Worn brush 50 Can't tell 28 Dust storm 6 No pattern 1 Restored 408"
+  expect priced(tab) == [
+    "Stubborn patch 72 13,829 kWh · 1,245 SAR",
+    "Dew 80 5,089 kWh · 458 SAR",
+    "Worn brush 50 3,770 kWh · 339 SAR",
+    "Can't tell 28 2,170 kWh · 195 SAR",
+    "Dust storm 6 529 kWh · 48 SAR",
+    "No pattern 1 39 kWh · 4 SAR",
+    "Restored 408",
+  ]
+
   expect cut_off(tab) == []
   expect tab.bounding_boxes(css(".clue > *")).all(box => box.y + box.height <= 768.0)
 }

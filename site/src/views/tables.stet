@@ -49,6 +49,7 @@ data SweepLine {
   after: Int,
   won_back: Int,
   cause: Text,
+  cost: Int,
 }
 
 SweepLine is fields.Fields
@@ -66,6 +67,7 @@ fn sweep_line(finding: Finding) -> SweepLine {
     after: found.after,
     won_back: found.won_back,
     cause: finding.cause?.label else "Restored",
+    cost: state.results.cost_of(finding),
   }
 }
 
@@ -86,6 +88,7 @@ view SweepTable() {
     column("after", "Loss after"),
     column("won_back", "Won back"),
     column("cause", "Points to"),
+    column("cost", "Cost"),
   ]
 
   live table = data_table.table(
@@ -124,6 +127,7 @@ view SweepTable() {
         "before" => "{words.loss(line.before)}"
         "after" => "{words.loss(line.after)}"
         "won_back" => "{line.won_back}%"
+        "cost" => "{words.cost_in_energy(line.cost)}"
         else => "{@table.cell_text(line, field)}"
       }
     }

@@ -76,7 +76,32 @@ test "the table says what each sweep points to" {
 test "a sweep that restored its row points to no fault" {
   tab = open_tab("/")
   lasso_round(tab, 70, 100)
-  expect line(tab, 1)[8] == "Restored"
+  expect line(tab, 1)[8..] == ["Restored", "0 kWh"]
+}
+
+test "the sweeps can be sorted by their cost" {
+  tab = open_tab("/")
+  records = plain.records_of(1)
+  charged = plain.costs(records)
+  by_cost = plain.weak(records).sorted_by(it => charged.of(it))
+  for expected in [by_cost, by_cost.reversed()] {
+    tab.click(role(:button, "Cost"))
+    for at, it in expected[..10] {
+      cells = line(tab, at + 1)
+      expect cells[..2] == [row_name(Row(it.row)), words.date(it.night)]
+      expect cells[9] == plain.priced(charged.of(it), 90).0
+    }
+  }
+
+  expect line(tab, 1)[..3] == ["E4", "23 Oct", "Altair"] and line(tab, 1)[9] == "454 kWh"
+}
+
+test "a sweep's cost is in view on a small laptop" {
+  tab = open_tab("/")
+  tab.resize(1024, 768)
+  (cost, panel) =
+    (tab.bounding_box(css(".tables thead th:last-child")), tab.bounding_box(css(".tables")))
+  expect cost.x + cost.width <= panel.x + panel.width
 }
 
 fn search_log(tab: BrowserTab, wanted: Str) -> List<Text> {
