@@ -60,6 +60,22 @@ fn storm_mistake(study: Study, storm_nights: [Int]) -> Text? {
   none
 }
 
+// The lines have to add up, and no job may name a robot whose brush was sound.
+fn job_mistake(study: Study, invented: World) -> Text? {
+  if study.lines.sum(line => line.cost) != study.energy.lost { return "the lines don't add up" }
+  for line in study.lines {
+    if line.item is :job(:change_brush(robot) | :check(robot))
+        and invented.hidden.worn_robot != robot {
+      return "a job names {robot.label}, who was sound"
+    }
+  }
+
+  // The page tells the lines apart by their titles.
+  titles = Set.of(study.lines.map(line => line.title))
+  if titles.size != study.lines.size { return "two lines have the same title" }
+  none
+}
+
 fn mistake_in(invented: World) -> Text? {
   (study, hidden) = (Study(invented.records), invented.hidden)
   for assessment in study.assessments {
@@ -77,6 +93,7 @@ fn mistake_in(invented: World) -> Text? {
   }
 
   if storm_mistake(study, invented.storm_nights) is some(mistake) { return mistake }
+  if job_mistake(study, invented) is some(mistake) { return mistake }
   for row in farm.all_rows() {
     if mistake_on(row, study, invented) is some(mistake) { return "row {row} {mistake}" }
   }

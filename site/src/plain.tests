@@ -1,8 +1,9 @@
 // The page's figures, worked out again from the raw readings without any of the rules' code. The
 // page tests compare what they see with these.
 import ./invent/world
-import ./rules/farm { Robot }
+import ./rules/farm { Robot, Row }
 import ./rules/season { Season }
+import ./words
 
 pub data Swept {
   robot: Robot,
@@ -163,6 +164,33 @@ pub fn costs(records: Season) -> Costs {
   }
 
   found
+}
+
+// The title and the watt-hours of each line that "Jobs for the crew" should have.
+pub fn lines(records: Season) -> List<(Text, Int)> {
+  (charged, by_cause) = (costs(records), weak_by_cause(records))
+  var titled = Map<Text, Int>()
+  for cause, sweeps in by_cause {
+    for sweep in sweeps {
+      rows = words.rows(sweeps.filter(it => it.row / 6 == sweep.row / 6).map(it => Row(it.row)))
+      title = match cause {
+        "Stubborn patch" => "Wash {rows} by hand"
+        "Can't tell" => "Send another robot to {rows}"
+        "Worn brush" => "Change {sweep.robot.label}'s brush"
+        "Robot, with a sound brush" => "Check {sweep.robot.label}"
+        "Dew" => "Wait for dry glass"
+        else => cause
+      }
+
+      titled.get_or_insert(title, 0) += charged.of(sweep)
+    }
+  }
+
+  titled["Finish interrupted passes"] = charged.interrupted
+  titled["Ordinary dust"] = charged.ordinary
+  beneath: List<Text> = ["Dust storm", "No pattern", "Ordinary dust"]
+  jobs = titled.keys().filter(it => not beneath.has(it)).sorted().sorted_by(it => -titled[it])
+  (jobs + beneath).map(title => (title, titled.get(title) else 0)).filter(it => it.1 > 0)
 }
 
 // A cost's energy and its riyals, as the page should write them.

@@ -4,6 +4,7 @@ import ./causes { Finding }
 import ./costs { Costs }
 import ./decline { Stretch }
 import ./farm { Robot, Row }
+import ./jobs { Line }
 import ./passes
 import ./recovery { Recovery }
 import ./season { Energy, Losses, Season }
@@ -18,6 +19,7 @@ pub type Study {
   pub readonly findings: List<Finding>,
   pub readonly assessments: List<Assessment>,
   pub readonly costs: Costs,
+  pub readonly lines: List<Line>,
 }
   // The rules are claimed again here, of the very values that the page draws. They're on the type,
   // so that any later way of making or changing a Study has to keep them too.
@@ -58,7 +60,8 @@ pub fn Study.new(take records: Season) -> Study {
   findings = causes.explain(recoveries)
   assessments = Robot.all.map(robot => blame.assess(robot, recoveries))
   charged = costs.split(records, losses, findings)
-  Study { records, losses, energy, storm_nights, findings, assessments, costs: charged }
+  lines = jobs.lines(charged, findings)
+  Study { records, losses, energy, storm_nights, findings, assessments, costs: charged, lines }
 }
 
 // In watt-hours.

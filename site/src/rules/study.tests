@@ -39,5 +39,5 @@ test "whatever the meters read in limited hours, the study finds the same dust a
   expect Energy { ..garbled.energy, set_aside: real.energy.set_aside } == real.energy
   expect garbled.losses == real.losses and garbled.storm_nights == real.storm_nights
   expect garbled.findings == real.findings and garbled.assessments == real.assessments
-  expect garbled.costs == real.costs
+  expect garbled.costs == real.costs and garbled.lines == real.lines
 }
