@@ -89,3 +89,4 @@ main { display: grid; gap: 0.85rem; padding: 0.85rem var(--gutter) 2rem; }
 .tone-storm { --tone: light-dark(#859400, #b9e03f); }
 .tone-lone-robot { --tone: light-dark(#9670dc, #b99bf7); }
 .tone-unexplained { --tone: light-dark(#8b8578, #a9a6b8); }
+.tone-interrupted { --tone: light-dark(#5b4632, #e8d9c0); }

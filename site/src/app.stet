@@ -2,6 +2,7 @@
 import widgets/tooltips
 import ./views/bars { BarChart }
 import ./views/clues { Clues }
+import ./views/crew { Crew }
 import ./views/history { History }
 import ./views/hours { Hours }
 import ./views/masthead { Masthead }
@@ -27,6 +28,7 @@ view Page() {
           <BarChart facet={:dew} title="Dew"/>
         </div>
       </div>
+      <Crew/>
       <div id="history" class="close-up">
         <History/>
         <Hours/>

@@ -1,5 +1,6 @@
 // Each cause has one color wherever it's drawn, which style.css gives to a class named for it.
 import ../rules/causes { Cause, Finding }
+import ../rules/jobs { Job }
 
 pub table tone(cause: Cause?) -> Literal {
   none               => "restored"
@@ -10,6 +11,15 @@ pub table tone(cause: Cause?) -> Literal {
   some(:storm)       => "storm"
   some(:lone_robot)  => "lone-robot"
   some(:unexplained) => "unexplained"
+}
+
+pub table job_tone(job: Job) -> Literal {
+  :wash(_) => tone(:stubborn)
+  :send_another(_) => tone(:lone_robot)
+  :change_brush(_) => tone(:worn_brush)
+  :check(_) => tone(:robot)
+  :wait_for_dry_glass => tone(:dew)
+  :finish_passes => "interrupted"
 }
 
 // A bar in which each cause has its share. It's full when there are `total` findings.

@@ -1,0 +1,45 @@
+// What to fix first: the whole season's jobs, and beneath them the dust that's nobody's job.
+import ../rules/jobs { Job, Line }
+import ../state
+import ../words
+import ./tones { job_tone }
+
+live dearest = state.results.lines.filter(line => line.item is :job(_)).map(line => line.cost).max()
+
+pub view Crew() {
+  <section class="panel crew">
+    <header>
+      <hgroup>
+        <h2>"Jobs for the crew"</h2>
+        <p class="hint">"What each fault cost over the whole season, whatever is selected."</p>
+      </hgroup>
+    </header>
+    <div class="lines">
+      for line in state.results.lines key line.title {
+        if line.item is :job(job) {
+          <JobBar job={job} line={line}/>
+        } else {
+          <div class="line nobodys"><Figures title={line.title} cost={line.cost}/></div>
+        }
+      }
+      <div class="line total"><Figures title="Total" cost={state.results.energy.lost}/></div>
+    </div>
+  </section>
+}
+
+view JobBar(job: Job, line: Line) {
+  live share = F64(line.cost) / F64(@dearest else line.cost)
+
+  <div class="line job tone-{job_tone(job)}">
+    <Figures title={line.title} cost={line.cost}/>
+    <span class="track"><span style.width="{(100.0 * @share).round_to(2)}%"></span></span>
+  </div>
+}
+
+view Figures(title: Str, cost: Int) {
+  <span class="name">{title}</span>
+  " "
+  <span class="energy">{words.cost_in_energy(cost)}</span>
+  " "
+  <span class="riyals">{words.cost_in_riyals(cost, state.price)}</span>
+}
