@@ -1,9 +1,10 @@
 // Which sweeps are selected. Every chart, and the farm plan, asks the same Selection.
 import ./causes { Finding }
 import ./groups { Facet, Group }
+import ./jobs { Job }
 
 // A lasso holds the ids of the recoveries that it caught.
-pub type Scope = weak | everything | lassoed(Set<Int>)
+pub type Scope = weak | everything | lassoed(Set<Int>) | job(Job)
 
 // A selected sweep is in the scope, and in every one of the filters.
 pub data Selection { scope: Scope = :weak, filters: List<Group> = [] }
@@ -21,6 +22,7 @@ fn Selection.is_in_scope(self, finding: Finding) -> Bool {
     :weak => finding.recovery.is_weak()
     :everything => true
     :lassoed(ids) => ids.has(finding.recovery.id())
+    :job(job) => job.has(finding)
   }
 }
 

@@ -12,6 +12,8 @@
 }
 
 .job { border-radius: 6px; }
+.job:hover, .job[aria-pressed="true"] { background: color-mix(in srgb, var(--tone) 13%, transparent); }
+.job[aria-pressed="true"] { box-shadow: inset 0 0 0 1.5px var(--tone); }
 .job .name, .total { font-weight: 600; }
 .nobodys { color: var(--muted-foreground); }
 .job + .nobodys, .total { margin-top: 0.3rem; padding-top: 0.5rem; border-top: 1px solid var(--rule); }

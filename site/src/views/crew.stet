@@ -2,6 +2,8 @@
 import ../rules/jobs { Job, Line }
 import ../state
 import ../words
+import ./plan
+import ./tables
 import ./tones { job_tone }
 
 live dearest = state.results.lines.filter(line => line.item is :job(_)).map(line => line.cost).max()
@@ -11,7 +13,9 @@ pub view Crew() {
     <header>
       <hgroup>
         <h2>"Jobs for the crew"</h2>
-        <p class="hint">"What each fault cost over the whole season, whatever is selected."</p>
+        <p class="hint">
+          "What each fault cost over the whole season, whatever is selected. Press a job to see it."
+        </p>
       </hgroup>
     </header>
     <div class="lines">
@@ -30,10 +34,24 @@ pub view Crew() {
 view JobBar(job: Job, line: Line) {
   live share = F64(line.cost) / F64(@dearest else line.cost)
 
-  <div class="line job tone-{job_tone(job)}">
+  <button
+    class="plain line job tone-{job_tone(job)}"
+    aria-pressed={if job != :finish_passes { state.chosen.scope == :job(job) }}
+    on.click={show(job)}
+  >
     <Figures title={line.title} cost={line.cost}/>
     <span class="track"><span style.width="{(100.0 * @share).round_to(2)}%"></span></span>
-  </div>
+  </button>
+}
+
+// Interrupted passes aren't sweeps, so there's nothing of theirs to select.
+fn show(job: Job) {
+  if job == :finish_passes {
+    tables.show_interrupted_passes()
+  } else {
+    state.select(:job(job))
+    plan.show_selection()
+  }
 }
 
 view Figures(title: Str, cost: Int) {

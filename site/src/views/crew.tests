@@ -1,7 +1,10 @@
-import test_tabs { BrowserTab, css, open_tab }
+import test_tabs { BrowserTab, css, open_tab, role, wait }
 import ../plain
 import ../rules/farm { Robot }
 import ./bars { click_bar }
+import ./clues { priced }
+import ./scatter { lasso_round, showing }
+import ./tables { passes_listed, search_log }
 
 with test_tabs
 
@@ -81,4 +84,128 @@ test "a phone doesn't scroll sideways, with every line or with the longest job" 
     expect not tab.overflows_horizontally(css("html"))
       and not tab.overflows_horizontally(css(".crew"))
   }
+}
+
+const wash = "Wash E3–E6 by hand"
+const finish = "Finish interrupted passes"
+
+fn press_job(tab: BrowserTab, title: Str) { tab.click(css(".job .name", text: title)) }
+
+test "a job replaces the selection and its filters, and the charts narrow it" {
+  tab = open_tab("/")
+  click_bar(tab, "Rigel")
+  press_job(tab, wash)
+  expect showing(tab) == "52 sweeps for “{wash}”" and tab.count(css(".chip")) == 0
+  expect tab.texts(css(".job[aria-pressed=true] .name")) == [wash]
+  expect tab.count(css(".dot.lit")) == 52 and tab.count(css(".cell.lit")) == 52
+  expect tab.count(css(".dot.lit[data-tip^='D1,']")) == 0
+  expect priced(tab) == ["Stubborn patch 52 12,816 kWh · 1,153 SAR"]
+
+  click_bar(tab, "Rigel")
+  own = plain.weak(plain.records_of(1)).count(it => it.robot == :rigel and 26 <= it.row <= 29)
+  expect showing(tab) == "{own} sweeps for “{wash}”"
+  expect_first_season(tab)
+  press_job(tab, "Wash D1 by hand")
+  expect showing(tab) == "14 sweeps for “Wash D1 by hand”"
+  expect tab.count(css(".dot.lit[data-tip^='D1,']")) == 14
+}
+
+test "each job selects sweeps that cost just what it does" {
+  set_time_limit(120s)
+  seed = each(64, 493)
+  tab = open_tab("/?season={seed}")
+  for (title, cost) in plain.lines(plain.records_of(seed)) {
+    if title is "Finish interrupted passes" | "Dust storm" | "No pattern" | "Ordinary dust" {
+      continue
+    }
+
+    press_job(tab, title)
+    (energy, riyals) = plain.priced(cost, 90)
+    expect tab.texts(css(".clue .cost")) == ["{energy} · {riyals}"]
+  }
+}
+
+test "a job replaces a loop, and another season drops the job" {
+  tab = open_tab("/")
+  lasso_round(tab, 0, 40)
+  expect tab.count(css("polygon.loop")) == 1
+  press_job(tab, "Wait for dry glass")
+  expect showing(tab) == "90 sweeps for “Wait for dry glass”"
+    and tab.count(css("polygon.loop")) == 0
+  tab.click("Invent another season")
+  expect showing(tab) == "{plain.weak(plain.records_of(2)).size} weak recoveries"
+}
+
+// Whether it's all in the window, and clear of the selection's bar.
+fn is_in_view(tab: BrowserTab, selector: Str, height: F64) -> Bool {
+  (box, bar) = (tab.bounding_box(css(selector)), tab.bounding_box(css(".selection-bar")))
+  bar.y + bar.height <= box.y and box.y + box.height <= height
+}
+
+test "by mouse or keyboard, a job brings the plan into view, even from behind the replay" {
+  set_time_limit(120s)
+  tab = open_tab("/?season=493")
+  tab.resize(each(390, 1366), 768)
+  longest = css(".job.tone-lone-robot")
+  for key in ["", "enter", "space"] {
+    tab.click("Day by day")
+    tab.click(role(:tab, "Selected sweeps"))
+    expect not is_in_view(tab, ".plan", 768.0)
+    if key == "" { tab.click(longest) } else { tab.press_in(longest, key) }
+    wait(1s)
+    expect tab.texts(css(".plan h2")) == ["Where they are"] and is_in_view(tab, ".plan", 768.0)
+    expect showing(tab).ends_with("“Send another robot to H1, H3 and H6”")
+  }
+}
+
+fn interrupted_passes() -> List<Text> {
+  stopped = plain.records_of(1).passes.filter(pass => pass.stop is not none)
+  stopped.map(pass => "{words.date(pass.night)} {pass.robot.label}")
+}
+
+test "interrupted passes are shown in the log in place of its search, and the selection stays" {
+  tab = open_tab("/")
+  press_job(tab, wash)
+  tab.click(role(:tab, "Robot log"))
+  expect search_log(tab, "B3").size == 10
+  press_job(tab, finish)
+  listed = passes_listed(tab)
+  expect listed == interrupted_passes() and listed.size == 9
+  expect listed.first() == "2 Sep Altair" and listed.last() == "29 Oct Altair"
+  expect tab.value(css(".tables input[type=search]")) == ""
+  expect showing(tab) == "52 sweeps for “{wash}”"
+}
+
+test "nothing that was done to the log hides an interrupted pass, or adds another" {
+  tab = open_tab("/")
+  press_job(tab, finish)
+  tab.click("Filter by Robot")
+  tab.click(css(".tables label", showing: "Altair"))
+  tab.press("escape")
+  expect passes_listed(tab) == interrupted_passes().filter(it => it.ends_with("Altair"))
+  tab.click("Columns")
+  tab.click(role(:checkbox, "Ending"))
+  tab.press("escape")
+  tab.type(css(".tables input[type=search]"), "B3")
+  press_job(tab, finish)
+  wait(1s)
+  expect passes_listed(tab) == interrupted_passes() and tab.count(css(".tables .badge")) == 9
+}
+
+test "the log comes into view, and is whole again after the other table or another season" {
+  set_time_limit(120s)
+  tab = open_tab("/")
+  tab.resize(1366, 768)
+  tab.press_in(css(".job.tone-interrupted"), "enter")
+  wait(1s)
+  expect is_in_view(tab, ".tables table", 768.0)
+  tab.click(role(:tab, "Robot log"))
+  expect passes_listed(tab) == interrupted_passes()
+
+  tab.click(role(:tab, "Selected sweeps"))
+  tab.click(role(:tab, "Robot log"))
+  expect tab.has_text(css(".tables"), "1–10 of 118")
+  press_job(tab, finish)
+  tab.click("Invent another season")
+  expect tab.has_text(css(".tables"), "1–10 of 118")
 }

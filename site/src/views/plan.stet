@@ -20,8 +20,14 @@ task show_each_selection {
   @mode = :selection
 }
 
+// The selection may be the one from before the replay, which wouldn't restart that task.
+pub fn show_selection() {
+  @mode = :selection
+  Window.scroll_into_view("plan")
+}
+
 pub view Plan() {
-  <section class="panel plan">
+  <section id="plan" class="panel plan">
     <header>
       <h2>{@mode.title}</h2>
       <div class="segmented" role="group" aria-label="Show on the plan">

@@ -16,23 +16,44 @@ table Sheet | label: Str {
   log       | "Robot log"
 }
 
-pub view Tables() {
-  var sheet = Sheet.sweeps
+var sheet = Sheet.sweeps
 
-  <section class="panel tables">
+// How often the open log has been asked for its interrupted passes. It starts over each time, so
+// that no search, filter or hidden column is left to hide them.
+var times_asked = 0
+
+task start_afresh {
+  restart on state.seed
+
+  @times_asked = 0
+}
+
+pub fn show_interrupted_passes() {
+  @sheet = :log
+  @times_asked += 1
+  Window.scroll_into_view("tables")
+}
+
+fn choose(chosen: Sheet) {
+  if chosen != @sheet { @times_asked = 0 }
+  @sheet = chosen
+}
+
+pub view Tables() {
+  <section id="tables" class="panel tables">
     <tabs.Tabs
       id="sheets"
       aria-label="Records"
       items={Sheet.all}
       selected={@sheet}
-      on.select={@sheet = value}
+      on.select={choose(value)}
     >
       view label(tab) { {tab.label} }
     </tabs.Tabs>
     <tabs.Panel id="sheets">
       match @sheet {
         :sweeps => <SweepTable/>
-        :log => <LogTable key={state.seed}/>
+        :log => <LogTable key="{state.seed} {@times_asked}" starts_narrowed={@times_asked > 0}/>
       }
     </tabs.Panel>
   </section>
@@ -165,12 +186,25 @@ fn pass_line(pass: Pass, searched_night: Int?) -> PassLine {
     route: "{row_name(pass.route[0])} → {row_name(pass.route[pass.route.size - 1])}",
     each_row: pass.route.map(row => row_name(row)).join(" "),
     credited: if finished.is_empty() { "None" } else { words.rows(finished) },
-    ending: if pass.stop is some(stop) { "Interrupted: {stop.reason.label}" } else { "Completed" },
+    ending: ending_of(pass),
   }
 }
 
-view LogTable() {
+fn ending_of(pass: Pass) -> Text {
+  if pass.stop is some(stop) { "Interrupted: {stop.reason.label}" } else { "Completed" }
+}
+
+fn just_interrupted(log: [Pass]) -> Query {
   var query = Query { page_size }
+  for ending in Set.of(log.filter(pass => pass.stop is not none).map(ending_of)) {
+    query = query.with_filter("ending", ending, true)
+  }
+
+  query
+}
+
+view LogTable(starts_narrowed: Bool) {
+  var query = if starts_narrowed { just_interrupted(state.results.records.passes) } else { Query { page_size } }
   live searched_night = night_named_by(@query)
   live columns = [
     column("night", "Night", searchable: @searched_night is not none, also_shows: [

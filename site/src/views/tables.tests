@@ -104,9 +104,13 @@ test "a sweep's cost is in view on a small laptop" {
   expect cost.x + cost.width <= panel.x + panel.width
 }
 
-fn search_log(tab: BrowserTab, wanted: Str) -> List<Text> {
+pub fn search_log(tab: BrowserTab, wanted: Str) -> List<Text> {
   tab.type(css(".tables input[type=search]"), wanted)
   wait(1s)
+  passes_listed(tab)
+}
+
+pub fn passes_listed(tab: BrowserTab) -> List<Text> {
   tab.texts(css(".tables tbody tr > :nth-child(-n + 2)")).chunks(2).map(cells => cells.join(" "))
 }
 
