@@ -11,9 +11,12 @@ type Seed = Int where 1 <= it <= 9999
 
 // The seed is in the address, so a link or a reload gives the same season.
 pub live seed: Seed = Seed.of(router.query("season")?.to_int() else 1) else 1
-pub live next_seed = @seed % 9999 + 1
 
-pub live price: Price = usual_price
+// So is the price, once one has been set.
+live given_price = prices.read_price(router.query("price") else "")
+pub live price: Price = @given_price else usual_price
+
+pub live next_season = address(@seed % 9999 + 1, @given_price)
 
 pub live invented = world.invent(@seed)
 pub live results = Study(@invented.records)
@@ -29,6 +32,12 @@ task start_afresh {
 
   select(:weak)
 }
+
+fn address(season: Int, at_price: Price?) -> Href {
+  if at_price is some(riyals) { "?season={season}&price={riyals}" } else { "?season={season}" }
+}
+
+pub fn set_price(chosen_price: Price) { router.replace(address(@seed, chosen_price)) }
 
 pub fn select(take scope: Scope) {
   @chosen = Selection { scope }

@@ -7,6 +7,13 @@ pub type Price = Int where 1 <= it <= highest_price
 
 pub const usual_price: Price = 90
 
+// The page writes a thousand as 1,000, so that's read too. Any other comma may be a decimal mark.
+pub fn read_price(text: Str) -> Price? {
+  entry = text.trim()
+  price = try Price.of(try entry.replace(",", "").to_int())
+  if entry.has(',') and entry != price.with_commas() { none } else { price }
+}
+
 // Both are to the nearest whole one, and a half goes up.
 pub fn kilowatt_hours(watt_hours: Int) -> Int {
   require watt_hours >= 0
@@ -27,3 +34,28 @@ expect [riyals(49_999, 90), riyals(50_000, 90)] == [4, 5]
 
 // This is 0 kWh, but the riyals don't come from that.
 expect riyals(400, 2000) == 1
+
+test "every price reads back, with or without its comma" {
+  for price in 1..=2000 {
+    expect read_price("{price}") == price and read_price(" {price.with_commas()} ") == price
+  }
+}
+
+test "nothing else is a price" {
+  entry = each(
+    "",
+    " ",
+    "0",
+    "-5",
+    "2001",
+    "2,001",
+    "7.5",
+    "7,5",
+    "12,",
+    "1 2",
+    "1e2",
+    "abc",
+    "9".repeat(30),
+  )
+  expect read_price(entry) is none
+}

@@ -1,3 +1,5 @@
+header { align-items: start; }
+
 .lines { display: grid; grid-template-columns: minmax(0, 1fr) auto auto; gap: 0 0.8rem; margin-inline: -0.5rem; }
 
 .line {

@@ -3,6 +3,7 @@ import ../rules/jobs { Job, Line }
 import ../state
 import ../words
 import ./plan
+import ./price_field { PriceField }
 import ./tables
 import ./tones { job_tone }
 
@@ -17,6 +18,7 @@ pub view Crew() {
           "What each fault cost over the whole season, whatever is selected. Press a job to see it."
         </p>
       </hgroup>
+      <PriceField/>
     </header>
     <div class="lines">
       for line in state.results.lines key line.title {

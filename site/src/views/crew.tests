@@ -8,11 +8,11 @@ import ./tables { passes_listed, search_log }
 
 with test_tabs
 
-fn jobs_on(tab: BrowserTab) -> List<Text> { tab.texts(css(".crew .job")) }
+pub fn jobs_on(tab: BrowserTab) -> List<Text> { tab.texts(css(".crew .job")) }
 
-fn beneath(tab: BrowserTab) -> List<Text> { tab.texts(css(".crew .line:not(.job)")) }
+pub fn beneath(tab: BrowserTab) -> List<Text> { tab.texts(css(".crew .line:not(.job)")) }
 
-fn expect_first_season(tab: BrowserTab) {
+pub fn expect_first_season(tab: BrowserTab) {
   expect jobs_on(tab) == [
     "Wash E3–E6 by hand 12,816 kWh 1,153 SAR",
     "Wait for dry glass 7,002 kWh 630 SAR",
@@ -89,7 +89,7 @@ test "a phone doesn't scroll sideways, with every line or with the longest job" 
 const wash = "Wash E3–E6 by hand"
 const finish = "Finish interrupted passes"
 
-fn press_job(tab: BrowserTab, title: Str) { tab.click(css(".job .name", text: title)) }
+pub fn press_job(tab: BrowserTab, title: Str) { tab.click(css(".job .name", text: title)) }
 
 test "a job replaces the selection and its filters, and the charts narrow it" {
   tab = open_tab("/")

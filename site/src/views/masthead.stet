@@ -23,7 +23,7 @@ pub view Masthead() {
         <button on.click={@is_explaining = true}>
           <Icon name={icons.ruler}/>"How it's measured"
         </button>
-        <a class="button" href="?season={state.next_seed}">
+        <a class="button" href={state.next_season}>
           <Icon name={icons.dices}/>"Invent another season"
         </a>
       </nav>
