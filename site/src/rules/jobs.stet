@@ -1,8 +1,10 @@
 // Gathers the season's costs into jobs for the crew, and the lines that are nobody's job.
+import csv
 import ../words
 import ./causes { Finding }
 import ./costs { Account, Costs }
 import ./farm { Block, Robot, block_of }
+import ./prices { Price }
 
 pub type Job =
   | wash(Block)
@@ -76,4 +78,21 @@ pub fn lines(charged: Costs, findings: [Finding]) -> List<Line> {
 
   found.sort_by(line => (place(line.item), -line.cost, line.title[..]))
   found
+}
+
+// The jobs alone, for a spreadsheet.
+pub fn to_csv(all: [Line], price: Price) -> Text {
+  var sheet = csv.Writer.for_people(',')
+  sheet.write_row(["job", "kwh", "sar"])
+  for line in all {
+    if line.item is not :job(_) { continue }
+    sheet.write_row([
+      line.title,
+      "{prices.kilowatt_hours(line.cost)}",
+      "{prices.riyals(line.cost, price)}",
+    ])
+  }
+
+  // Without the byte-order mark, Excel garbles the dashes.
+  "\u{feff}{sheet.take_text()}"
 }

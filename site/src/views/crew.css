@@ -1,4 +1,5 @@
 header { align-items: start; }
+.controls { display: flex; flex: 1 1 27rem; flex-wrap: wrap; gap: 0.2rem 1rem; align-items: start; }
 
 .lines { display: grid; grid-template-columns: minmax(0, 1fr) auto auto; gap: 0 0.8rem; margin-inline: -0.5rem; }
 

@@ -1,4 +1,6 @@
 // What to fix first: the whole season's jobs, and beneath them the dust that's nobody's job.
+import browser
+import icons { Icon }
 import ../rules/jobs { Job, Line }
 import ../state
 import ../words
@@ -18,7 +20,10 @@ pub view Crew() {
           "What each fault cost over the whole season, whatever is selected. Press a job to see it."
         </p>
       </hgroup>
-      <PriceField/>
+      <div class="controls">
+        <PriceField/>
+        <button on.click={download()}><Icon name={icons.download}/>"Download jobs"</button>
+      </div>
     </header>
     <div class="lines">
       for line in state.results.lines key line.title {
@@ -31,6 +36,11 @@ pub view Crew() {
       <div class="line total"><Figures title="Total" cost={state.results.energy.lost}/></div>
     </div>
   </section>
+}
+
+fn download() {
+  sheet = jobs.to_csv(state.results.lines, state.price)
+  Files.download(File([sheet], "jobs-season-{state.seed}.csv"))
 }
 
 view JobBar(job: Job, line: Line) {

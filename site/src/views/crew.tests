@@ -209,3 +209,34 @@ test "the log comes into view, and is whole again after the other table or anoth
   tab.click("Invent another season")
   expect tab.has_text(css(".tables"), "1–10 of 118")
 }
+
+test "the download has the jobs alone, in a form that a spreadsheet opens" {
+  tab = open_tab("/?season=493")
+  expect beneath(tab).first() == "Dust storm 1,758 kWh 158 SAR"
+  tab.click("Download jobs")
+  [file] = tab.downloads() else panic("there should be one")
+  expect file.name == "jobs-season-493.csv"
+  expect file.body[..3] == [0xef, 0xbb, 0xbf]
+  expect file.body[3..].utf8_lossy()
+    == [
+      "job,kwh,sar",
+      "Wash A3–A6 by hand,12701,1143",
+      "Wait for dry glass,10690,962",
+      "Finish interrupted passes,9776,880",
+      "Wash E4 by hand,3963,357",
+      "Change Mizar's brush,2505,225",
+      `"Send another robot to H1, H3 and H6",439,40`,
+      "",
+    ].join("\r\n")
+}
+
+test "the download is at the price that was just typed, whatever is selected" {
+  tab = open_tab("/")
+  press_job(tab, "Wash D1 by hand")
+  tab.type("SAR per MWh", "120")
+  tab.click("Download jobs")
+  [file] = tab.downloads() else panic("there should be one")
+  lines = file.text().lines()
+  expect file.name == "jobs-season-1.csv" and lines.size == 7
+  expect lines[1] == "Wash E3–E6 by hand,12816,1538"
+}
