@@ -77,6 +77,9 @@ test "the explanation gives the rules' own thresholds, and names no robot when n
     "They have to be 10 points ahead on at least 3 rows,",
     "Nights with 3 or more hours of dew are held against nobody.",
     "If their losses rose by 1.50 points or more on average, it's a storm night.",
+    "times this day's clean output in unlimited hours, rounded down to a watt-hour.",
+    "it's the cost of interrupted passes, even on a stubborn patch.",
+    "A cost is what was lost, not a promised saving: a sweep at 50% or more costs nothing.",
     "Every brush was changed on time.",
   ] {
     expect tab.has_text(css("dialog"), sentence)

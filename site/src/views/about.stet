@@ -24,6 +24,7 @@ pub view About(on.close) {
       "A row that had lost under {words.loss(least_dust)} is too clean to judge."
     </p>
     <Rules/>
+    <Costs/>
     <Answers/>
     <footer><button type="button" class="primary" on.click={on.close()}>"Close"</button></footer>
   </dialog.Dialog>
@@ -52,6 +53,30 @@ view Rules() {
       <strong>{words.dates(state.results.storm_nights)}</strong> "."
     </dd>
   </dl>
+}
+
+view Costs() {
+  <h3>"What a fault costs"</h3>
+  <p>
+    "Each row's energy lost to dust on each day is split by the last night before that day when a pass was sent to the row. The "
+    <strong>"dust left"</strong>
+    " is the row's loss on the day after that night, as shown, times this day's clean output in unlimited hours, rounded down to a watt-hour. "
+    "It's capped at this day's lost energy, and is nothing if the day after wasn't measured."
+  </p>
+  <ul>
+    <li>
+      "If that night's recovery on the row was weak, the dust left adds to that sweep's "
+      <strong>"cost"</strong> "."
+    </li>
+    <li>
+      "If no pass finished the row that night, it's the cost of interrupted passes, even on a stubborn patch."
+    </li>
+    <li>"Everything else is ordinary dust."</li>
+  </ul>
+  <p>
+    "A cost is what was lost, not a promised saving: a sweep at {weak_below}% or more costs nothing. "
+    "Each figure is rounded on its own, so the lines may not quite add up to the total."
+  </p>
 }
 
 view Answers() {
