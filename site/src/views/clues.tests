@@ -346,7 +346,7 @@ test "six causes and Restored fit their panel on a laptop, and are on the first 
 }
 
 // Where each bar is on the page, however far that has scrolled.
-fn bar_places(tab: BrowserTab) -> List<(F64, F64)> {
+pub fn bar_places(tab: BrowserTab) -> List<(F64, F64)> {
   top = tab.bounding_box(css(".masthead")).y
   tab.bounding_boxes(css(".bar")).map(box => (box.x, (box.y - top).round_to(1)))
 }

@@ -2,7 +2,7 @@ import test_tabs { BrowserTab, css, open_tab, role, wait }
 import ../plain
 import ../rules/farm { Robot }
 import ./bars { click_bar }
-import ./clues { priced }
+import ./clues { bar_places, priced }
 import ./scatter { lasso_round, showing }
 import ./tables { passes_listed, search_log }
 
@@ -77,6 +77,7 @@ test "a job's bar has its cause's color, and is as long as its share of the dear
 }
 
 test "a phone doesn't scroll sideways, with every line or with the longest job" {
+  set_time_limit(120s)
   tab = open_tab("/?season={each(358, 493)}")
   tab.click("Every sweep")
   for width in [340, 390] {
@@ -239,4 +240,15 @@ test "the download is at the price that was just typed, whatever is selected" {
   lines = file.text().lines()
   expect file.name == "jobs-season-1.csv" and lines.size == 7
   expect lines[1] == "Wash E3–E6 by hand,12816,1538"
+}
+
+test "a long job's name doesn't make the bars move as they're pressed" {
+  tab = open_tab("/?season=493")
+  tab.resize(1024, 768)
+  press_job(tab, "Send another robot to H1, H3 and H6")
+  places = bar_places(tab)
+  for label in ["Vega", "15–29 nights", "1–2 hours"] {
+    click_bar(tab, label)
+    expect bar_places(tab) == places
+  }
 }

@@ -14,3 +14,8 @@
 p { margin: 0; font-size: 1.05rem; }
 .end { margin-inline-start: auto; background: var(--rule); }
 .chip { border-radius: 2rem; background: var(--paper); }
+
+/* A job's long name gives way to the chips, since a second line would move the bars. */
+@media (width >= 56rem) {
+  p { flex: 1 1 15rem; max-width: max-content; overflow: hidden; text-overflow: ellipsis; white-space: nowrap; }
+}

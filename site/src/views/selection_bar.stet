@@ -9,7 +9,8 @@ pub view SelectionBar() {
     :weak => state.selected.size.with_noun("weak recovery", "weak recoveries")
     :everything => state.selected.size.with_noun("sweep", "sweeps")
     :lassoed(_) => state.selected.size.with_noun("lassoed sweep", "lassoed sweeps")
-    :job(job) => "{state.selected.size.with_noun("sweep", "sweeps")} for “{job.title(state.results.findings)}”"
+    :job(job) =>
+      "{state.selected.size.with_noun("sweep", "sweeps")} for “{job.title(state.results.findings)}”"
   }
 
   <div class="selection-bar">

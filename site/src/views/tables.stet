@@ -204,7 +204,12 @@ fn just_interrupted(log: [Pass]) -> Query {
 }
 
 view LogTable(starts_narrowed: Bool) {
-  var query = if starts_narrowed { just_interrupted(state.results.records.passes) } else { Query { page_size } }
+  var query = if starts_narrowed {
+    just_interrupted(state.results.records.passes)
+  } else {
+    Query { page_size }
+  }
+
   live searched_night = night_named_by(@query)
   live columns = [
     column("night", "Night", searchable: @searched_night is not none, also_shows: [

@@ -14,12 +14,12 @@ pub table tone(cause: Cause?) -> Literal {
 }
 
 pub table job_tone(job: Job) -> Literal {
-  :wash(_) => tone(:stubborn)
-  :send_another(_) => tone(:lone_robot)
-  :change_brush(_) => tone(:worn_brush)
-  :check(_) => tone(:robot)
+  :wash(_)            => tone(:stubborn)
+  :send_another(_)    => tone(:lone_robot)
+  :change_brush(_)    => tone(:worn_brush)
+  :check(_)           => tone(:robot)
   :wait_for_dry_glass => tone(:dew)
-  :finish_passes => "interrupted"
+  :finish_passes      => "interrupted"
 }
 
 // A bar in which each cause has its share. It's full when there are `total` findings.
