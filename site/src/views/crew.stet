@@ -40,7 +40,7 @@ pub view Crew() {
 
 fn download() {
   sheet = jobs.to_csv(state.results.lines, state.price)
-  Files.download(File([sheet], "jobs-season-{state.seed}.csv"))
+  Files.download(File([sheet], "jobs-season-{state.seed}.csv", type: "text/csv"))
 }
 
 view JobBar(job: Job, line: Line) {
