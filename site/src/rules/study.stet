@@ -36,6 +36,9 @@ pub type Study {
   claim every finding in @findings { causes.is_explained(finding, recoveries_in(@findings)) }
   claim @assessments.map(assessment => assessment.robot) == Robot.all
   claim every assessment in @assessments { blame.is_just(assessment, recoveries_in(@findings)) }
+  claim costs.are_costs_of(@costs, @records, @losses, @findings)
+  claim costs.are_sound(@costs, @findings)
+  claim @costs.values().sum() == @energy.lost
 
 spec fn recoveries_in(findings: [Finding]) -> [Recovery] {
   findings.map(finding => finding.recovery)
@@ -65,7 +68,12 @@ pub fn Study.new(take records: Season) -> Study {
 }
 
 // In watt-hours.
-pub fn Study.cost_of(self, finding: Finding) -> Int { costs.charged_to(:sweep(finding), @costs) }
+pub fn Study.cost_of(self, finding: Finding) -> Int {
+  claim result == (@costs.get(:sweep(finding)) else 0) and result >= 0
+  claim if finding.recovery.won_back >= 50 { result == 0 }
+
+  costs.charged_to(:sweep(finding), @costs)
+}
 
 pub fn Study.stretches(self, row: Row) -> List<Stretch> {
   claim every stretch in result { decline.is_from(stretch, @losses[row]) }
