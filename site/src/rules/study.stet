@@ -39,6 +39,9 @@ pub type Study {
   claim costs.are_costs_of(@costs, @records, @losses, @findings)
   claim costs.are_sound(@costs, @findings)
   claim @costs.values().sum() == @energy.lost
+  claim jobs.are_lines_of(@lines, @costs)
+  claim @lines.sum(line => line.cost) == @energy.lost
+  claim every later in 1..@lines.size { jobs.may_follow(@lines[later - 1], @lines[later]) }
 
 spec fn recoveries_in(findings: [Finding]) -> [Recovery] {
   findings.map(finding => finding.recovery)
