@@ -163,7 +163,7 @@ spec fn due_for_days(
   range_list(0, count).sum(day => due_on(row, day, account, records, losses, findings))
 }
 
-spec fn due_for_rows(
+pub spec fn due_for_rows(
   count: Int,
   account: Account,
   records: Season,
@@ -193,4 +193,34 @@ pub spec fn are_sound(costs: Costs, findings: [Finding]) -> Bool {
     cost >= 0
       and if account is :sweep(finding) { findings.has(finding) and finding.recovery.won_back < 50 }
   }
+}
+
+// The same passes, losses and findings give the same costs, whatever the limited hours read.
+pub proof fn limited_hours_cost_nothing(
+  account: Account,
+  one: Season,
+  other: Season,
+  losses: [Losses],
+  findings: [Finding],
+) {
+  require season.differ_only_while_limited(one, other)
+  claim due_for_rows(one.readings.size, account, one, losses, findings)
+    == due_for_rows(other.readings.size, account, other, losses, findings)
+
+  prove every row in 0..one.readings.size {
+    due_for_days(days_of(row, one), row, account, one, losses, findings)
+      == due_for_days(days_of(row, other), row, account, other, losses, findings)
+  } by {
+    sum_same(
+      range_list(0, days_of(row, one)),
+      day => due_on(row, day, account, one, losses, findings),
+      day => due_on(row, day, account, other, losses, findings),
+    )
+  }
+
+  sum_same(
+    range_list(0, one.readings.size),
+    row => due_for_days(days_of(row, one), row, account, one, losses, findings),
+    row => due_for_days(days_of(row, other), row, account, other, losses, findings),
+  )
 }

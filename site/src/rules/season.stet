@@ -50,6 +50,17 @@ pub spec fn is_energy_of(energy: Energy, records: Season) -> Bool {
       == rows.sum(days => days.sum(day => day.count(hour => hour.is_limited)))
 }
 
+pub spec fn differ_only_while_limited(one: Season, other: Season) -> Bool {
+  one.passes == other.passes
+    and one.dew_hours == other.dew_hours
+    and one.readings.size == other.readings.size
+    and every row, days in one.readings {
+      days.size == other.readings[row].size and every day, hours in days {
+        dust.unlimited(hours) == dust.unlimited(other.readings[row][day])
+      }
+    }
+}
+
 // If every row keeps up whenever it's allowed to, no amount of limiting puts dust in the headline.
 pub proof fn a_clean_farm_loses_nothing(records: Season, energy: Energy) {
   require is_energy_of(energy, records)

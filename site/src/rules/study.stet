@@ -11,6 +11,8 @@ import ./season { Energy, Losses, Season }
 import ./storms
 import ./visits { Visit }
 
+part proofs/study
+
 pub type Study {
   pub readonly records: Season,
   pub readonly losses: List<Losses>,
