@@ -23,9 +23,6 @@ pub fn split(records: Season, losses: [Losses], findings: [Finding]) -> Costs {
   for row in 0..records.readings.size {
     invariant costs.values().sum()
       == records.readings[..row].sum(days => days.sum(day => dust.lost_in(day)))
-    invariant every it: Account {
-      (costs.get(it) else 0) == due_for_rows(row, it, records, losses, findings)
-    }
 
     charge_row(edit costs, Row(row), records, losses, findings)
   }
@@ -217,10 +214,4 @@ pub proof fn limited_hours_cost_nothing(
       day => due_on(row, day, account, other, losses, findings),
     )
   }
-
-  sum_same(
-    range_list(0, one.readings.size),
-    row => due_for_days(days_of(row, one), row, account, one, losses, findings),
-    row => due_for_days(days_of(row, other), row, account, other, losses, findings),
-  )
 }

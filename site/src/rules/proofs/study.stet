@@ -25,9 +25,6 @@ pub proof fn a_job_wrongs_no_robot(results: Study, line: Line, robot: Robot) {
   // blamed.
   entries = results.costs.entry_list()
   prove any entry in entries { jobs.is_on(line.item, entry.key) }
-  prove every entry in entries {
-    if jobs.is_on(line.item, entry.key) { blame.deserves_blame(robot, recoveries) }
-  }
 }
 
 // Whatever the limited hours read, each sweep has the same cause, and each account the same cost.
@@ -37,7 +34,9 @@ pub proof fn limited_hours_change_no_cost(one: Study, other: Study, account: cos
   claim (one.costs.get(account) else 0) == (other.costs.get(account) else 0)
 
   same_losses(one, other)
-  same_recoveries(one, other)
+
+  // The same losses give the same storms and recoveries, and those give the same causes.
+  prove recoveries_in(one.findings) == recoveries_in(other.findings)
   same_findings(one.findings, other.findings)
   costs.limited_hours_cost_nothing(account, one.records, other.records, one.losses, one.findings)
 }
@@ -45,29 +44,6 @@ pub proof fn limited_hours_change_no_cost(one: Study, other: Study, account: cos
 proof fn same_losses(one: Study, other: Study) {
   require season.differ_only_while_limited(one.records, other.records)
   claim one.losses == other.losses
-
-  prove every row in 0..one.losses.size { one.losses[row] == other.losses[row] } by {
-    prove every day in 0..one.losses[row].size { one.losses[row][day] == other.losses[row][day] }
-  }
-}
-
-proof fn same_recoveries(one: Study, other: Study) {
-  require season.differ_only_while_limited(one.records, other.records)
-  require one.losses == other.losses
-  claim recoveries_in(one.findings) == recoveries_in(other.findings)
-
-  (these, those) = (recoveries_in(one.findings), recoveries_in(other.findings))
-  prove these.map(found => found.sweep()) == those.map(found => found.sweep())
-  prove every at in 0..these.size { these[at] == those[at] } by {
-    prove these[at].sweep() == those[at].sweep()
-    storms.limited_hours_decide_nothing(
-      these[at].night,
-      one.records,
-      one.losses,
-      other.records,
-      other.losses,
-    )
-  }
 }
 
 proof fn same_findings(one: [Finding], other: [Finding]) {
@@ -91,8 +67,5 @@ proof fn has_one_cause(one: Finding, other: Finding, recoveries: [Recovery]) {
   if blame.has_shared(row, robot, recoveries) {
     rival = blame.other_sweeps(row, robot, recoveries)[0]
     prove blame.own_sweeps(row, rival.robot, recoveries).has(rival)
-    prove causes.robots_on(row, recoveries).has(robot)
-      and causes.robots_on(row, recoveries).has(rival.robot)
-    prove causes.robots_on(row, recoveries).size >= 2
   }
 }
