@@ -50,12 +50,7 @@ up to the total that's shown.
 
 "Jobs for the crew" covers the whole season. It has a job for each block with a stubborn patch or with
 rows where the page can't tell, for each robot to check or to give a new brush, for dew, and for
-interrupted passes. "Dust storm", "No pattern" and "Ordinary dust" are nobody's job. Three things
-must hold:
-
-- Every watt-hour lost to dust is on exactly one line of that panel.
-- What a deliberately limited hour read never changes any cost.
-- A job names a robot only if it's blamed, and charges it only for rows where others did better.
+interrupted passes. "Dust storm", "No pattern" and "Ordinary dust" are nobody's job.
 
 ## The rules that it keeps
 
@@ -105,6 +100,23 @@ any log. Their claims spell out the thresholds below, so changing one in the cod
 - leaving out all such sweeps changes neither the sweeps that a robot is compared on nor its blame,
   nor whether a row is a stubborn patch, nor which robots count as measured there
 
+**Every watt-hour lost to dust is on exactly one line of "Jobs for the crew".** It's proved that:
+
+- each sweep's cost, that of interrupted passes and ordinary dust are just what the rule above gives.
+  None is negative, and a sweep at 50% or more costs nothing
+- each of those is on just one line, the one for its cause and its block or robot. A line is there
+  just when it cost something, and before rounding the lines add up to "Lost to dust"
+- the jobs come first, from the dearest, with ties alphabetical
+- the rounding to kWh and to riyals gives the nearest whole number, with halves up
+
+**What a limited hour read never changes a cost.** It's proved that two seasons that differ only in
+that give every sweep the same cause and cost, and have the same cost of interrupted passes and the
+same ordinary dust. Every other cost is a sum of those.
+
+**A job names a robot only if it's blamed.** It's proved that a job to check a robot or to change its
+brush is listed only if that robot is blamed, and is charged only for its own sweeps of rows where
+it was 10 points behind the others. The jobs' wording is only tested.
+
 It's also proved that a loop's sweeps replace the selection's, or with Shift join those of earlier
 loops, and that pressing a bar or a cause changes only its own chart's filter.
 
@@ -116,12 +128,14 @@ be credited twice, though no invented one does. The rest is only tested:
   panics or has an unmarked limit that shows in its readings. The storm nights found are the two that
   were invented. The robot with the worn brush is blamed and no other is, and only crusted rows are
   called stubborn. A crusted row that isn't, as in season 64, is one where the page says that it
-  can't tell.
+  can't tell. No job names a sound robot.
 - a row's rate of decline, and the two overall averages on a robot's card
 - which dots are inside a loop, which sweeps pass a filter, and all that's drawn or put into words,
   including the advice and which figure goes where. The page tests read these back in a few seasons,
   and compare them with `site/src/plain.tests`, which works from the raw readings. Season 358 has six
   of the seven causes. No season has "Robot, with a sound brush", so that's tested on made-up records.
+- adding up and ordering the costs in "What they point to", reading the price, the download, and what
+  pressing a job shows. The download's bytes are checked, but it hasn't been tried in a spreadsheet
 - the search of the log, and that no cause is cut off
 
 ## Where the brief was silent
@@ -161,6 +175,9 @@ be credited twice, though no invented one does. The rest is only tested:
   and selects all its sweeps, even those that cost nothing.
 - A price is taken at Enter or on leaving the field, so the 200 on the way to 2001 is never used.
   Spaces round it are ignored, and it may be written as 1500 or 1,500. Back doesn't undo it.
+- "Finish interrupted passes" starts the log afresh, filtered by its endings, and shows even the
+  passes that cost nothing. Reset, the other table or another season brings back the whole log.
+- The download is UTF-8 with a byte-order mark, which Excel needs to show the dashes.
 - A selection isn't kept. A reload, another season or a new loop drops it, and there's no undo.
 - "What they point to" never scrolls, and pressing a bar or a cause doesn't move the bars.
 
@@ -172,4 +189,5 @@ and `views/` draws it. `state.stet` and `inspector.stet` hold what the panels sh
 It uses Stet's look, data table, tabs, dialog, tooltips, list keys and icons. The charts are drawn
 by hand, as Stet has no part for them. It leaves out `extra/gestures` and `extra/zoomable`, which pan
 and zoom where a drag here has to draw a loop, and `extra/panes`, since the panels wrap on a small
-screen.
+screen. "Jobs for the crew" isn't a data table, since it's a bar chart in a fixed order, whose whole
+lines are buttons.
