@@ -27,7 +27,8 @@ It's written in Stet, whose pages are experimental. It has only been tried in Ch
 - **Click a row or a dot** for that row's decline and recoveries, and then a day for its hours.
   Its chart marks the storm nights, swept or not.
 - **Day by day** replays the dust and the robots on the plan.
-- **Search the robot log** for a robot, a row or a date.
+- **Search the robot log** for a robot, a row or a date, or sort it by the energy that each pass won
+  back.
 - **Invent another season** hides new faults, and **How it's measured** will tell you what they were.
   The season is in the address, as in `?season=7`.
 
@@ -51,6 +52,23 @@ up to the total that's shown.
 "Jobs for the crew" covers the whole season. It has a job for each block with a stubborn patch or with
 rows where the page can't tell, for each robot to check or to give a new brush, for dew, and for
 interrupted passes. "Dust storm", "No pattern" and "Ordinary dust" are nobody's job.
+
+## What a pass won back
+
+The robot log's "Energy won back" is the energy that a pass gained on the next day.
+
+- For each row that the pass finished, take its loss on the day before, less its loss on the day
+  after, both as shown. Multiply that by the row's clean output in unlimited hours on the day after,
+  and round down to a watt-hour.
+- A row whose loss rose gains nothing. One that had lost under 0.8% still counts, and so do wet
+  nights and storm nights.
+- A row is left out if either day wasn't measured, or if another robot was on it that night, even
+  partway.
+- The rows are added up, and then rounded to whole kWh, halves up. With no row to add, the log says
+  "Not measured".
+
+The column sorts by exact watt-hours, with "Not measured" as less than 0 kWh, and the search ignores
+it. Its figures don't depend on the selection or the price.
 
 ## The rules that it keeps
 
@@ -179,7 +197,9 @@ be credited twice, though no invented one does. The rest is only tested:
   passes that cost nothing. Reset, the other table or another season brings back the whole log.
 - The download is UTF-8 with a byte-order mark, which Excel needs to show the dashes.
 - A selection isn't kept. A reload, another season or a new loop drops it, and there's no undo.
-- "What they point to" never scrolls, and pressing a bar or a cause doesn't move the bars.
+- "What they point to" never scrolls, and pressing a bar or a cause doesn't move the bars. Its strip
+  has the colors in its list's order, each as wide as its share of the sweeps. The bar charts' colors
+  are in one fixed order.
 
 ## The code
 
