@@ -2,6 +2,7 @@
 // page tests compare what they see with these.
 import ./invent/world
 import ./rules/farm { Robot, Row }
+import ./rules/passes { Pass }
 import ./rules/season { Season }
 import ./words
 
@@ -34,14 +35,19 @@ pub fn loss_on(records: Season, row: Int, day: Int) -> Int? {
   if hours < 3 { none } else { max(0, clean - made) * 10_000 / clean }
 }
 
-fn is_storm(records: Season, night: Int) -> Bool {
+fn brushed_by(log: [Pass]) -> Set<Int> {
   var brushed = Set<Int>()
-  for pass in records.passes.filter(it => it.night == night) {
+  for pass in log {
     for at, row in pass.route {
       if at <= (pass.stop?.rows_finished else at) { brushed.add(row) }
     }
   }
 
+  brushed
+}
+
+fn is_storm(records: Season, night: Int) -> Bool {
+  brushed = brushed_by(records.passes.filter(it => it.night == night))
   var rows = 0, extra = 0
   for row in 0..48 {
     if brushed.has(row) { continue }
@@ -191,6 +197,28 @@ pub fn lines(records: Season) -> List<(Text, Int)> {
   beneath: List<Text> = ["Dust storm", "No pattern", "Ordinary dust"]
   jobs = titled.keys().filter(it => not beneath.has(it)).sorted().sorted_by(it => -titled[it])
   (jobs + beneath).map(title => (title, titled.get(title) else 0)).filter(it => it.1 > 0)
+}
+
+// The watt-hours that each of the pass's rows gained on the next day, for the rows that count.
+pub fn row_gains(records: Season, pass: Pass) -> Map<Int, Int> {
+  others = records.passes.filter(it => it.night == pass.night and it.robot != pass.robot)
+  var found = Map<Int, Int>()
+  for at, row in pass.route {
+    if pass.stop is some(stop) and at >= stop.rows_finished { break }
+    if brushed_by(others).has(row) { continue }
+    before = loss_on(records, row, pass.night) else continue
+    after = loss_on(records, row, pass.night + 1) else continue
+    free = records.readings[row][pass.night + 1].filter(hour => not hour.is_limited)
+    clean = 360 * free.sum(hour => Int(hour.reference))
+    found[row] = if after > before { 0 } else { (before - after) * clean / 10_000 }
+  }
+
+  found
+}
+
+pub fn won_back(records: Season, pass: Pass) -> Int? {
+  rows = row_gains(records, pass)
+  if rows.size == 0 { none } else { rows.values().sum() }
 }
 
 // A cost's energy and its riyals, as the page should write them.

@@ -111,7 +111,7 @@ pub fn measure_all(records: Season, losses: [Losses], storm_nights: [Int]) -> Li
 }
 
 // If two robots were on a row in one night, the readings can't say which of them cleaned it.
-fn is_shared(sweep: Sweep, records: Season) -> Bool {
+pub fn is_shared(sweep: Sweep, records: Season) -> Bool {
   claim result == (passes_over(sweep.row, sweep.night, records) > 1)
 
   records.passes.count(pass => pass.night == sweep.night and pass.touched(sweep.row)) > 1

@@ -5,11 +5,12 @@ import ./costs { Costs }
 import ./decline { Stretch }
 import ./farm { Robot, Row }
 import ./jobs { Line }
-import ./passes
+import ./passes { Pass }
 import ./recovery { Recovery }
 import ./season { Energy, Losses, Season }
 import ./storms
 import ./visits { Visit }
+import ./gains
 
 part proofs/study
 
@@ -79,6 +80,9 @@ pub fn Study.cost_of(self, finding: Finding) -> Int {
 
   costs.charged_to(:sweep(finding), @costs)
 }
+
+// In watt-hours. This is none if the pass has no row to add.
+pub fn Study.won_back_by(self, pass: Pass) -> Int? { gains.of_pass(pass, @records, @losses) }
 
 pub fn Study.stretches(self, row: Row) -> List<Stretch> {
   claim every stretch in result { decline.is_from(stretch, @losses[row]) }
