@@ -156,6 +156,10 @@ view SweepTable() {
   <data_table.Footer table={@table}/>
 }
 
+// "Not measured" has to sort as less than 0, and the table would put a none last in both
+// directions.
+const not_measured = -1
+
 // The route shows only its ends, so `each_row` names them all for the search. That goes word by
 // word, and would find "1 Oct" in "11 Oct", so a line has `searched_date` only if it's the very
 // one.
@@ -167,6 +171,7 @@ data PassLine {
   each_row: Text,
   credited: Text,
   ending: Text,
+  won_back: Int,
 }
 
 PassLine is fields.Fields
@@ -187,11 +192,16 @@ fn pass_line(pass: Pass, searched_night: Int?) -> PassLine {
     each_row: pass.route.map(row => row_name(row)).join(" "),
     credited: if finished.is_empty() { "None" } else { words.rows(finished) },
     ending: ending_of(pass),
+    won_back: state.results.won_back_by(pass) else not_measured,
   }
 }
 
 fn ending_of(pass: Pass) -> Text {
   if pass.stop is some(stop) { "Interrupted: {stop.reason.label}" } else { "Completed" }
+}
+
+fn won_back_text(watt_hours: Int) -> Text {
+  if watt_hours == not_measured { "Not measured" } else { words.cost_in_energy(watt_hours) }
 }
 
 fn just_interrupted(log: [Pass]) -> Query {
@@ -219,6 +229,7 @@ view LogTable(starts_narrowed: Bool) {
     column("route", "Route", also_shows: ["each_row"]),
     column("credited", "Rows credited"),
     column("ending", "Ending", filter: true),
+    column("won_back", "Energy won back", searchable: false),
   ]
 
   live table = data_table.table(
@@ -235,6 +246,7 @@ view LogTable(starts_narrowed: Bool) {
       match field {
         "night" => "{words.date(line.night)}"
         "ending" if line.ending != "Completed" => <span class="badge warning">{line.ending}</span>
+        "won_back" => "{won_back_text(line.won_back)}"
         else => "{@table.cell_text(line, field)}"
       }
     }

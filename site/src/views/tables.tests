@@ -1,5 +1,8 @@
 import test_tabs { BrowserTab, css, open_tab, role, wait }
 import ../plain
+import ../rules/season { Season }
+import ./bars { click_bar }
+import ./price_field { enter_price }
 import ./scatter { lasso_round, within }
 
 with test_tabs
@@ -46,7 +49,8 @@ test "the log credits an interrupted pass with only the rows that it finished" {
   tab.click(role(:tab, "Robot log"))
   tab.type(css(".tables input[type=search]"), "interrupted")
   wait(1s)
-  stopped = plain.records_of(1).passes.filter(pass => pass.stop is not none)
+  records = plain.records_of(1)
+  stopped = records.passes.filter(pass => pass.stop is not none)
   expect tab.count(css(".tables .badge")) == stopped.size
   for at, pass in stopped {
     stop = pass.stop else panic("it stopped")
@@ -63,6 +67,7 @@ test "the log credits an interrupted pass with only the rows that it finished" {
       route,
       credited,
       "Interrupted: {stop.reason.label}",
+      figure_for(pass, records),
     ]
   }
 }
@@ -193,4 +198,125 @@ test "a search that isn't a whole date doesn't look at the nights" {
   for wanted in ["Oct", "Oct 1", "1 Oc", "01 Oct", "1 Oct Altair", "30", "31 Sep"] {
     expect search_log(tab, wanted) == []
   }
+}
+
+const won_back_heading = "Energy won back"
+
+fn figure_for(pass: Pass, records: Season) -> Text {
+  watt_hours = plain.won_back(records, pass) else return "Not measured"
+  plain.priced(watt_hours, 90).0
+}
+
+fn figures_for(log: [Pass], records: Season) -> List<Text> {
+  log.map(pass => "{words.date(pass.night)} {pass.robot.label} {figure_for(pass, records)}")
+}
+
+// The night, the robot and the energy won back of each pass that's listed.
+fn figures(tab: BrowserTab) -> List<Text> {
+  cells = ".tables tbody tr > :is(:nth-child(-n + 2), :nth-child(6))"
+  tab.texts(css(cells)).chunks(3).map(parts => parts.join(" "))
+}
+
+// The whole log takes two pages of 100.
+fn figures_on_both_pages(tab: BrowserTab) -> List<Text> {
+  first = figures(tab)
+  tab.click("Next page")
+  first + figures(tab)
+}
+
+fn figures_found(tab: BrowserTab, wanted: Str) -> List<Text> {
+  _ = search_log(tab, wanted)
+  figures(tab)
+}
+
+test "what a pass won back is shown in whole kWh, with halves up" {
+  expect [29_250, 2250, 2499, 2500, 0, not_measured].map(won_back_text)
+    == ["29 kWh", "2 kWh", "2 kWh", "3 kWh", "0 kWh", "Not measured"]
+}
+
+test "the log's last column tells two completed passes apart" {
+  tab = open_whole_log()
+  expect tab.texts(css(".tables thead th:last-child")) == [won_back_heading]
+  expect figures_found(tab, "30 Sep") == ["30 Sep Mizar 247 kWh", "30 Sep Rigel 46 kWh"]
+  expect line(tab, 1)[4] == "Completed" and line(tab, 2)[4] == "Completed"
+}
+
+test "a pass is rounded once and not row by row, and a storm night has its figures" {
+  tab = open_whole_log()
+  expect figures_found(tab, "15 Sep").has("15 Sep Rigel 91 kWh")
+  expect search_log(tab, "15 Oct").size == 2
+  expect line(tab, 1)[5] == "0 kWh" and line(tab, 2)[5] == "0 kWh"
+}
+
+test "a pass's figure has nothing off for rows that got dustier, and includes a nearly clean one" {
+  tab = open_tab("/?season=2")
+  tab.click(role(:tab, "Robot log"))
+  expect figures_found(tab, "19 Oct").has("19 Oct Suhail 2 kWh")
+  expect figures_found(tab, "1 Sep").has("1 Sep Rigel 96 kWh")
+}
+
+test "the log opens by night, and sorts by exact watt-hours with the unmeasured as least" {
+  set_time_limit(120s)
+  (tab, records) = (open_whole_log(), plain.records_of(1))
+  expect figures_on_both_pages(tab) == figures_for(records.passes, records)
+
+  unmeasured = records.passes.filter(pass => plain.won_back(records, pass) is none)
+  measured = records.passes.filter_map(pass => (pass, try plain.won_back(records, pass)))
+  expect unmeasured.size > 0 and measured.any(it => it.1 == 0)
+
+  tab.click(role(:button, won_back_heading))
+  least_first = unmeasured + measured.sorted_by(it => it.1).map(it => it.0)
+  expect figures_on_both_pages(tab) == figures_for(least_first, records)
+
+  tab.click(role(:button, won_back_heading))
+  expect figures(tab).first() == "17 Oct Altair 374 kWh"
+  most_first = measured.sorted_by(it => -it.1).map(it => it.0) + unmeasured
+  expect figures_on_both_pages(tab) == figures_for(most_first, records)
+}
+
+test "one robot's passes keep their figures, and can be sorted by them" {
+  (tab, records) = (open_whole_log(), plain.records_of(1))
+  tab.click("Filter by Robot")
+  tab.click(css(".tables label", showing: "Mizar"))
+  tab.press("escape")
+  expect figures(tab) == figures_for(records.passes.filter(it => it.robot == :mizar), records)
+  tab.click(role(:button, won_back_heading))
+  expect figures(tab).first() == "15 Oct Mizar 0 kWh"
+}
+
+test "the search ignores what a pass won back" {
+  tab = open_whole_log()
+  for wanted in ["247", "46093", "kWh", "Not measured", "-1"] {
+    expect search_log(tab, wanted) == []
+  }
+}
+
+test "the log's figures follow the season, and not the selection or the price" {
+  tab = open_whole_log()
+  before = figures(tab)
+  click_bar(tab, "Rigel")
+  expect figures(tab) == before
+  enter_price(tab, "120")
+  expect figures(tab) == before
+  tab.click("Invent another season")
+  next = plain.records_of(2)
+  expect figures(tab) == figures_for(next.passes[..10], next)
+}
+
+// How many of these are drawn between the panel's two sides.
+fn count_within_panel(tab: BrowserTab, selector: Str) -> Int {
+  panel = tab.bounding_box(css(".tables"))
+  tab.bounding_boxes(css(selector)).count(
+    box => box.width > 0.0 and panel.x <= box.x and box.x + box.width <= panel.x + panel.width
+  )
+}
+
+test "the log's six columns are in view on a laptop, and its figures on a phone" {
+  tab = open_whole_log()
+  tab.resize(1366, 768)
+  expect count_within_panel(tab, ".tables thead th") == 6
+  expect not tab.overflows_horizontally(css("html"))
+  tab.resize(390, 800)
+  expect count_within_panel(tab, ".tables tbody tr > :nth-child(6)") == 100
+  expect not tab.overflows_horizontally(css("html"))
 }
