@@ -80,6 +80,9 @@ test "the explanation gives the rules' own thresholds, and names no robot when n
     "times this day's clean output in unlimited hours, rounded down to a watt-hour.",
     "it's the cost of interrupted passes, even on a stubborn patch.",
     "A cost is what was lost, not a promised saving: a sweep at 50% or more costs nothing.",
+    "For each row that it finished, take the loss on the day before, less the loss on the day after,",
+    "One that had lost under 0.80% still counts, and so do wet nights and storm nights.",
+    "With no row to add, the log says “Not measured”.",
     "Every brush was changed on time.",
   ] {
     expect tab.has_text(css("dialog"), sentence)

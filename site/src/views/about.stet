@@ -25,6 +25,7 @@ pub view About(on.close) {
     </p>
     <Rules/>
     <Costs/>
+    <Gains/>
     <Answers/>
     <footer><button type="button" class="primary" on.click={on.close()}>"Close"</button></footer>
   </dialog.Dialog>
@@ -77,6 +78,30 @@ view Costs() {
     "A cost is what was lost, not a promised saving: a sweep at {weak_below}% or more costs nothing. "
     "Each figure is rounded on its own, so the lines may not quite add up to the total."
   </p>
+}
+
+view Gains() {
+  <h3>"What a pass won back"</h3>
+  <p>
+    "The robot log's "
+    <strong>"energy won back"</strong>
+    " is what a pass gained on the next day. "
+    "For each row that it finished, take the loss on the day before, less the loss on the day after, both as shown. "
+    "Multiply that by the row's clean output in unlimited hours on the day after, and round down to a watt-hour."
+  </p>
+  <ul>
+    <li>
+      "A row whose loss rose gains nothing. "
+      "One that had lost under {words.loss(least_dust)} still counts, and so do wet nights and storm nights."
+    </li>
+    <li>
+      "A row is left out if either day wasn't measured, or if another robot was on it that night, even partway."
+    </li>
+    <li>
+      "The rows are added up, and then rounded to whole kWh, halves up. "
+      "With no row to add, the log says “Not measured”."
+    </li>
+  </ul>
 }
 
 view Answers() {
