@@ -34,7 +34,11 @@ pub view Clues() {
     if state.selected.is_empty() {
       <p class="nothing">"No sweeps are selected. Draw a wider loop, or remove a filter."</p>
     } else {
-      <Stack findings={@candidates} total={@candidates.size}/>
+      <Stack
+        findings={@candidates}
+        total={@candidates.size}
+        order={@clues.map(clue => clue.cause)}
+      />
     }
     <div class="clue-list">
       for clue in @clues key clue.cause.name { <ClueButton clue={clue}/> }

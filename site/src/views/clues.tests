@@ -1,4 +1,4 @@
-import test_tabs { BrowserTab, css, open_tab, role }
+import test_tabs { BrowserTab, css, open_tab, role, wait }
 import ../invent/world
 import ../plain { Swept }
 import ../rules/farm { Robot, Row }
@@ -242,6 +242,50 @@ test "each cause has the cost of the sweeps that it counts, and the dearest come
     "Stubborn patch 14 2,469 kWh · 222 SAR",
     "Dew 21 2,173 kWh · 196 SAR",
   ]
+}
+
+const strip = ".clues .stack-bar"
+
+// The cause of each color that shows in a bar, from left to right, and its share of the width.
+fn colors_in(tab: BrowserTab, bar: Str) -> List<(Text, F64)> {
+  wait(1s)
+  whole = tab.bounding_box(css(bar)).width
+  var drawn = List<(F64, Text, F64)>()
+  for cause in Cause.all.map(it => some(it)) + [none] {
+    color = css("{bar} > .tone-{tone(cause)}")
+    if tab.count(color) == 0 { continue }
+    box = tab.bounding_box(color)
+    if box.width > 0.0 {
+      drawn.push((box.x, cause?.label else "Restored", box.width / whole))
+    }
+  }
+
+  drawn.sorted_by(it => it.0).map(it => (it.1, it.2))
+}
+
+fn expect_strip(tab: BrowserTab, counts: [(Str, Int)]) {
+  colors = colors_in(tab, strip)
+  expect listed(tab) == counts.map(it => "{it.0} {it.1}").join(" ")
+  expect colors.map(it => it.0) == tab.texts(css(".clue strong"))
+  for at, color in colors {
+    expect color.1.is_near(F64(counts[at].1) / F64(counts.sum(it => it.1)), 0.005)
+  }
+}
+
+test "the strip's colors are in the list's order, and as wide as their share of the sweeps" {
+  tab = open_tab("/")
+  weak = [("Stubborn patch", 66), ("Dew", 90), ("Worn brush", 50), ("Can't tell", 27)]
+  expect_strip(tab, weak)
+  click_bar(tab, "Rigel")
+  expect_strip(tab, [("Worn brush", 50), ("Stubborn patch", 14), ("Dew", 21)])
+  tab.click("Every sweep")
+  expect_strip(tab, weak + [("Restored", 429)])
+}
+
+test "a chart's bar keeps its colors in their usual order, whatever the list's is" {
+  tab = open_tab("/")
+  rigel = ".chart-robot .bar:nth-child(4) .stack-bar"
+  expect colors_in(tab, rigel).map(it => it.0) == ["Worn brush", "Stubborn patch", "Dew"]
 }
 
 test "causes that cost the same go by their counts, and then in their usual order" {

@@ -22,9 +22,10 @@ pub table job_tone(job: Job) -> Literal {
   :finish_passes      => "interrupted"
 }
 
-// A bar in which each cause has its share. It's full when there are `total` findings.
-pub view Stack(findings: [Finding], total: Int) {
-  live causes: List<Cause?> = Cause.all.map(cause => some(cause)) + [none]
+// A bar in which each cause has its share, in the given order, and the restored sweeps come last.
+// It's full when there are `total` findings.
+pub view Stack(findings: [Finding], total: Int, order: [Cause] = Cause.all) {
+  live causes: List<Cause?> = order.map(cause => some(cause)) + [none]
 
   <span class="stack-bar">
     for cause in @causes key tone(cause) {
