@@ -82,7 +82,18 @@ pub fn Study.cost_of(self, finding: Finding) -> Int {
 }
 
 // In watt-hours. This is none if the pass has no row to add.
-pub fn Study.won_back_by(self, pass: Pass) -> Int? { gains.of_pass(pass, @records, @losses) }
+pub fn Study.won_back_by(self, pass: Pass) -> Int? {
+  claim gains.is_gain_of(result, pass, @records, @losses)
+
+  // No pass wins back less than nothing, or more than the rows that it finished could have made.
+  claim if result is some(gain) {
+    0
+      <= gain
+      <= passes.finished_by(pass).sum(row => gains.possible_after(row, pass.night, @records))
+  }
+
+  gains.of_pass(pass, @records, @losses)
+}
 
 pub fn Study.stretches(self, row: Row) -> List<Stretch> {
   claim every stretch in result { decline.is_from(stretch, @losses[row]) }

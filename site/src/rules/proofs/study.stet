@@ -1,4 +1,4 @@
-// What a season's costs must never do, and then the lemmas that show it.
+// What a season's costs and gains must never do, and then the lemmas that show it.
 part of study
 
 // A job names a robot only if it's blamed, and charges it only for its own sweeps of rows where the
@@ -39,6 +39,17 @@ pub proof fn limited_hours_change_no_cost(one: Study, other: Study, account: cos
   prove recoveries_in(one.findings) == recoveries_in(other.findings)
   same_findings(one.findings, other.findings)
   costs.limited_hours_cost_nothing(account, one.records, other.records, one.losses, one.findings)
+}
+
+// Whatever the limited hours read, each pass wins back the same.
+pub proof fn limited_hours_change_no_gain(one: Study, other: Study, pass: Pass) {
+  require season.differ_only_while_limited(one.records, other.records)
+  claim if one.won_back_by(pass) returns gain {
+    if other.won_back_by(pass) returns other_gain { gain == other_gain }
+  }
+
+  same_losses(one, other)
+  gains.limited_hours_gain_nothing(pass, one.records, other.records, one.losses)
 }
 
 proof fn same_losses(one: Study, other: Study) {
