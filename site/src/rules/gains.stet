@@ -1,11 +1,11 @@
 // Works out the energy that each pass won back on the next day.
 //
 // The rule kept here: a pass gains only from rows that it finished, in hours that weren't limited.
+import ./dust
 import ./farm { Day, Row }
 import ./passes { Pass }
-import ./season { Losses, Season }
 import ./recovery
-import ./dust
+import ./season { Losses, Season }
 
 // In watt-hours. This is none if the pass has no row to add.
 pub fn of_pass(pass: Pass, records: Season, losses: [Losses]) -> Int? {
@@ -77,12 +77,4 @@ pub proof fn limited_hours_gain_nothing(pass: Pass, one: Season, other: Season, 
   prove every row: Row {
     possible_after(row, pass.night, one) == possible_after(row, pass.night, other)
   }
-
-  counted = passes.finished_by(pass).filter(row => counts_for(row, pass, one, losses))
-  prove counted == passes.finished_by(pass).filter(row => counts_for(row, pass, other, losses))
-  sum_same(
-    counted,
-    row => gain_on(row, pass.night, one, losses),
-    row => gain_on(row, pass.night, other, losses),
-  )
 }

@@ -1,10 +1,10 @@
 import ../plain
+import ../words
 import ./dust { Reading }
 import ./farm { Robot }
 import ./passes { Stop }
 import ./recovery { limited_day, pass_over }
 import ./study { Study }
-import ../words
 
 // What each pass won back, in the log's order.
 fn won_back_in(records: Season) -> List<Int?> {

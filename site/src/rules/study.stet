@@ -4,13 +4,13 @@ import ./causes { Finding }
 import ./costs { Costs }
 import ./decline { Stretch }
 import ./farm { Robot, Row }
+import ./gains
 import ./jobs { Line }
 import ./passes { Pass }
 import ./recovery { Recovery }
 import ./season { Energy, Losses, Season }
 import ./storms
 import ./visits { Visit }
-import ./gains
 
 part proofs/study
 
