@@ -135,18 +135,27 @@ same ordinary dust. Every other cost is a sum of those.
 brush is listed only if that robot is blamed, and is charged only for its own sweeps of rows where
 it was 10 points behind the others. The jobs' wording is only tested.
 
+**A pass wins back energy only on the rows that it finished.** It's proved that:
+
+- its watt-hours are just what the rule above gives, and it has no figure just when there's no row
+  to add
+- they're never negative, and never more than its finished rows' clean output on the next day
+- two seasons that differ only in what their limited hours read give every pass the same figure
+
 It's also proved that a loop's sweeps replace the selection's, or with Shift join those of earlier
 loops, and that pressing a bar or a cause changes only its own chart's filter.
 
 The proofs stop there. They take the records as true, including which hours are marked as limited,
 and say nothing of records so ill-formed that the study panics. A route that named a row twice would
-be credited twice, though no invented one does. The rest is only tested:
+be credited twice, and one robot's two passes in a night would count as two robots', though no
+invented log has either. The rest is only tested:
 
 - inventing a season. `test/every_season.stet` studies all 9,999 that the address can name. None
   panics or has an unmarked limit that shows in its readings. The storm nights found are the two that
   were invented. The robot with the worn brush is blamed and no other is, and only crusted rows are
   called stubborn. A crusted row that isn't, as in season 64, is one where the page says that it
-  can't tell. No job names a sound robot.
+  can't tell. No job names a sound robot. Any pass with a recovery whose loss fell won something
+  back.
 - a row's rate of decline, and the two overall averages on a robot's card
 - which dots are inside a loop, which sweeps pass a filter, and all that's drawn or put into words,
   including the advice and which figure goes where. The page tests read these back in a few seasons,
@@ -154,7 +163,9 @@ be credited twice, though no invented one does. The rest is only tested:
   of the seven causes. No season has "Robot, with a sound brush", so that's tested on made-up records.
 - adding up and ordering the costs in "What they point to", reading the price, the download, and what
   pressing a job shows. The download's bytes are checked, but it hasn't been tried in a spreadsheet
-- the search of the log, and that no cause is cut off
+- the log's search and sorting, and that a pass's figure stays the same through those, the filters,
+  the selection and the price
+- the order and widths of the colors in the strip, and that no cause is cut off
 
 ## Where the brief was silent
 
@@ -187,6 +198,8 @@ be credited twice, though no invented one does. The rest is only tested:
 - A search of the robot log for a row finds every pass that was sent there, finished or not. A
   search that's a whole date, such as "1 Oct" in either letter case, finds just that night's passes,
   within the log's filters. Part of a date, or a date with other words, isn't taken for one.
+- An interrupted pass wins nothing back on the row that it stopped on, or on those that it never
+  reached. So one that finished no row is "Not measured", and not 0 kWh.
 - Jobs, causes and sweeps are put in order by their exact watt-hours, so only equal watt-hours are a
   tie. Tied jobs are alphabetical, and of tied causes the one with more sweeps comes first.
 - A job is left out only if it cost no energy at all, so one under half a kWh shows as 0. It names

@@ -76,6 +76,20 @@ fn job_mistake(study: Study, invented: World) -> Text? {
   none
 }
 
+// The log mustn't say that a pass won nothing back when a row's history says that it did.
+fn gain_mistake(study: Study) -> Text? {
+  cleaner = study.findings.map(it => it.recovery).filter(it => it.after < it.before)
+  cleaned = Set.of(cleaner.map(it => (it.robot, it.night)))
+  for pass in study.records.passes {
+    has_gained = study.won_back_by(pass) is some(gain) and gain > 0
+    if cleaned.has((pass.robot, pass.night)) and not has_gained {
+      return "{pass.robot.label} cleaned a row on night {pass.night}, but won nothing back"
+    }
+  }
+
+  none
+}
+
 fn mistake_in(invented: World) -> Text? {
   (study, hidden) = (Study(invented.records), invented.hidden)
   for assessment in study.assessments {
@@ -94,6 +108,7 @@ fn mistake_in(invented: World) -> Text? {
 
   if storm_mistake(study, invented.storm_nights) is some(mistake) { return mistake }
   if job_mistake(study, invented) is some(mistake) { return mistake }
+  if gain_mistake(study) is some(mistake) { return mistake }
   for row in farm.all_rows() {
     if mistake_on(row, study, invented) is some(mistake) { return "row {row} {mistake}" }
   }
