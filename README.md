@@ -72,83 +72,84 @@ it. Its figures don't depend on the selection or the price.
 
 ## The rules that it keeps
 
-The page draws from one study of the season. The proofs are about that study, for any readings and
-any log. Their claims spell out the thresholds below, so changing one in the code alone fails.
+A pass is a robot's work for one night, a sweep is one row that it finished, and a recovery is the
+share of that row's loss that the sweep won back. "Where the brief was silent", below, has the exact
+rules.
+
+The proofs are about the figures that the page works out, for any readings and any log. They spell
+out the rules' thresholds, so changing one in the code alone fails. How those figures are drawn and
+put into words is only tested.
 
 **Hours when output was deliberately limited never count as dust loss.** It's proved that:
 
 - each row's loss on each day comes from that day's other hours alone, and is missing only if there
   are under three of them, or no sun
-- the season's totals of energy lost to dust and of clean output add up just those hours, and the
-  energy set aside and the count of limited hours add up just the limited ones
-- a limited hour changes nothing in a day's dust, whatever it read, and a row or a farm that keeps
-  up whenever it's allowed to loses nothing
+- the season's energy lost to dust and its clean output add up just those hours, and "Limited, so
+  not dust" adds up just the limited ones
+- a row or a farm that keeps up with the reference panel whenever it's allowed to loses nothing
+- what a limited hour read never changes a loss, a storm night, a cause, a cost or what a pass won
+  back
+
+Which hours were limited does matter. They're left out, so a partly limited day adds less to a cost
+or to what a pass won back.
 
 **An interrupted pass credits only the rows it finished.** It's proved that:
 
-- the credited sweeps are exactly the finished rows of the log's passes
-- the recoveries are exactly those sweeps that can be judged. Each has its pass's robot and brush
+- the credited sweeps are exactly the rows that the log's passes finished
+- each sweep that can be judged has a recovery, and no other does. It has its pass's robot and brush
   age, its night's dew, and its own row's losses on the days before and after
 - a row's history has every pass that was sent there, rightly says whether it finished, stopped on
   the row or never reached it, and never gives it another robot's recovery
-- a line of decline joins two of that row's measured days, and never crosses a night when a brush
-  was on the row, even partway. Any two measured days with no brush between them are on one line,
-  and no day is on two
+- a row's lines of decline join its measured days, and break just where a brush was on the row, even
+  partway
 
-**A robot is blamed only when other robots have done better on the same rows.** It's proved that:
+**A robot is blamed only when other robots have done better on the same rows.** Only recoveries in
+fair weather are compared, which is a night that was neither wet nor a storm night. It's proved that:
 
-- a robot is compared on every row that it shared in fair weather, which is a night that was
-  neither wet nor a storm night, and on no other. The two figures are the average of its own such
-  sweeps there and the average of all the other robots'
-- it's blamed if, and only if, it was 10 points behind on three rows and on average over all that it
-  shared. The verdict is "Can't tell" just when it shared fewer than three
-- on a row that counts against it, it was over 9 points behind before the two averages were
-  rounded, taking each sweep as the whole percent that's shown. Wet nights, storm nights and rows
-  that it never swept have no bearing on its blame
+- a robot is compared on just the rows where both it and another robot have such a recovery. On
+  each, its own average is set against the average of all the others'
+- it's blamed if, and only if, it was at least 10 points behind on three of those rows, and on
+  average over them all. The verdict is "Can't tell" just when there are fewer than three
+- rounding the two averages never turns a gap of 9 points or less into 10
+- sweeps on wet nights, on storm nights, or of rows that it never swept don't count for or against it
 - every weak recovery, and no other, has the cause that the rules below give it. So one is put down
-  to a robot or its brush only if that robot is blamed, was 10 points behind on that very row, and
-  the weather was fair and the row isn't a stubborn patch
+  to a robot or its brush only if that robot is blamed and was 10 points behind on that very row,
+  the weather was fair, and the row isn't a stubborn patch
 
 **A dust storm is held against nobody.** It's proved that:
 
-- the storm nights are exactly those that the rule below gives, and a recovery is taken to be in a
-  storm just when it's on one of them
-- two seasons that differ only in what their limited hours read have the same storm nights
+- the storm nights are exactly those that the rule below gives
 - a sweep on a storm night is never put down to a robot or its brush
-- leaving out all such sweeps changes neither the sweeps that a robot is compared on nor its blame,
-  nor whether a row is a stubborn patch, nor which robots count as measured there
+- such sweeps have no bearing on a robot's comparisons or its blame, on whether a row is a stubborn
+  patch, or on whether only one robot was measured there
 
 **Every watt-hour lost to dust is on exactly one line of "Jobs for the crew".** It's proved that:
 
-- each sweep's cost, that of interrupted passes and ordinary dust are just what the rule above gives.
-  None is negative, and a sweep at 50% or more costs nothing
-- each of those is on just one line, the one for its cause and its block or robot. A line is there
-  just when it cost something, and before rounding the lines add up to "Lost to dust"
+- the costs of each sweep, of interrupted passes and of ordinary dust are just what "What a fault
+  costs" says. None is negative, and a sweep at 50% or more costs nothing
+- each cost is on the one line for its cause and its block or robot. A line is there just when it
+  cost something, and before rounding the lines add up to "Lost to dust"
 - the jobs come first, from the dearest, with ties alphabetical
-- the rounding to kWh and to riyals gives the nearest whole number, with halves up
+- a cost is rounded to the nearest whole kWh or riyal, with halves up
 
-**What a limited hour read never changes a cost.** It's proved that two seasons that differ only in
-that give every sweep the same cause and cost, and have the same cost of interrupted passes and the
-same ordinary dust. Every other cost is a sum of those.
-
-**A job names a robot only if it's blamed.** It's proved that a job to check a robot or to change its
-brush is listed only if that robot is blamed, and is charged only for its own sweeps of rows where
-it was 10 points behind the others. The jobs' wording is only tested.
+**A job names a robot only if it's blamed.** It's proved that only a blamed robot has a job to check
+it or change its brush. That job is charged only for the robot's own sweeps, of rows where it was 10
+points behind the others. That any job's title names the right robot or rows is only tested.
 
 **A pass wins back energy only on the rows that it finished.** It's proved that:
 
-- its watt-hours are just what the rule above gives, and it has no figure just when there's no row
-  to add
+- its watt-hours are just what "What a pass won back" says, and it has no figure just when there's
+  no row to add
 - they're never negative, and never more than its finished rows' clean output on the next day
-- two seasons that differ only in what their limited hours read give every pass the same figure
 
-It's also proved that a loop's sweeps replace the selection's, or with Shift join those of earlier
-loops, and that pressing a bar or a cause changes only its own chart's filter.
+**A loop that's added loses nothing that earlier loops caught.** That's proved, and so is that any
+other loop starts afresh and clears the filters, and that pressing a bar or a cause keeps what the
+loops caught. That a press changes only its own chart's filter is only tested.
 
 The proofs stop there. They take the records as true, including which hours are marked as limited,
-and say nothing of records so ill-formed that the study panics. A route that named a row twice would
-be credited twice, and one robot's two passes in a night would count as two robots', though no
-invented log has either. The rest is only tested:
+and say nothing of records so broken that the page can't work through them. A route that named a row
+twice would be credited twice, and one robot's two passes in a night would count as two robots',
+though no invented log has either. The rest is only tested:
 
 - inventing a season. `test/every_season.stet` studies all 9,999 that the address can name. None
   panics or has an unmarked limit that shows in its readings. The storm nights found are the two that
@@ -157,10 +158,11 @@ invented log has either. The rest is only tested:
   can't tell. No job names a sound robot. Any pass with a recovery whose loss fell won something
   back.
 - a row's rate of decline, and the two overall averages on a robot's card
-- which dots are inside a loop, which sweeps pass a filter, and all that's drawn or put into words,
-  including the advice and which figure goes where. The page tests read these back in a few seasons,
-  and compare them with `site/src/plain.tests`, which works from the raw readings. Season 358 has six
-  of the seven causes. No season has "Robot, with a sound brush", so that's tested on made-up records.
+- which dots are inside a loop, which sweeps the loops and filters then select, and all that's drawn
+  or put into words, including the advice and which figure goes where. The page tests read these
+  back in a few seasons, and compare them with `site/src/plain.tests`, which works from the raw
+  readings. Season 358 has six of the seven causes. No season has "Robot, with a sound brush", so
+  that's tested on made-up records.
 - adding up and ordering the costs in "What they point to", reading the price, the download, and what
   pressing a job shows. The download's bytes are checked, but it hasn't been tried in a spreadsheet
 - the log's search and sorting, and that a pass's figure stays the same through those, the filters,
