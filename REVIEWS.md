@@ -60,3 +60,64 @@ Each of these follows README.md or one reading of it, but could mislead someone.
    With "Wash E3–E6 by hand" pressed, a loop drawn with Shift drops those 52 sweeps, with no undo.
 7. **Should a date be searchable with other words?** "30 Sep" finds Rigel's pass, but "Rigel 30 Sep"
    and "Sep" say "No results", though "Rigel B3" works.
+
+## 9 January 2027, a second look, at 5c516cf
+
+Two more bugs, one on touch screens and one in high-contrast mode. No figure was worked out wrongly.
+The code hasn't changed since the review above, so its bugs and questions are still open.
+
+### What was tried
+
+All of it was in Chromium, with touch and high contrast emulated. No real phone or tablet was used.
+
+- All 9,999 seasons were opened on the page itself. None gave an error, a blank panel or a dot off its
+  chart, and the totals, dots, plan, bars, causes and jobs agreed with each other.
+- In seasons 1, 64, 358 and 4433, about 400 random loops, bars, causes, jobs, layouts and window
+  sizes were held against a separate model of the selection. Every row's chart was held against the
+  replay's figures on all 60 days. All agreed.
+- Taps on dots, on screens of eight sizes. Double clicks, a loop of 1,500 points, every column's
+  sorting, odd prices, leaving the page and coming back, and Back with the dialog open.
+- Dark mode, high contrast, large type, printing, and a phone on its side.
+
+### Bugs, worst first
+
+**1. A tap on a dot also presses whatever the page scrolls under the finger.** That opens the wrong
+day or row, or throws a loop away, with no warning.
+
+- Input: open season 1 on a touch screen of 1024 by 768, and tap the rightmost dot, which is "E4,
+  23 Oct".
+- Right: row E4, with the hours of the day after that sweep, as a mouse gives on the same spot: "E4 on
+  24 Oct", where "Dust took 9.62%". The selection stays as it was.
+- Seen: "E4 on 11 Oct", where "Dust took 8.85%". A tap on the dot "C6, 9 Oct" opens another row, D1.
+  At that size, 17 of 42 dots that were tried went wrong. On a phone of 390 by 844, scrolled down 300
+  pixels to see all the dots, 35 of 42 did.
+- On a larger tablet it loses work. At 1024 by 1366, draw a loop round the low dots, and tap "E4,
+  15 Oct", which is at 0% and a loss of 9.30%. The loop is gone, with no undo, and the page is back at
+  the plan, "Showing 90 sweeps for “Wait for dry glass”". A tap on "C6, 9 Oct" there turns on the
+  filter "Can't tell" instead.
+
+**2. In high-contrast mode, the farm plan and all the bars are blank.**
+
+- Input: turn on forced colors, as a contrast theme in Windows does. In season 1, press "Wash E3–E6 by
+  hand".
+- Right: E3 to E6 are lit on the plan. SPEC.md has the selection filter the plan and the charts.
+- Seen: 47 of the 48 rows are empty boxes, whatever is selected. The only one that's filled is B3,
+  which has none of those sweeps but is open below, so the plan seems to point there. The three bar
+  charts and the jobs keep their figures but have no bars. The strip and the keys' colors are gone
+  too, so nothing says what the dots' colors mean. Light and dark themes both do it.
+
+### For the owner to decide
+
+1. **Should a storm's dust be charged to "Wait for dry glass"?** README.md puts a wet night before a
+   storm night, so when a night is both, dew gets the whole cost. That happens in 2,622 seasons. In
+   season 1 both storms are wet, so "Dust storm" is on no list, and 1,057 of that job's 7,002 kWh
+   come from storm nights. In season 5656 it's 1,029 of 1,266.
+2. **Should a row's rate of decline count storms?** It counts one only if the row wasn't swept that
+   night, so rows can't be compared by it. In season 1, F6 "Loses 0.56% a day" and A1 0.55%. Without
+   the storms they'd be 0.47% and 0.51%.
+3. **Should "Every sweep" say that it leaves some out?** In season 1 it shows "662 sweeps", under a
+   total of 680 credited, and E4's tooltip says "13 of 15 sweeps selected". The rest couldn't be
+   judged, and on the plan they look like any sweep that isn't selected.
+4. **Should the keyboard's focus follow the page?** Enter on row A1 of the plan scrolls down to its
+   chart, but leaves the focus on the plan. The next Tab goes to A2 and scrolls back to the top.
+5. **Should the page print?** With the browser's usual settings, the plan prints as 48 empty boxes.
