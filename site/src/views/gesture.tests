@@ -1,0 +1,69 @@
+import test_tabs { BrowserTab, css, open_blank_tab, wait }
+import ./scatter { percent_at, showing }
+
+with test_tabs
+
+fn open_touch_screen(width: Int, height: Int) -> BrowserTab {
+  tab = open_blank_tab(browser: "touch")
+  tab.add_touch_screen()
+  tab.resize(width, height)
+  tab.visit("/")
+  tab
+}
+
+// The center of the dot whose tooltip begins this way, in pixels from the plot's corner.
+fn spot_of(tab: BrowserTab, name: Str) -> (F64, F64) {
+  (box, dot) = (tab.bounding_box(css("#sweeps")), css(".dot[data-tip^='{name}:']"))
+  (percent_at(tab, dot, "cx") * box.width / 100.0, percent_at(tab, dot, "cy") * box.height / 100.0)
+}
+
+fn tap_dot(tab: BrowserTab, name: Str) {
+  (x, y) = spot_of(tab, name)
+  tab.finger_down(css("#sweeps"), x, y)
+  tab.finger_up()
+  wait(1s)
+}
+
+fn loop_low_dots(tab: BrowserTab) {
+  box = tab.bounding_box(css("#sweeps"))
+  (left, right, top, bottom) = (5.0, box.width - 1.0, box.height * 0.7, box.height - 1.0)
+  tab.finger_down(css("#sweeps"), left, top)
+  for (x, y) in [(right, top), (right, bottom), (left, bottom)] {
+    tab.finger_move(css("#sweeps"), x, y)
+  }
+
+  tab.finger_up()
+  wait(2s)
+}
+
+fn expect_open(tab: BrowserTab, row: Str, day: Str, loss: Str) {
+  expect tab.texts(css(".close-up h2"))
+    == ["Row {row}, against the clean reference panel", "{row} on {day}, in kWh"]
+  expect tab.has_text(css(".reckoning"), "Dust took {loss} ")
+}
+
+test "a tap on a dot opens its row and the day after, and nothing else" {
+  set_time_limit(3m)
+  (width, height, scrolled) = each((1024, 768, 0.0), (1024, 1366, 0.0), (390, 844, 300.0))
+  (dot, row, day, loss) =
+    each(("E4, 23 Oct", "E4", "24 Oct", "9.62%"), ("C6, 9 Oct", "C6", "10 Oct", "0.14%"))
+  tab = open_touch_screen(width, height)
+  tab.scroll_by(css("h1"), 0.0, scrolled)
+  tap_dot(tab, dot)
+  expect_open(tab, row, day, loss)
+  expect showing(tab) == "233 weak recoveries" and tab.count(css(".chip")) == 0
+}
+
+test "a tap on a dot keeps a finger's loop, and the next tap works as usual" {
+  set_time_limit(120s)
+  tab = open_touch_screen(1024, 1366)
+  loop_low_dots(tab)
+  caught = showing(tab)
+  expect caught.ends_with(" lassoed sweeps") and caught != "0 lassoed sweeps"
+  tap_dot(tab, "E4, 15 Oct")
+  expect_open(tab, "E4", "16 Oct", "10.47%")
+  expect showing(tab) == caught and tab.count(css(".loop")) == 1
+
+  tab.tap(css(".job .name", text: "Wait for dry glass"))
+  expect showing(tab) == "90 sweeps for “Wait for dry glass”"
+}
