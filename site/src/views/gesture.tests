@@ -1,5 +1,9 @@
-import test_tabs { BrowserTab, css, open_blank_tab, wait }
+import test_tabs { BrowserTab, css, open_blank_tab, open_tab, wait }
+import ../plain
+import ../rules/farm { row_name }
+import ./bars { click_bar }
 import ./scatter { percent_at, showing }
+import ../words
 
 with test_tabs
 
@@ -66,4 +70,44 @@ test "a tap on a dot keeps a finger's loop, and the next tap works as usual" {
 
   tab.tap(css(".job .name", text: "Wait for dry glass"))
   expect showing(tab) == "90 sweeps for “Wait for dry glass”"
+}
+
+fn selection_on(tab: BrowserTab) -> (List<Text>, Int) {
+  (tab.texts(css(".selection-bar")), tab.count(css(".loop")))
+}
+
+// The spots are on dots, on their edges and just off them. No finger is quite still, so it rolls by
+// up to 12 pixels before it lifts.
+test "anywhere among the dots, a tap does what a click does, and neither changes the selection" {
+  set_time_limit(5m)
+  (width, height, layout) = each((390, 844, "By dust"), (1024, 1366, "By night"))
+  (by_finger, by_mouse) = (open_touch_screen(width, height), open_tab("/"))
+  by_mouse.resize(width, height)
+  for tab in [by_finger, by_mouse] {
+    tab.click(layout)
+    loop_low_dots(tab)
+    click_bar(tab, "Rigel")
+  }
+
+  selection = selection_on(by_finger)
+  expect selection.1 == 1 and selection_on(by_mouse) == selection
+  sweeps = plain.measured(plain.records_of(1))
+  var opened = Set<List<Text>>()
+  for at in 0..sweeps.size by 29 {
+    name = "{row_name(sweeps[at].row)}, {words.date(sweeps[at].night)}"
+    (x, center) = spot_of(by_finger, name)
+    (y, roll) = (center + F64(at % 13 - 6), F64(at % 4 * 4))
+    by_finger.finger_down(css("#sweeps"), x, y)
+    by_finger.finger_move(css("#sweeps"), x + roll, y)
+    by_finger.finger_up()
+    by_mouse.point_at(css("#sweeps"), x, y)
+    by_mouse.pointer_down()
+    by_mouse.pointer_up()
+    wait(1s)
+    expect by_finger.texts(css(".hours h2")) == by_mouse.texts(css(".hours h2"))
+    expect selection_on(by_finger) == selection and selection_on(by_mouse) == selection
+    opened.add(by_mouse.texts(css(".hours h2")))
+  }
+
+  expect opened.size > 20
 }
