@@ -25,7 +25,8 @@ It's written in Stet, whose pages are experimental. It has only been tried in Ch
 - **Set the price,** a whole number of SAR per MWh from 1 to 2,000. It's 90 at first, and is kept in
   the address, as in `?season=1&price=120`. It changes only the riyals.
 - **Click a row or a dot** for that row's decline and recoveries, and then a day for its hours.
-  Its chart marks the storm nights, swept or not.
+  Its chart marks the storm nights, swept or not. A tap does just what a click on that spot does, and
+  neither changes the selection.
 - **Day by day** replays the dust and the robots on the plan.
 - **Search the robot log** for a robot, a row or a date, or sort it by the energy that each pass won
   back.
@@ -211,6 +212,7 @@ though no invented log has either. The rest is only tested:
 - "Finish interrupted passes" starts the log afresh, filtered by its endings, and shows even the
   passes that cost nothing. Reset, the other table or another season brings back the whole log.
 - The download is UTF-8 with a byte-order mark, which Excel needs to show the dashes.
+- A press on the dots is a click until it has moved 6 pixels, or 15 for a finger. Then it's a loop.
 - A selection isn't kept. A reload, another season or a new loop drops it, and there's no undo.
 - "What they point to" never scrolls, and pressing a bar or a cause doesn't move the bars. Its strip
   has the colors in its list's order, each as wide as its share of the sweeps. The bar charts' colors

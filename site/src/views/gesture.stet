@@ -5,6 +5,9 @@ import ../rules/recovery { Recovery }
 // A press that stays within this many pixels is a click, since no hand is quite still.
 const click_slack = 6.0
 
+// A fingertip rolls further, and Chromium takes a touch that stays within this for a tap.
+const tap_slack = 15.0
+
 // An arrow key moves the pen by this percent of the element.
 const pen_step = 2.0
 
@@ -28,7 +31,8 @@ pub fn Stroke.new(press: PointerEvent, dot: Recovery?) -> Stroke {
 
 pub fn Stroke.extend(edit self, move: PointerEvent) {
   @outline.push(in_percents(move))
-  if (move.x - @start.x).hypot(move.y - @start.y) > click_slack { @is_loop = true }
+  slack = if move.touch { tap_slack } else { click_slack }
+  if (move.x - @start.x).hypot(move.y - @start.y) > slack { @is_loop = true }
 }
 
 pub fn Stroke.with_pen(pen: Point, adds: Bool) -> Stroke {

@@ -1,5 +1,6 @@
 .scatter { --plot-height: 21.5rem; }
 
+.clicks { display: contents; }
 .scatter :global(#sweeps) { cursor: crosshair; touch-action: none; }
 
 .loops { overflow: visible; pointer-events: none; }

@@ -1,5 +1,6 @@
 // Every measured sweep as a dot, as high as the share that it won back, and the lasso to catch
 // them.
+import browser
 import icons { Icon }
 import ../inspector
 import ../rules/causes { Finding }
@@ -28,9 +29,9 @@ var stroke: Stroke? = none
 // The keyboard's stand-in for the pointer, in percents of the plot.
 var pen = Point { x: 50.0, y: 50.0 }
 
-// Where dots overlap, the browser knows which is on top. That one leaves its sweep here, just
-// before the press bubbles up to the plot.
-var pressed_dot: Recovery? = none
+// The sweep that a release chose, which is opened by the click that follows. Opening it scrolls the
+// page, and a finger's click goes to whatever is under the finger by then.
+var sweep_to_open: Recovery? = none
 
 live x_axis = match @layout {
   :dust => dust_axis(state.results.findings)
@@ -75,9 +76,16 @@ live preview = if @stroke is some(drawing) and drawing.is_loop {
 
 // A second finger is ignored. If the same pointer presses again, its release was lost.
 fn press(event: PointerEvent) {
-  dot = @pressed_dot.take()
   is_free = (@stroke?.pointer else event.id) == event.id
-  if event.button == 0 and is_free { @stroke = Stroke(event, dot) }
+  if event.button == 0 and is_free { @stroke = Stroke(event, dot_under(event)) }
+}
+
+// Where dots overlap, the browser knows which is on top. The event's own target won't do, since the
+// browser may give a finger's press to any dot that the fingertip covers.
+fn dot_under(event: PointerEvent) -> Recovery? {
+  element = try document.element_from_point(event.client_x, event.client_y)
+  id = try element.get_attribute("data-sweep")?.to_int()
+  state.results.findings.first_where(finding => finding.recovery.id() == id)?.recovery
 }
 
 fn interrupt(event: PointerEvent) {
@@ -91,14 +99,14 @@ fn drag(event: PointerEvent) {
 fn release(event: PointerEvent) {
   drawing = @stroke else return
   if drawing.pointer != event.id { return }
-  if drawing.is_loop {
-    select_within(drawing)
-  } else if clicked(drawing) is some(found) {
-    inspector.pick_day(found.night + 1)
-    inspector.open(found.row)
-  }
-
+  if drawing.is_loop { select_within(drawing) } else { @sweep_to_open = clicked(drawing) }
   @stroke = none
+}
+
+fn open_sweep() {
+  found = @sweep_to_open.take() else return
+  inspector.pick_day(found.night + 1)
+  inspector.open(found.row)
 }
 
 fn select_within(drawing: Stroke) {
@@ -161,34 +169,41 @@ pub view Scatter() {
         <span class="wide-only">" Shift adds another."</span>
       </span>
     </p>
-    <Plot
-      x={@x_axis}
-      y={y_axis}
-      id="sweeps"
-      role="application"
-      tabindex="0"
-      aria-label="Every measured sweep"
-      aria-describedby="pen-keys"
-      on.keydown={steer_pen(event)}
-      on.blur={if @stroke?.pointer is none { cancel_loop() }}
-      on.pointerdown={press(event)}
-      on.pointermove={drag(event)}
-      on.pointerup={release(event)}
-      on.pointercancel={interrupt(event)}
+    <div
+      class="clicks"
+      role="presentation"
+      on.pointerdown={@sweep_to_open = none}
+      on.click={open_sweep()}
     >
-      <rect class="weak-zone" y="{@weak_line}%" width="100%" height="{100.0 - @weak_line}%"/>
-      <text class="zone-name" x="8" y="{@weak_line}%" dy="16">"Weak"</text>
-      <Loops/>
-      for finding in state.results.findings key finding.recovery.id() {
-        <Dot finding={finding} is_lit={@preview.has(finding)}/>
-      }
-      <g class="pen" class.down={@stroke is not none}>
-        <circle cx="{@pen.x}%" cy="{@pen.y}%" r="6"/>
-        <text id="pen-keys" x="8" y="100%" dy="-5">
-          "Arrows move. Space starts and ends a loop."
-        </text>
-      </g>
-    </Plot>
+      <Plot
+        x={@x_axis}
+        y={y_axis}
+        id="sweeps"
+        role="application"
+        tabindex="0"
+        aria-label="Every measured sweep"
+        aria-describedby="pen-keys"
+        on.keydown={steer_pen(event)}
+        on.blur={if @stroke?.pointer is none { cancel_loop() }}
+        on.pointerdown={press(event)}
+        on.pointermove={drag(event)}
+        on.pointerup={release(event)}
+        on.pointercancel={interrupt(event)}
+      >
+        <rect class="weak-zone" y="{@weak_line}%" width="100%" height="{100.0 - @weak_line}%"/>
+        <text class="zone-name" x="8" y="{@weak_line}%" dy="16">"Weak"</text>
+        <Loops/>
+        for finding in state.results.findings key finding.recovery.id() {
+          <Dot finding={finding} is_lit={@preview.has(finding)}/>
+        }
+        <g class="pen" class.down={@stroke is not none}>
+          <circle cx="{@pen.x}%" cy="{@pen.y}%" r="6"/>
+          <text id="pen-keys" x="8" y="100%" dy="-5">
+            "Arrows move. Space starts and ends a loop."
+          </text>
+        </g>
+      </Plot>
+    </div>
     <p class="caption">{@layout.caption}</p>
   </section>
 }
@@ -216,7 +231,7 @@ view Dot(finding: Finding, is_lit: Bool) {
     cy="{@place.y}%"
     r="3.6"
     data-tip={describe(finding.recovery)}
-    on.pointerdown={@pressed_dot = finding.recovery}
+    data-sweep={finding.recovery.id()}
   />
 }
 
