@@ -59,7 +59,8 @@ def row(name):
 
 
 def mistakes_in_wash_job(tab, theme):
-    tab.visit(theme, is_forced=True)
+    tab.visit()
+    tab.set_theme(theme, is_forced=True)
     tab.press("Wash E3–E6 by hand")
     tab.take_picture()
     stubborn = color_of(tab, ".dot.lit", "fill")
@@ -98,12 +99,73 @@ def mistakes_in_wash_job(tab, theme):
         yield "D1 looks no dustier than B4"
 
 
+# Each scene is the buttons that lead to it. In the last, a robot has stalled.
+SCENES = [
+    ["Every sweep", "Rigel", "60+ nights", "No dew", "Worn brush", "Robot log"],
+    ["Change Rigel's brush", "Dew"],
+    ["Day by day", "Previous day"],
+]
+
+# The icons rightly take the color of the words beside them, and Stet's table has nothing of ours.
+DRAWN = "main > :not(.tables) :not(.glyph, .glyph *)"
+
+MARKS = ["aria-pressed", "aria-current", "aria-selected"]
+
+
+def paints(tab):
+    """The name and the paint of all that has no words to say what it means, such as a bar."""
+    parts = tab.each(DRAWN, """it => [null, "::before"].map(part => {
+      const style = getComputedStyle(it, part)
+      const is_shape = part ? style.content == '""' : !it.textContent && !it.matches("button, input")
+      const paint = it instanceof SVGElement ? style.fill + style.stroke : style.background
+      return is_shape && !paint.startsWith("rgba(0, 0, 0, 0) none")
+        ? [`<${it.localName} class="${it.classList}">${part ?? ""}`, paint]
+        : null
+    })""")
+    return sum(parts, [])
+
+
+def unclear_marks(tab):
+    """What's pressed or open has to be readable, and to stand out from how it looks otherwise."""
+    marked = ", ".join(f"[{name}=true]" for name in MARKS)
+    tab.take_picture()
+    yield from unreadable_words(tab, marked)
+    boxes = [
+        (box["x"] - 4, box["y"] - 4, box["width"] + 8, box["height"] + 8)
+        for box in tab.boxes(marked)
+    ]
+    pictures = [tab.pixels(*box) for box in boxes]
+    names = tab.each(marked, "it => it.textContent")
+    tab.each(marked, f"it => {MARKS}.forEach(name => it.removeAttribute(name))")
+    tab.take_picture()
+    for name, box, picture in zip(names, boxes, pictures):
+        changed = sum(a != b and contrast([a, b]) >= 3 for a, b in zip(picture, tab.pixels(*box)))
+        if changed < 2 * (box[2] + box[3]):
+            yield f"“{name}” isn't marked"
+
+
+def mistakes_in_scenes(tab, theme):
+    for scene in SCENES:
+        tab.visit()
+        for words in scene:
+            tab.press(words)
+
+        tab.set_theme(theme, is_forced=False)
+        usual = paints(tab)
+        tab.set_theme(theme, is_forced=True)
+        for before, after in zip(usual, paints(tab), strict=True):
+            if before and before != after:
+                yield f"{before[0]} has lost its color"
+
+        yield from unclear_marks(tab)
+
+
 def main():
     with open_tab() as tab:
         mistakes = [
             f"{theme}: {mistake}"
             for theme in ["light", "dark"]
-            for check in [mistakes_in_wash_job]
+            for check in [mistakes_in_wash_job, mistakes_in_scenes]
             for mistake in check(tab, theme)
         ]
 

@@ -66,7 +66,7 @@ class Tab:
         """What a JavaScript function gives for each element that matches."""
         return self.run(f"[...document.querySelectorAll({json.dumps(selector)})].map({function})")
 
-    def visit(self, theme, is_forced):
+    def visit(self):
         """Opens the site afresh, in a new tab that takes this one's place."""
         self.session = {}
         if self.target:
@@ -77,20 +77,23 @@ class Tab:
             "Emulation.setDeviceMetricsOverride",
             width=WIDTH, height=HEIGHT, deviceScaleFactor=1, mobile=False,
         )
-        features = [
-            {"name": "prefers-color-scheme", "value": theme},
-            {"name": "forced-colors", "value": "active" if is_forced else "none"},
-        ]
-        self.send("Emulation.setEmulatedMedia", features=features)
         self.send("Page.navigate", url=self.address)
         deadline = time.monotonic() + 60
         while not self.each(".dot", "dot => 1"):
             assert time.monotonic() < deadline, "the page didn't load"
             time.sleep(0.05)
 
+    def set_theme(self, theme, is_forced):
+        features = [
+            {"name": "prefers-color-scheme", "value": theme},
+            {"name": "forced-colors", "value": "active" if is_forced else "none"},
+        ]
+        self.send("Emulation.setEmulatedMedia", features=features)
+        self.settle()
+
     def press(self, words):
-        """Presses the one button whose text begins with these words."""
-        begins = f"it.textContent.startsWith({json.dumps(words)})"
+        """Presses the one button whose label begins with these words."""
+        begins = f"(it.ariaLabel ?? it.textContent).startsWith({json.dumps(words)})"
         assert self.each("button", f"it => {begins} && (it.click(), true)").count(True) == 1, words
         self.settle()
 
