@@ -7,7 +7,7 @@ sweeps really brought the output back. It runs in the browser, with no server.
 It's written in Stet, whose pages are experimental. It has only been tried in Chromium.
 
     stet run --watch    # serves it at http://127.0.0.1:8080, and needs Node 22.15 or later
-    stet test --scripts
+    stet test --scripts # needs Chromium, and Python 3.10 or later
     stet prove
 
 ## Using it
@@ -169,6 +169,8 @@ though no invented log has either. The rest is only tested:
 - the log's search and sorting, and that a pass's figure stays the same through those, the filters,
   the selection and the price
 - the order and widths of the colors in the strip, and that no cause is cut off
+- contrast themes. A page test can't turn one on, so `test/contrast.py` drives Chromium itself, and
+  reads the pixels. It hasn't been tried with a real theme in Windows
 
 ## Where the brief was silent
 
@@ -213,6 +215,9 @@ though no invented log has either. The rest is only tested:
   passes that cost nothing. Reset, the other table or another season brings back the whole log.
 - The download is UTF-8 with a byte-order mark, which Excel needs to show the dashes.
 - A press on the dots is a click until it has moved 6 pixels, or 15 for a finger. Then it's a loop.
+- In a contrast theme, the plan, the charts, the bars and the keys keep their usual light or dark
+  colors, since those say what the causes are. A pressed job, bar or cause, and the open row, have a
+  ring in the theme's highlight color.
 - A selection isn't kept. A reload, another season or a new loop drops it, and there's no undo.
 - "What they point to" never scrolls, and pressing a bar or a cause doesn't move the bars. Its strip
   has the colors in its list's order, each as wide as its share of the sweeps. The bar charts' colors

@@ -93,3 +93,19 @@ main { display: grid; gap: 0.85rem; padding: 0.85rem var(--gutter) 2rem; }
 .tone-lone-robot { --tone: light-dark(#9670dc, #b99bf7); }
 .tone-unexplained { --tone: light-dark(#8b8578, #a9a6b8); }
 .tone-interrupted { --tone: light-dark(#5b4632, #e8d9c0); }
+
+@media (forced-colors: active) {
+  /* A contrast theme wipes out backgrounds, so what's drawn with them keeps its own colors. */
+  .key i { forced-color-adjust: none; }
+
+  /* The look fills a pressed button, which would drown the colors in it. These get a ring. */
+  button.plain:is([aria-pressed="true"], [aria-current]) {
+    position: relative;
+    forced-color-adjust: auto;
+    color: ButtonText;
+    background: none;
+
+    &::after { content: ""; position: absolute; inset: -3px; border: 3px solid Highlight; border-radius: inherit; }
+    &:focus-visible { outline-offset: 4px; }
+  }
+}

@@ -20,3 +20,5 @@ button.clue:hover, .clue[aria-pressed="true"] { background: color-mix(in srgb, v
 .cost { font-size: 0.8rem; font-weight: 600; white-space: nowrap; font-variant-numeric: tabular-nums; }
 .advice { grid-column: 2 / -1; font-size: 0.85rem; font-weight: 400; line-height: 1.3; color: var(--muted-foreground); }
 .nothing { padding-block: 1.5rem; color: var(--muted-foreground); }
+
+@media (forced-colors: active) { .clue::before { forced-color-adjust: none; } }

@@ -31,3 +31,5 @@ header { align-items: start; }
   .line { column-gap: 1.5rem; }
   .track { grid-column: auto; }
 }
+
+@media (forced-colors: active) { .track > span { forced-color-adjust: none; } }

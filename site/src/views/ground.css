@@ -52,3 +52,11 @@ path { fill: none; vector-effect: non-scaling-stroke; }
 @media (width < 34rem) { .glass { gap: 0; } }
 
 .quiet .glass { --glass: light-dark(#3f62ad, #26386e); opacity: 0.45; }
+
+@media (forced-colors: active) {
+  .glass, .reference::before { forced-color-adjust: none; }
+  .quiet .glass { opacity: 0.7; }
+
+  /* The look's border round every row would hide the open one's ring. */
+  .strip { border: none; }
+}

@@ -4,3 +4,7 @@
 @media (prefers-reduced-motion: no-preference) {
   .stack-bar > span { transition: width 0.3s; }
 }
+
+@media (forced-colors: active) {
+  .stack-bar { forced-color-adjust: none; outline: 1px solid CanvasText; }
+}
