@@ -1,0 +1,57 @@
+import test_tabs { BrowserTab, css, open_tab, role, wait }
+
+with test_tabs
+
+// All the panels are in view, since a scroll would hide a tooltip whether or not it was right.
+fn open_replay() -> BrowserTab {
+  tab = open_tab("/")
+  tab.resize(1366, 2200)
+  tab.click("Day by day")
+  tab
+}
+
+fn rest_on(tab: BrowserTab, target: Str, by_keyboard: Bool) {
+  if by_keyboard {
+    tab.press("tab")
+    tab.focus(target)
+  } else {
+    tab.hover(target)
+  }
+}
+
+fn tips(tab: BrowserTab) -> List<Text> { tab.texts(role(:tooltip)) }
+
+fn expect_if_open(tab: BrowserTab, tip: Str) {
+  expect tips(tab).filter(shown => shown != tip) == []
+}
+
+test "while the replay plays, a row's tooltip has that day's loss, or is closed" {
+  set_time_limit(120s)
+  tab = open_replay()
+  tab.click("Play")
+  rest_on(tab, "Row A1", each(false, true))
+  wait(500ms)
+  expect tips(tab) == ["A1: 1.14% lost to dust"]
+  for (day, loss) in [("5 Sep", "1.79%"), ("6 Sep", "0.27%")] {
+    wait(1s)
+    expect tab.texts(css(".date")) == [day]
+    expect tab.texts(css("[aria-label='Row A1'] .figure")) == [loss]
+    expect_if_open(tab, "A1: {loss} lost to dust")
+  }
+
+  tab.click("Pause")
+  tab.hover("Row A1")
+  wait(500ms)
+  expect tips(tab) == ["A1: 0.27% lost to dust"]
+}
+
+test "while the replay plays, an hour's tooltip has that day's output, or is closed" {
+  tab = open_replay()
+  tab.click("Play")
+  tab.hover(css(".hour[data-tip^='12:00']"))
+  wait(500ms)
+  expect tips(tab) == ["12:00: made 93.6 kWh of 177.1 kWh, while limited"]
+  wait(1s)
+  expect tab.texts(css(".hours h2")) == ["B3 on 5 Sep, in kWh"]
+  expect_if_open(tab, "12:00: made 173.5 kWh of 175.7 kWh")
+}
