@@ -55,3 +55,58 @@ test "while the replay plays, an hour's tooltip has that day's output, or is clo
   expect tab.texts(css(".hours h2")) == ["B3 on 5 Sep, in kWh"]
   expect_if_open(tab, "12:00: made 173.5 kWh of 175.7 kWh")
 }
+
+fn expect_agreement(tab: BrowserTab) {
+  pointed_at = css("[data-tip]:is(:hover, :focus)")
+  for tip in tips(tab) { expect tab.attribute(pointed_at, "data-tip") == tip }
+}
+
+// A press hides a tooltip, and the clock and Back are what change the page without one.
+test "whatever it points at and however the page changes, a tooltip agrees or is closed" {
+  set_time_limit(5m)
+  (target, by_keyboard) = each(
+    ("[aria-label='Row E3']", false),
+    ("[aria-label='Row H6']", true),
+    (".hour:nth-of-type(4)", false),
+    (".hour:first-of-type", true),
+    (".mark:nth-child(2 of .mark) text", false),
+    (".robot-altair .shared-row:first-of-type", true),
+    (".dot:last-of-type", false),
+  )
+
+  tab = open_replay()
+  tab.click("Invent another season")
+  tab.click("Day by day")
+
+  // The day turns a second after Play, so that's once the tooltip is open, and then during its
+  // delay.
+  for lead in [500ms, 60ms] {
+    tab.click("Play")
+    wait(1s - lead)
+    rest_on(tab, css(target), by_keyboard)
+    for _ in 0..12 {
+      wait(50ms)
+      expect_agreement(tab)
+    }
+
+    tab.click("Pause")
+  }
+
+  tab.hover(css("h1"))
+  rest_on(tab, css(target), by_keyboard)
+  wait(500ms)
+  expect tips(tab).size == 1
+  tab.back()
+  for _ in 0..6 {
+    expect_agreement(tab)
+    wait(50ms)
+  }
+}
+
+test "a tooltip that's still right stays open while the replay plays" {
+  tab = open_replay()
+  tab.click("Play")
+  tab.hover(css(".reference"))
+  wait(2500ms)
+  expect tab.texts(css(".date")) == ["6 Sep"] and tips(tab).size == 1
+}
