@@ -215,6 +215,8 @@ though no invented log has either. The rest is only tested:
   passes that cost nothing. Reset, the other table or another season brings back the whole log.
 - The download is UTF-8 with a byte-order mark, which Excel needs to show the dashes.
 - A press on the dots is a click until it has moved 6 pixels, or 15 for a finger. Then it's a loop.
+- A tooltip closes when its words stop being true, as when the replay reaches another day. It opens
+  again when the pointer or the focus comes back.
 - In a contrast theme, the plan, the charts, the bars and the keys keep their usual light or dark
   colors, since those say what the causes are. A pressed job, bar or cause, and the open row, have a
   ring in the theme's highlight color.

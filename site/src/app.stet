@@ -1,5 +1,4 @@
 // A dashboard that finds dust in a solar farm's power readings, and shows which sweeps removed it.
-import widgets/tooltips
 import ./views/bars { BarChart }
 import ./views/clues { Clues }
 import ./views/crew { Crew }
@@ -10,6 +9,7 @@ import ./views/plan { Plan }
 import ./views/scatter { Scatter }
 import ./views/selection_bar { SelectionBar }
 import ./views/tables { Tables }
+import ./views/tips { Tips }
 import ./views/verdicts { Verdicts }
 
 view Page() {
@@ -36,6 +36,6 @@ view Page() {
       <Verdicts/>
       <Tables/>
     </main>
-    <tooltips.Tooltips delay={120ms}/>
+    <Tips/>
   </div>
 }
