@@ -1,0 +1,39 @@
+import test_tabs { BrowserTab, css, open_tab, role, wait }
+
+with test_tabs
+
+fn open_window(width: Int, height: Int) -> BrowserTab {
+  tab = open_tab("/")
+  tab.resize(width, height)
+  tab
+}
+
+fn expect_in_view(tab: BrowserTab, selector: Str, height: Int) {
+  box = tab.bounding_box(css(selector))
+  expect 0.0 <= box.y and box.y + box.height <= F64(height) + 1.0
+}
+
+// The focus is in the panel and in view, and so it is after a Tab.
+fn expect_focus_in(tab: BrowserTab, panel: Str, height: Int) {
+  for _ in 0..2 {
+    expect tab.count(css("{panel}:focus-within")) == 1
+    expect_in_view(tab, ":focus", height)
+    tab.press("tab")
+  }
+}
+
+test "Enter on a row takes the focus to its chart, and Tab goes on from there" {
+  tab = open_window(1366, 768)
+  tab.press_in("Row A1", "enter")
+  expect tab.has_text(css(".history h2"), "Row A1,")
+  expect_focus_in(tab, ".history", 768)
+  expect_in_view(tab, "#row-output", 768)
+}
+
+test "Enter on a job takes the focus to the plan, or to the robot log" {
+  set_time_limit(120s)
+  (job, panel) = each(("Wash E3–E6 by hand", ".plan"), ("Finish interrupted passes", ".tables"))
+  tab = open_window(1366, 768)
+  tab.press_in(css(".job", showing: job), "enter")
+  expect_focus_in(tab, panel, 768)
+}
