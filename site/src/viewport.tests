@@ -37,3 +37,37 @@ test "Enter on a job takes the focus to the plan, or to the robot log" {
   tab.press_in(css(".job", showing: job), "enter")
   expect_focus_in(tab, panel, 768)
 }
+
+// This finds the buttons by Tab, so it also presses any that's added later.
+test "whichever button a key presses, the focus is in view afterward" {
+  set_time_limit(10m)
+  (width, height, key) = each((1366, 768, "enter"), (390, 844, "space"))
+  tab = open_window(width, height)
+  var journeys = 0
+  tab.focus("Every sweep")
+  while tab.count(css(".tables:focus-within")) == 0 {
+    // The rows are all alike, so a block's first one stands for the rest.
+    if tab.count(css("button:focus:not(.strip + .strip)")) == 1 {
+      name = tab.name_of(css(":focus"))
+      tab.press(key)
+      expect_in_view(tab, ":focus", height)
+      if tab.count(css(":is(h2, [role=tab]):focus")) == 1 {
+        journeys += 1
+        tab.focus(role(:button, name))
+      }
+    }
+
+    tab.press("tab")
+  }
+
+  // Those are the eight blocks and the six jobs.
+  expect journeys == 14
+}
+
+test "a sweep in the table takes the focus up to its row's chart" {
+  set_time_limit(120s)
+  (width, height) = each((1366, 768), (390, 844), (844, 390))
+  tab = open_window(width, height)
+  tab.press_in("Open E4 after 15 Oct", "enter")
+  expect_focus_in(tab, ".history", height)
+}
