@@ -17,7 +17,8 @@ It's written in Stet, whose pages are experimental. It has only been tried in Ch
   point to. Shift adds another loop, and Escape abandons one.
 - **Without a mouse,** Tab to the dots. The arrow keys move a pen, Space or Enter starts and ends a
   loop, and Shift+Space starts one that adds. The arrows also go through a day's hours, and the rows
-  on a robot's card.
+  on a robot's card. When a press takes the page to a row's chart, the plan or the robot log, the
+  focus goes there too.
 - **Press a bar or a cause** to narrow the selection. These work from the keyboard too.
 - **Press a job for the crew** to select just its sweeps and see them on the plan. "Finish
   interrupted passes" shows those passes in the robot log instead, and keeps the selection.

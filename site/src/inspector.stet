@@ -1,6 +1,7 @@
 // The row and the day that are being looked at closely.
 import ./rules/farm { Row, day_count }
 import ./state
+import ./viewport
 
 var picked_row: Row? = none
 var picked_day: Int? = none
@@ -36,5 +37,5 @@ pub fn pick_day(picked: Int) { @picked_day = picked.clamp(0, day_count - 1) }
 // The row's history is further down the page than most of the things that open it.
 pub fn open(picked: Row) {
   pick_row(picked)
-  Window.scroll_into_view("history")
+  viewport.go_to(:history)
 }

@@ -33,7 +33,7 @@ pub view History() {
   <section class="panel history">
     <header>
       <hgroup>
-        <h2>"Row {row_name(inspector.row)}, against the clean reference panel"</h2>
+        <h2 tabindex="-1">"Row {row_name(inspector.row)}, against the clean reference panel"</h2>
         <Summary/>
       </hgroup>
       <RowPicker/>

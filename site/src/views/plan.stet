@@ -2,6 +2,7 @@
 import ../rules/farm { Row, row_name }
 import ../rules/visits { Visit }
 import ../state
+import ../viewport
 import ./ground { Ground, RowButton }
 import ./replay { Replay }
 import ./tones { tone }
@@ -23,13 +24,13 @@ task show_each_selection {
 // The selection may be the one from before the replay, which wouldn't restart that task.
 pub fn show_selection() {
   @mode = :selection
-  Window.scroll_into_view("plan")
+  viewport.go_to(:plan)
 }
 
 pub view Plan() {
   <section id="plan" class="panel plan">
     <header>
-      <h2>{@mode.title}</h2>
+      <h2 tabindex="-1">{@mode.title}</h2>
       <div class="segmented" role="group" aria-label="Show on the plan">
         for choice in Mode.all {
           <button class="small" aria-pressed={@mode == choice} on.click={@mode = choice}>

@@ -7,6 +7,7 @@ import ../rules/causes { Finding }
 import ../rules/farm { Row, day_count, row_name }
 import ../rules/passes { Pass }
 import ../state
+import ../viewport
 import ../words
 
 const page_size = 10
@@ -31,7 +32,7 @@ task start_afresh {
 pub fn show_interrupted_passes() {
   @sheet = :log
   @times_asked += 1
-  Window.scroll_into_view("tables")
+  viewport.go_to(:tables)
 }
 
 fn choose(chosen: Sheet) {
