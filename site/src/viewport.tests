@@ -1,4 +1,6 @@
-import test_tabs { BrowserTab, css, open_tab, role, wait }
+import test_tabs { BrowserTab, css, open_tab, role, role }
+import ./views/bars { click_bar }
+import ./views/scatter { showing }
 
 with test_tabs
 
@@ -70,4 +72,39 @@ test "a sweep in the table takes the focus up to its row's chart" {
   tab = open_window(width, height)
   tab.press_in("Open E4 after 15 Oct", "enter")
   expect_focus_in(tab, ".history", height)
+}
+
+fn expect_below_bar(tab: BrowserTab, selector: Str) {
+  bar = tab.bounding_box(css(".selection-bar"))
+  expect bar.y + bar.height <= tab.bounding_box(css(selector)).y
+}
+
+fn walk_up_to_bar(tab: BrowserTab) {
+  tab.focus("Next page")
+  while tab.count(css(".selection-bar :focus")) == 0 {
+    expect_below_bar(tab, ":focus")
+    tab.press("shift+tab")
+  }
+}
+
+test "on the way up by Shift+Tab, no control is behind the bar" {
+  set_time_limit(5m)
+  (width, height) = each((1366, 768), (1024, 768), (390, 844))
+  walk_up_to_bar(open_window(width, height))
+}
+
+fn filter_four_ways(tab: BrowserTab) {
+  for label in ["Rigel", "60+ nights", "No dew"] { click_bar(tab, label) }
+  tab.click(css(".clue strong", text: "Worn brush"))
+}
+
+test "on a phone with four filters, an opened row's heading is below the bar" {
+  tab = open_window(390, 844)
+  filter_four_ways(tab)
+  tab.click("Row B3")
+  expect showing(tab) == "6 weak recoveries" and tab.count(css(".chip")) == 4
+  expect tab.texts(css(".history h2")) == ["Row B3, against the clean reference panel"]
+  expect tab.bounding_box(css(".selection-bar")).y == 0.0
+  expect_below_bar(tab, ".history h2")
+  expect_in_view(tab, ".history h2", 844)
 }
