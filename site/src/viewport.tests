@@ -1,4 +1,4 @@
-import test_tabs { BrowserTab, css, open_tab, role, role }
+import test_tabs { BrowserTab, css, open_tab, role, role, wait }
 import ./views/bars { click_bar }
 import ./views/scatter { showing }
 
@@ -10,9 +10,12 @@ fn open_window(width: Int, height: Int) -> BrowserTab {
   tab
 }
 
+// It's all between the selection's bar and the foot of the window. On a phone the robot log is
+// taller than that, so it's enough that it begins there.
 fn expect_in_view(tab: BrowserTab, selector: Str, height: Int) {
-  box = tab.bounding_box(css(selector))
-  expect 0.0 <= box.y and box.y + box.height <= F64(height) + 1.0
+  (box, bar) = (tab.bounding_box(css(selector)), tab.bounding_box(css(".selection-bar")))
+  foot = if box.height > F64(height) { box.y } else { box.y + box.height }
+  expect 0.0 <= bar.y and bar.y + bar.height <= box.y and foot <= F64(height) + 1.0
 }
 
 // The focus is in the panel and in view, and so it is after a Tab.
@@ -46,7 +49,7 @@ test "whichever button a key presses, the focus is in view afterward" {
   (width, height, key) = each((1366, 768, "enter"), (390, 844, "space"))
   tab = open_window(width, height)
   var journeys = 0
-  tab.focus("Every sweep")
+  tab.focus("By dust")
   while tab.count(css(".tables:focus-within")) == 0 {
     // The rows are all alike, so a block's first one stands for the rest.
     if tab.count(css("button:focus:not(.strip + .strip)")) == 1 {
@@ -74,15 +77,10 @@ test "a sweep in the table takes the focus up to its row's chart" {
   expect_focus_in(tab, ".history", height)
 }
 
-fn expect_below_bar(tab: BrowserTab, selector: Str) {
-  bar = tab.bounding_box(css(".selection-bar"))
-  expect bar.y + bar.height <= tab.bounding_box(css(selector)).y
-}
-
-fn walk_up_to_bar(tab: BrowserTab) {
-  tab.focus("Next page")
+fn walk_up_to_bar(tab: BrowserTab, start: Str, height: Int) {
+  tab.focus(start)
   while tab.count(css(".selection-bar :focus")) == 0 {
-    expect_below_bar(tab, ":focus")
+    expect_in_view(tab, ":focus", height)
     tab.press("shift+tab")
   }
 }
@@ -90,7 +88,7 @@ fn walk_up_to_bar(tab: BrowserTab) {
 test "on the way up by Shift+Tab, no control is behind the bar" {
   set_time_limit(5m)
   (width, height) = each((1366, 768), (1024, 768), (390, 844))
-  walk_up_to_bar(open_window(width, height))
+  walk_up_to_bar(open_window(width, height), "Next page", height)
 }
 
 fn filter_four_ways(tab: BrowserTab) {
@@ -105,6 +103,56 @@ test "on a phone with four filters, an opened row's heading is below the bar" {
   expect showing(tab) == "6 weak recoveries" and tab.count(css(".chip")) == 4
   expect tab.texts(css(".history h2")) == ["Row B3, against the clean reference panel"]
   expect tab.bounding_box(css(".selection-bar")).y == 0.0
-  expect_below_bar(tab, ".history h2")
   expect_in_view(tab, ".history h2", 844)
+}
+
+// The selection is made on a wide window, so the bar gains its lines as the window narrows.
+test "however many lines the bar has, it covers nothing that the page goes to" {
+  set_time_limit(10m)
+  (width, height) = each((320, 640), (600, 700))
+  tab = open_window(1366, 768)
+  tab.click(css(".job .name", text: "Change Rigel's brush"))
+  filter_four_ways(tab)
+  tab.resize(width, height)
+  walk_up_to_bar(tab, css(".tables tr:first-child .link"), height)
+
+  // The last of these also changes the bar as it goes.
+  for (button, panel) in [
+    (".tables tr:first-child .link", ".history"),
+    (".block-0 .strip:first-child", ".history"),
+    (".job.tone-interrupted", ".tables"),
+    (".job.tone-lone-robot", ".plan"),
+  ] {
+    tab.press_in(css(button), "enter")
+    expect_focus_in(tab, panel, height)
+  }
+}
+
+test "a bar that grows as a key is pressed doesn't cover the focus" {
+  set_time_limit(120s)
+  tab = open_window(390, 844)
+  for button in [
+    ".chart-robot .bar:nth-child(4)",
+    ".chart-brush .bar:last-child",
+    ".job:nth-child(6)",
+  ] {
+    tab.press_in(css(button), "shift")
+
+    // This brings the button right up to the bar.
+    (box, bar) = (tab.bounding_box(css(button)), tab.bounding_box(css(".selection-bar")))
+    tab.scroll_by(css(button), 0.0, box.y - bar.height - 1.0)
+    tab.press("enter")
+    wait(100ms)
+    expect_in_view(tab, ":focus", 844)
+  }
+}
+
+test "the page stays where it is as the focus goes through the bar's own buttons" {
+  tab = open_window(390, 844)
+  filter_four_ways(tab)
+  tab.click("Row B3")
+  place = tab.bounding_box(css(".history"))
+  tab.focus("Every sweep")
+  for _ in 0..5 { tab.press("shift+tab") }
+  expect tab.is_focused("Remove filter Robot: Rigel") and tab.bounding_box(css(".history")) == place
 }
