@@ -216,6 +216,9 @@ though no invented log has either. The rest is only tested:
   passes that cost nothing. Reset, the other table or another season brings back the whole log.
 - The download is UTF-8 with a byte-order mark, which Excel needs to show the dashes.
 - A press on the dots is a click until it has moved 6 pixels, or 15 for a finger. Then it's a loop.
+- The "Showing …" bar stays at the top, and the page scrolls to keep the keyboard's focus, or the
+  heading of a panel that it has gone to, below the bar. Only something too tall for the rest of the
+  window can be left partly behind it.
 - A tooltip closes when its words stop being true, as when the replay reaches another day. It opens
   again when the pointer or the focus comes back.
 - In a contrast theme, the plan, the charts, the bars and the keys keep their usual light or dark

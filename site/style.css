@@ -35,8 +35,10 @@ main { display: grid; gap: 0.85rem; padding: 0.85rem var(--gutter) 2rem; }
 
 .board, .close-up { display: grid; grid-template-columns: minmax(0, 1fr); gap: 0.85rem; }
 
-/* These have to clear the selection's bar, which is taller on a phone while it names a job. */
-.plan, .close-up, .tables, h2 { scroll-margin: 7.5rem 0 1rem; }
+/* Whatever is scrolled to has to clear the selection's bar, whose height viewport.stet measures.
+   The bar's own buttons never could, so the page would jump at each of them. */
+html:not(:has(.selection-bar :focus)) { scroll-padding-top: calc(var(--bar-height) + 0.5rem); }
+.plan, .close-up, .tables { scroll-margin-bottom: 1rem; }
 
 .bar-charts { display: grid; grid-template-columns: repeat(auto-fit, minmax(17rem, 1fr)); gap: 0.85rem; }
 

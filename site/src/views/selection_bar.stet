@@ -1,8 +1,10 @@
 // Says what's selected, and offers the selections that need no lasso.
+import browser
 import icons { Icon }
 import ../rules/groups { Group }
 import ../rules/selection { Selection }
 import ../state
+import ../viewport
 
 pub view SelectionBar() {
   live kind = match state.chosen.scope {
@@ -13,7 +15,7 @@ pub view SelectionBar() {
       "{state.selected.size.with_noun("sweep", "sweeps")} for “{job.title(state.results.findings)}”"
   }
 
-  <div class="selection-bar">
+  <div class="selection-bar" on.mount={viewport.watch_bar(element)}>
     <p role="status">"Showing " <strong>{@kind}</strong></p>
     for group in state.chosen.filters key group.label() {
       <button
