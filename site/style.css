@@ -71,6 +71,7 @@ html:not(:has(.selection-bar :focus)) { scroll-padding-top: calc(var(--bar-heigh
 
 .panel > header { display: flex; flex-wrap: wrap; gap: 0.4rem 1rem; align-items: center; justify-content: space-between; min-height: 2rem; }
 .panel h2 { margin: 0; font-size: 1.12rem; }
+.panel h2:focus-visible { outline: 2px solid var(--ring); outline-offset: 0; border-radius: 2px; }
 .panel p { margin: 0; }
 .hint { display: flex; gap: 0.4rem; align-items: center; font-size: 0.88rem; color: var(--muted-foreground); }
 .hint strong { color: var(--primary-text); }
