@@ -4,7 +4,8 @@ A dashboard for an invented Saudi solar farm, whose robots sweep the panels at n
 dust in each row's power readings, by comparing them with a panel that's kept clean, and shows which
 sweeps really brought the output back. It runs in the browser, with no server.
 
-It's written in Stet, whose pages are experimental. It has only been tried in Chromium.
+It's written in Stet, whose pages are experimental. It has only been tried in Chromium. It isn't made
+for printing.
 
     stet run --watch    # serves it at http://127.0.0.1:8080, and needs Node 22.15 or later
     stet test --scripts # needs Chromium, and Python 3.10 or later
@@ -20,6 +21,8 @@ It's written in Stet, whose pages are experimental. It has only been tried in Ch
   on a robot's card. When a press takes the page to a row's chart, the plan or the robot log, the
   focus goes there too.
 - **Press a bar or a cause** to narrow the selection. These work from the keyboard too.
+- **"Every sweep"** selects every measured one. That leaves out the credited sweeps that couldn't be
+  judged, so in season 1 it's 662 of 680.
 - **Press a job for the crew** to select just its sweeps and see them on the plan. "Finish
   interrupted passes" shows those passes in the robot log instead, and keeps the selection.
   **Download jobs** saves the list for a spreadsheet.
@@ -170,6 +173,8 @@ though no invented log has either. The rest is only tested:
 - the log's search and sorting, and that a pass's figure stays the same through those, the filters,
   the selection and the price
 - the order and widths of the colors in the strip, and that no cause is cut off
+- that a tap does what a click does, that a tooltip agrees with what it points at, and that the focus
+  follows the page and stays below the bar. Touch is emulated, and no real phone or tablet was used
 - contrast themes. A page test can't turn one on, so `test/contrast.py` drives Chromium itself, and
   reads the pixels. It hasn't been tried with a real theme in Windows
 
@@ -211,7 +216,8 @@ though no invented log has either. The rest is only tested:
 - A job is left out only if it cost no energy at all, so one under half a kWh shows as 0. It names
   and selects all its sweeps, even those that cost nothing.
 - A price is taken at Enter or on leaving the field, so the 200 on the way to 2001 is never used.
-  Spaces round it are ignored, and it may be written as 1500 or 1,500. Back doesn't undo it.
+  Spaces round it are ignored, and it may be written as 1500 or 1,500. Setting it adds no step for Back
+  to undo, but Back to an earlier season brings back that season's price.
 - "Finish interrupted passes" starts the log afresh, filtered by its endings, and shows even the
   passes that cost nothing. Reset, the other table or another season brings back the whole log.
 - The download is UTF-8 with a byte-order mark, which Excel needs to show the dashes.
@@ -232,7 +238,8 @@ though no invented log has either. The rest is only tested:
 ## The code
 
 In `site/src`, `invent/` makes up a season, `rules/` measures it without seeing the hidden faults,
-and `views/` draws it. `state.stet` and `inspector.stet` hold what the panels share.
+and `views/` draws it. `state.stet` and `inspector.stet` hold what the panels share, and
+`viewport.stet` does all the scrolling.
 
 It uses Stet's look, data table, tabs, dialog, tooltips, list keys and icons. The charts are drawn
 by hand, as Stet has no part for them. It leaves out `extra/gestures` and `extra/zoomable`, which pan
