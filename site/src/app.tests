@@ -1,5 +1,7 @@
 import test_tabs { css, open_tab, role }
 import ./plain
+import ./views/crew { jobs_on }
+import ./views/scatter { showing }
 
 with test_tabs
 
@@ -54,6 +56,17 @@ test "an address that names no real season shows the first" {
   set_time_limit(120s)
   season = each("", "dust", "0", "-4", "99999999999999999999")
   expect open_tab("/?season={season}").texts(css(".totals dd")) == totals_of(1)
+}
+
+test "after the last season comes the first, at the same price" {
+  set_time_limit(120s)
+  tab = open_tab("/?season=9999&price=120")
+  expect jobs_on(tab).first() == "Wash D2–D5 by hand 14,741 kWh 1,769 SAR"
+  tab.click("Invent another season")
+  expect tab.address() == "/?season=1&price=120"
+  expect jobs_on(tab).first() == "Wash E3–E6 by hand 12,816 kWh 1,538 SAR"
+  tab.visit("/?season=10000")
+  expect showing(tab) == "233 weak recoveries" and tab.texts(css(".totals dd")) == totals_of(1)
 }
 
 test "the explanation keeps the season's faults hidden until they're asked for" {

@@ -76,6 +76,21 @@ test "a robot, a brush age and dew narrow the selection together, and each has i
     == ["Robot: Rigel", "Brush: 45–59 nights", "Dew: No dew"]
 }
 
+test "a bar with no sweeps says 0 of 0, and can't be pressed" {
+  tab = open_tab("/")
+  click_bar(tab, "Altair")
+  expect tab.texts(css(".chart-brush .bar:enabled"))
+    == ["0–14 nights 28 of 78", "15–29 nights 29 of 65"]
+  expect tab.texts(css(".chart-brush .bar:disabled"))
+    == ["30–44 nights", "45–59 nights", "60+ nights"].map(age => "{age} 0 of 0")
+
+  tab.click("All weak recoveries")
+  click_bar(tab, "60+ nights")
+  expect tab.texts(css(".chart-robot .bar:enabled")) == ["Rigel 27 of 27"]
+  expect tab.texts(css(".chart-robot .bar:disabled"))
+    == ["Altair", "Deneb", "Mizar", "Suhail", "Vega"].map(robot => "{robot} 0 of 0")
+}
+
 test "a fresh loop isn't hidden by an earlier filter" {
   tab = open_tab("/")
   click_bar(tab, "Vega")

@@ -111,3 +111,37 @@ test "anywhere among the dots, a tap does what a click does, and neither changes
 
   expect opened.size > 20
 }
+
+fn expect_click_or_loop(tab: BrowserTab, is_click: Bool) {
+  wait(1s)
+  expect (tab.texts(css(".hours h2")).join(""), showing(tab))
+    == if is_click {
+      ("E4 on 24 Oct, in kWh", "233 weak recoveries")
+    } else {
+      ("B3 on 4 Sep, in kWh", "0 lassoed sweeps")
+    }
+}
+
+test "a mouse that moves 5 pixels has clicked, and one that moves 7 has drawn a loop" {
+  set_time_limit(120s)
+  (pixels, is_click) = each((5.0, true), (7.0, false))
+  tab = open_tab("/")
+  tab.resize(1366, 768)
+  (x, y) = spot_of(tab, "E4, 23 Oct")
+  tab.point_at(css("#sweeps"), x, y)
+  tab.pointer_down()
+  tab.point_at(css("#sweeps"), x - pixels, y)
+  tab.pointer_up()
+  expect_click_or_loop(tab, is_click)
+}
+
+test "a finger that moves 14 pixels has tapped, and one that moves 20 has drawn a loop" {
+  set_time_limit(120s)
+  (pixels, is_click) = each((14.0, true), (20.0, false))
+  tab = open_touch_screen(1024, 1366)
+  (x, y) = spot_of(tab, "E4, 23 Oct")
+  tab.finger_down(css("#sweeps"), x, y)
+  tab.finger_move(css("#sweeps"), x - pixels, y)
+  tab.finger_up()
+  expect_click_or_loop(tab, is_click)
+}

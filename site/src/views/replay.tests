@@ -89,6 +89,17 @@ test "the log gives the dew of the night before" {
   expect open_replay(night + 1).has_text(css(".night-log"), "with {dew[night]} hours of dew:")
 }
 
+test "the log has words for no dew, and for one hour of it" {
+  tab = open_replay(4)
+  expect date_shown(tab) == "5 Sep"
+  expect tab.is_visible("The night before, with no dew: Rigel swept D1–D6; Vega swept H1–H6.")
+  tab.type("Day", "5")
+  expect date_shown(tab) == "6 Sep"
+  expect tab.is_visible(
+    "The night before, with 1 hour of dew: Mizar swept A1–A6; Rigel swept E1–E6."
+  )
+}
+
 test "a row looks as dusty as it is" {
   tab = open_replay(40)
   for row in [Row(0), Row(26)] {

@@ -205,6 +205,18 @@ test "a selection outlasts a change of layout, but not a change of season" {
   expect showing(tab) == all_weak(2)
 }
 
+test "a loop stays drawn until the dots move, and doesn't come back with them" {
+  tab = open_tab("/")
+  lasso_round(tab, 0, 40)
+  tab.click("By dust")
+  expect tab.count(css(".loop")) == 1
+  for choice in ["By night", "By dust"] { tab.click(choice) }
+  expect tab.count(css(".loop")) == 0 and showing(tab) == "{within(0, 40).size} lassoed sweeps"
+  for sweep in within(0, 40) {
+    expect tab.attribute(dot_of(sweep), "class")?.contains("lit") == true
+  }
+}
+
 // Each step is a key, and how many times it's pressed.
 fn press_keys(tab: BrowserTab, steps: [(Str, Int)]) {
   for (key, times) in steps {

@@ -2,8 +2,9 @@ import test_tabs { BrowserTab, css, open_tab, role, wait }
 import ../plain
 import ../rules/season { Season }
 import ./bars { click_bar }
+import ./crew { press_job }
 import ./price_field { enter_price }
-import ./scatter { lasso_round, within }
+import ./scatter { lasso_round, showing, within }
 
 with test_tabs
 
@@ -76,6 +77,14 @@ test "the table says what each sweep points to" {
   tab = open_tab("/")
   tab.click(css(".clue.tone-worn-brush"))
   expect line(tab, 1)[2] == "Rigel" and line(tab, 1)[8] == "Worn brush"
+}
+
+test "a cause with a single sweep leaves one line in the table" {
+  tab = open_tab("/?season=358")
+  tab.click(css(".clue strong", text: "No pattern"))
+  expect showing(tab) == "1 weak recovery" and tab.count(css(".tables tbody tr")) == 1
+  expect line(tab, 1).join(", ")
+    == "C4, 23 Sep, Mizar, 38 nights, 2 h, 1.72%, 0.91%, 47%, No pattern, 39 kWh"
 }
 
 test "a sweep that restored its row points to no fault" {
@@ -282,6 +291,24 @@ test "one robot's passes keep their figures, and can be sorted by them" {
   expect figures(tab) == figures_for(records.passes.filter(it => it.robot == :mizar), records)
   tab.click(role(:button, won_back_heading))
   expect figures(tab).first() == "15 Oct Mizar 0 kWh"
+}
+
+test "Reset keeps the log's order, and asking again for the interrupted passes doesn't" {
+  tab = open_tab("/")
+  press_job(tab, "Finish interrupted passes")
+  for _ in 0..2 { tab.click(role(:button, won_back_heading)) }
+  expect figures(tab).size == 9
+  expect figures(tab).first() == "25 Oct Deneb 85 kWh"
+  expect figures(tab).last() == "29 Oct Altair Not measured"
+
+  tab.click("Reset")
+  expect tab.has_text(css(".tables"), "1–10 of 118")
+  expect figures(tab).first() == "17 Oct Altair 374 kWh"
+
+  press_job(tab, "Finish interrupted passes")
+  records = plain.records_of(1)
+  expect figures(tab) == figures_for(records.passes.filter(it => it.stop is not none), records)
+  expect figures(tab).size == 9 and figures(tab).first() == "2 Sep Altair 73 kWh"
 }
 
 test "the search ignores what a pass won back" {
