@@ -1,4 +1,4 @@
-import ./recovery { swept }
+import ../testing/made_up { in_storm, swept }
 
 fn on_rows(robot: Robot, rows: [Row], won_back: Percent) -> List<Recovery> {
   rows.map(row => swept(robot, row, won_back))
@@ -54,10 +54,9 @@ test "wet nights aren't held against a robot" {
 }
 
 test "a storm night counts neither against a robot nor for it" {
-  in_storm = on_rows(each(:mizar, :vega), [0, 1, 2, 3], each(0, 100))
-    .map(found => Recovery { ..found, is_in_storm: true })
+  stormy = on_rows(each(:mizar, :vega), [0, 1, 2, 3], each(0, 100)).map(in_storm)
   calm = on_rows(:mizar, [0, 1, 2], each(50, 60)) + on_rows(:vega, [0, 1, 2, 3], 60)
-  expect assess(:mizar, in_storm + calm) == assess(:mizar, calm)
+  expect assess(:mizar, stormy + calm) == assess(:mizar, calm)
 }
 
 expect verdict_on_mizar([]) == :untested

@@ -1,4 +1,4 @@
-import ./recovery { swept }
+import ../testing/made_up { in_storm, swept }
 
 // Vega cleans rows 0 to 2 well, and Mizar doesn't, with a brush of the given age.
 fn mizar_outdone(brush_age: Size) -> List<Recovery> {
@@ -35,8 +35,6 @@ test "a wet night is put down to dew, and doesn't make a row stubborn" {
   expect first_cause(wet + mizar_outdone(40)) == :dew
   expect kind_of(0, wet) == :ordinary
 }
-
-fn in_storm(found: Recovery) -> Recovery { Recovery { ..found, is_in_storm: true } }
 
 test "a storm comes after a stubborn patch and dew, and before a robot or its brush" {
   (weak, outdone) = (in_storm(swept(:mizar, 0, 10)), mizar_outdone(40))

@@ -1,10 +1,7 @@
 import ../plain
+import ../testing/made_up { Days, day_losing, limit_hours, limited_day, pass_over, stopped_after }
 import ./dust { Reading }
-import ./passes { Stop }
-import ./recovery { day_losing, limited_day, pass_over }
 import ./study { Study }
-
-type Days = List<List<Reading>>
 
 // Each weak sweep's cost in the log's order, and then interrupted passes' and ordinary dust's.
 fn costs_in(records: Season) -> (List<Int>, Int, Int) {
@@ -17,21 +14,14 @@ fn costs_in(records: Season) -> (List<Int>, Int, Int) {
   )
 }
 
-// Ten equal hours of a row that would make 900 kWh. The first few are limited, and read `limited`.
-fn ten_hours(loss: Int, limited_hours: Int, limited: Reading) -> List<Reading> {
-  free = Reading { reference: 250, output: u32(90_000 - 9 * loss) }
-  List.filled_by(10, hour => if hour < limited_hours { limited } else { free })
-}
-
-fn stopped_on(route: List<Row>, night: Int) -> Pass {
-  Pass { ..pass_over(route, robot: :rigel, stop: Stop { rows_finished: 0, reason: :wind }), night }
-}
-
+// Each day has ten hours, in which the row would make 900 kWh.
 fn week(limited_hours: [Int], limited: Reading) -> Season {
-  losses = [400, 300, 350, 200, 250, 300, 150]
+  days = [400, 300, 350, 200, 250, 300, 150].map(
+    loss => day_losing(Loss(loss), hours: 10, reference: 250)
+  )
   Season {
-    readings: [List.filled_by(7, day => ten_hours(losses[day], limited_hours[day], limited))],
-    passes: [pass_over([0]), stopped_on([1, 0], 3), Pass { ..pass_over([0]), night: 5 }],
+    readings: [List.filled_by(7, day => limit_hours(days[day], limited_hours[day], limited))],
+    passes: [pass_over([0]), stopped_after(0, [1, 0], night: 3), pass_over([0], night: 5)],
     dew_hours: [4, 0, 0, 0, 0, 0, 0],
   }
 }
@@ -61,7 +51,7 @@ test "the dust left is the loss as it's shown, rounded down to a watt-hour" {
 }
 
 test "a day with too few hours to be measured still has its lost energy split" {
-  short = day_losing(500)[..2].list()
+  short = day_losing(500, hours: 2)
   expect costs_in(one_row([day_losing(400), day_losing(300), short], [pass_over([0])]))
     == ([300 * 54 + 300 * 36], 0, 400 * 54 + 200 * 36)
 }
@@ -73,16 +63,19 @@ test "a finished sweep that can't be judged leaves ordinary dust" {
 
 test "a row isn't charged to interrupted passes if any pass finished it that night" {
   days: Days = [day_losing(400), day_losing(300)]
-  expect costs_in(one_row(days, [stopped_on([0], 0)])) == ([], 300 * 54, 400 * 54)
-  expect costs_in(one_row(days, [stopped_on([0], 0), pass_over([0])])) == ([], 0, 700 * 54)
-  expect costs_in(one_row(days, [stopped_on([1, 0], 0), pass_over([0])]))
+  expect costs_in(one_row(days, [stopped_after(0, [0])])) == ([], 300 * 54, 400 * 54)
+  expect costs_in(one_row(days, [stopped_after(0, [0]), pass_over([0])])) == ([], 0, 700 * 54)
+  expect costs_in(one_row(days, [stopped_after(0, [1, 0]), pass_over([0])]))
     == ([300 * 54], 0, 400 * 54)
 }
 
 test "the log's order doesn't matter, and a pass on the last night costs nothing" {
   days: Days = [day_losing(400), day_losing(300), day_losing(350)]
-  expect costs_in(one_row(days, [stopped_on([0], 2), stopped_on([0], 1), pass_over([0])]))
-    == ([300 * 54], 350 * 54, 400 * 54)
+  expect costs_in(one_row(days, [
+    stopped_after(0, [0], night: 2),
+    stopped_after(0, [0], night: 1),
+    pass_over([0]),
+  ])) == ([300 * 54], 350 * 54, 400 * 54)
   expect costs_in(one_row([], [])) == ([], 0, 0)
 }
 

@@ -1,4 +1,4 @@
-import ./passes { Stop }
+import ../testing/made_up { stopped_after }
 
 fn spans(losses: [Loss?], brushed: [Int]) -> List<(Int, Int)> {
   stretches(losses, brushed).map(stretch => (stretch.first_day, stretch.last_day))
@@ -17,8 +17,7 @@ test "days with no measurement are passed over" {
 }
 
 test "an abandoned row's stretch ends that night, but an unreached row's goes on" {
-  stop = Stop { rows_finished: 1, reason: :wind }
-  log = [Pass { robot: :vega, night: 7, brush_age: 0, route: [0, 1, 2], stop }]
+  log = [stopped_after(1, [0, 1, 2], night: 7)]
   expect [brushed_nights(log, 0), brushed_nights(log, 1), brushed_nights(log, 2)] == [[7], [7], []]
 }
 

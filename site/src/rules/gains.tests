@@ -1,9 +1,8 @@
 import ../plain
+import ../testing/made_up { day_losing, limit_hours, limited_day, pass_over, stopped_after }
 import ../words
-import ./dust { Reading }
+import ./dust { Loss, Reading }
 import ./farm { Robot }
-import ./passes { Stop }
-import ./recovery { limited_day, pass_over }
 import ./study { Study }
 
 // What each pass won back, in the log's order.
@@ -12,22 +11,14 @@ fn won_back_in(records: Season) -> List<Int?> {
   records.passes.map(pass => study.won_back_by(pass))
 }
 
-// Ten equal hours of a row that would make 900 kWh, so a hundredth of a percent is 90 watt-hours.
-fn day(loss: Int) -> List<Reading> {
-  List.filled(10, Reading { reference: 250, output: u32(90_000 - 9 * loss) })
-}
-
-// These gain 27,000 watt-hours, nothing and 2,250.
+// A clean row would make 900 kWh a day, so a hundredth of a percent is 90 watt-hours. These gain
+// 27,000 watt-hours, nothing and 2,250.
 fn three_rows(log: List<Pass>) -> Season {
-  Season {
-    readings: [[day(400), day(100)], [day(200), day(250)], [day(50), day(25)]],
-    passes: log,
-    dew_hours: [0, 0],
-  }
-}
+  readings = [[400, 100], [200, 250], [50, 25]].map(losses => {
+    losses.map(loss => day_losing(Loss(loss), hours: 10, reference: 250))
+  })
 
-fn stopped_after(rows_finished: Size, route: List<Row>) -> Pass {
-  pass_over(route, robot: :rigel, stop: Stop { rows_finished, reason: :wind })
+  Season { readings, passes: log, dew_hours: [0, 0] }
 }
 
 test "a row whose loss rose gains nothing, and a nearly clean one counts, wet night or dry" {
@@ -53,7 +44,7 @@ test "an interrupted pass gains only from the rows that it finished" {
 
 test "a row is left out if either day wasn't measured" {
   var records = three_rows([pass_over([0, 1, 2])])
-  records.readings[0][each(0, 1)] = each(limited_day(), day(100)[..2].list())
+  records.readings[0][each(0, 1)] = each(limited_day(), day_losing(100, hours: 2, reference: 250))
   expect won_back_in(records) == [2250]
 }
 
@@ -67,14 +58,14 @@ test "nothing is measured if the next day had no sun" {
 }
 
 test "a pass on the last night isn't measured, and takes nothing from the night before" {
-  late = Pass { ..pass_over([0], robot: :rigel), night: 1 }
+  late = pass_over([0], robot: :rigel, night: 1)
   expect won_back_in(three_rows([late, pass_over([0])])) == [none, 27_000]
 }
 
 test "nothing is won back in a limited hour, whatever it read" {
   limited = Reading { reference: each(0, 250, 900), output: each(0, 4_000_000), is_limited: true }
   var records = three_rows([pass_over([0])])
-  for hour in 0..4 { records.readings[0][1][hour] = limited }
+  records.readings[0][1] = limit_hours(records.readings[0][1], 4, limited)
   expect won_back_in(records) == [16_200]
 }
 

@@ -1,7 +1,7 @@
 import ../plain
+import ../testing/made_up { swept }
 import ./causes { Cause }
 import ./farm { Row }
-import ./recovery { swept }
 import ./study { Study }
 
 fn listed(

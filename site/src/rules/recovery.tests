@@ -1,39 +1,8 @@
-import ./dust { Reading }
-import ./passes { Pass, Stop }
+import ../testing/made_up { Days, day_losing, limited_day, pass_over, stopped_after, swept }
 
-// A sweep in fair weather for the other rules' tests, in which only the robot, the row and the
-// result matter.
-pub fn swept(robot: Robot, row: Row, won_back: Percent) -> Recovery {
-  after = 500 - 5 * won_back
-  Recovery {
-    robot,
-    night: 0,
-    row,
-    brush_age: 0,
-    dew_hours: 0,
-    is_in_storm: false,
-    before: 500,
-    after,
-    won_back,
-  }
-}
-
-// Three hours in which a row loses this many hundredths of a percent.
-pub fn day_losing(loss: Loss) -> List<Reading> {
-  List.filled(3, Reading { reference: 500, output: u32(180_000 - 18 * loss) })
-}
-
-pub fn limited_day() -> List<Reading> {
-  List.filled(3, Reading { reference: 500, output: 0, is_limited: true })
-}
-
-fn recoveries_of(readings: List<List<List<Reading>>>, log: List<Pass>) -> List<Recovery> {
+fn recoveries_of(readings: List<Days>, log: List<Pass>) -> List<Recovery> {
   records = Season { readings, passes: log, dew_hours: [4, 0] }
   measure_all(records, records.daily_losses(), [])
-}
-
-pub fn pass_over(route: List<Row>, robot: Robot = :vega, stop: Stop? = none) -> Pass {
-  Pass { robot, night: 0, brush_age: 12, route, stop }
 }
 
 test "a recovery compares the day before a sweep with the day after" {
@@ -45,15 +14,14 @@ test "a recovery compares the day before a sweep with the day after" {
 
 test "each recovery has its own row's losses and its own night's dew, however old the brush" {
   readings = [[900, 400, 100], [900, 200, 150]].map(row => row.map(loss => day_losing(Loss(loss))))
-  pass = Pass { ..pass_over([1, 0]), night: 1, brush_age: 75 }
+  pass = Pass { ..pass_over([1, 0], night: 1), brush_age: 75 }
   expect recoveries_of(readings, [pass]).map(it => (it.row, it.before, it.after, it.dew_hours))
     == [(1, 200, 150, 0), (0, 400, 100, 0)]
 }
 
 test "a half-swept row gets better, but that's nobody's recovery" {
   row = [day_losing(400), day_losing(100)].list()
-  pass = pass_over([1, 0], stop: Stop { rows_finished: 1, reason: :wind })
-  expect recoveries_of([row, row], [pass]).map(found => found.row) == [1]
+  expect recoveries_of([row, row], [stopped_after(1, [1, 0])]).map(found => found.row) == [1]
 }
 
 test "a limited day on either side leaves the sweep unjudged, and not weak" {
@@ -68,7 +36,7 @@ test "a sweep isn't judged if the row was clean, or the season ended that night"
 }
 
 test "a row that two robots were on in one night is judged for neither" {
-  stalled = pass_over([0], robot: :rigel, stop: Stop { rows_finished: 0, reason: :stuck })
+  stalled = stopped_after(0, [0])
   expect recoveries_of([[day_losing(400), day_losing(100)]], [stalled, pass_over([0])]) == []
 }
 

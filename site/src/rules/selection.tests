@@ -1,4 +1,5 @@
-import ./recovery { Recovery, swept }
+import ../testing/made_up { swept }
+import ./recovery { Recovery }
 
 fn sample() -> List<Finding> {
   [

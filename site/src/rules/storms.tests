@@ -1,8 +1,6 @@
+import ../testing/made_up { Days, day_losing, limited_day, pass_over, stopped_after }
 import ./dust { Loss, Reading }
-import ./passes { Pass, Stop }
-import ./recovery { day_losing, limited_day, pass_over }
-
-type Days = List<List<Reading>>
+import ./passes { Pass }
 
 // Two days, between which a row's loss rises by this many hundredths of a percent.
 fn rising(rise: Int) -> Days { [day_losing(400), day_losing(Loss(400 + rise))] }
@@ -24,8 +22,7 @@ test "a row that got cleaner counts toward the average too" {
 
 test "a row that a robot finished or stopped on has no say, whatever it read" {
   third = rising(each(-400, 0, 150, 9600))
-  stopped = pass_over([2, 1, 0], stop: Stop { rows_finished: 0, reason: :wind })
-  log = [each(stopped, pass_over([2]))].list()
+  log = [each(stopped_after(0, [2, 1, 0]), pass_over([2]))].list()
   expect storms_in([rising(149), rising(151), third], log) == [0]
   expect storms_in([rising(149), rising(150), third], log) == []
 }
@@ -45,7 +42,7 @@ test "with no row to tell by, there's no storm" {
 
 test "the first and last nights can be storms, and a brush on another night hides neither" {
   days = [100, 300, 100, 300].map(loss => day_losing(Loss(loss)))
-  expect storms_in([days], [Pass { ..pass_over([0]), night: 1 }]) == [0, 2]
+  expect storms_in([days], [pass_over([0], night: 1)]) == [0, 2]
 }
 
 test "a limited hour neither makes a storm nor hides one" {

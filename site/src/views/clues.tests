@@ -2,7 +2,7 @@ import test_tabs { BrowserTab, css, open_tab, role, wait }
 import ../invent/world
 import ../plain { Swept }
 import ../rules/farm { Robot, Row }
-import ../rules/recovery { swept }
+import ../testing/made_up { swept }
 import ./bars { click_bar }
 import ./scatter { lasso_round, showing, within }
 
