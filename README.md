@@ -165,7 +165,7 @@ though no invented log has either. The rest is only tested:
 - a row's rate of decline, and the two overall averages on a robot's card
 - which dots are inside a loop, which sweeps the loops and filters then select, and all that's drawn
   or put into words, including the advice and which figure goes where. The page tests read these
-  back in a few seasons, and compare them with `site/src/plain.tests`, which works from the raw
+  back in a few seasons, and compare them with `site/src/testing/plain.tests`, which works from the raw
   readings. Season 358 has six of the seven causes. No season has "Robot, with a sound brush", so
   that's tested on made-up records.
 - adding up and ordering the costs in "What they point to", reading the price, the download, and what

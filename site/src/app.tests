@@ -1,44 +1,13 @@
 import test_tabs { css, open_tab, role }
-import ./plain
+import ./testing/plain
 import ./views/crew { jobs_on }
 import ./views/scatter { showing }
 
 with test_tabs
 
-fn totals_of(seed: Int) -> List<Text> {
-  records = plain.records_of(seed)
-  var lost = 0, clean = 0, held_back = 0, limited_hours = 0
-  for day in records.readings.flatten() {
-    var short = 0
-    for hour in day {
-      gap = 360 * Int(hour.reference) - hour.output
-      if hour.is_limited {
-        held_back += max(0, gap)
-        limited_hours += 1
-      } else {
-        short += gap
-        clean += 360 * Int(hour.reference)
-      }
-    }
-
-    lost += max(0, short)
-  }
-
-  stops = records.passes.filter_map(pass => pass.stop)
-  planned = 6 * records.passes.size
-  credited = planned - stops.sum(stop => 6 - stop.rows_finished)
-  percent = (F64(lost * 10_000 / clean) / 100.0).to_fixed(2)
-  [
-    "{(F64(lost) / 1e6).to_fixed(1)} MWh {percent}% of clean output",
-    "{(F64(held_back) / 1e6).to_fixed(1)} MWh in {limited_hours.with_commas()} row-hours",
-    "{credited} of {planned}; {stops.size} passes cut short",
-    "{plain.weak(records).size} of {plain.measured(records).size} measured",
-  ]
-}
-
 test "the totals agree with the raw readings" {
   tab = open_tab("/")
-  expect tab.texts(css(".totals dd")) == totals_of(1)
+  expect tab.texts(css(".totals dd")) == plain.totals_of(1)
   expect tab.texts(css(".totals dt"))
     == ["Lost to dust", "Limited, so not dust", "Sweeps credited", "Weak recoveries"]
 }
@@ -47,15 +16,15 @@ test "another season has its own address, and Back returns to the last one" {
   tab = open_tab("/?season=7")
   tab.click("Invent another season")
   expect tab.address() == "/?season=8"
-  expect tab.texts(css(".totals dd")) == totals_of(8)
+  expect tab.texts(css(".totals dd")) == plain.totals_of(8)
   tab.back()
-  expect tab.texts(css(".totals dd")) == totals_of(7)
+  expect tab.texts(css(".totals dd")) == plain.totals_of(7)
 }
 
 test "an address that names no real season shows the first" {
   set_time_limit(120s)
   season = each("", "dust", "0", "-4", "99999999999999999999")
-  expect open_tab("/?season={season}").texts(css(".totals dd")) == totals_of(1)
+  expect open_tab("/?season={season}").texts(css(".totals dd")) == plain.totals_of(1)
 }
 
 test "after the last season comes the first, at the same price" {
@@ -66,7 +35,8 @@ test "after the last season comes the first, at the same price" {
   expect tab.address() == "/?season=1&price=120"
   expect jobs_on(tab).first() == "Wash E3–E6 by hand 12,816 kWh 1,538 SAR"
   tab.visit("/?season=10000")
-  expect showing(tab) == "233 weak recoveries" and tab.texts(css(".totals dd")) == totals_of(1)
+  expect showing(tab) == "233 weak recoveries"
+    and tab.texts(css(".totals dd")) == plain.totals_of(1)
 }
 
 test "the explanation keeps the season's faults hidden until they're asked for" {

@@ -1,5 +1,5 @@
-import ../plain
 import ../testing/made_up { Days, day_losing, limit_hours, limited_day, pass_over, stopped_after }
+import ../testing/plain
 import ./dust { Reading }
 import ./study { Study }
 

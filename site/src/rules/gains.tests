@@ -1,5 +1,5 @@
-import ../plain
 import ../testing/made_up { day_losing, limit_hours, limited_day, pass_over, stopped_after }
+import ../testing/plain
 import ../words
 import ./dust { Loss, Reading }
 import ./farm { Robot }

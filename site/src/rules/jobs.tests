@@ -1,5 +1,5 @@
-import ../plain
 import ../testing/made_up { swept }
+import ../testing/plain
 import ./causes { Cause }
 import ./farm { Row }
 import ./study { Study }

@@ -1,6 +1,6 @@
 import test_tabs { BrowserTab, css, open_tab }
-import ../plain { Swept }
 import ../rules/farm { Robot }
+import ../testing/plain { Swept }
 import ./scatter { lasso_round, showing, within }
 
 with test_tabs

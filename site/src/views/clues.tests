@@ -1,8 +1,8 @@
 import test_tabs { BrowserTab, css, open_tab, role, wait }
 import ../invent/world
-import ../plain { Swept }
 import ../rules/farm { Robot, Row }
 import ../testing/made_up { swept }
+import ../testing/plain { Swept }
 import ./bars { click_bar }
 import ./scatter { lasso_round, showing, within }
 
@@ -12,11 +12,6 @@ const nothing_selected = "No sweeps are selected. Draw a wider loop, or remove a
 
 fn clue(tab: BrowserTab, cause: Str, part: Str) -> Text {
   tab.texts(css(".clue.tone-{cause} .{part}")).join("")
-}
-
-fn oldest_brush(seed: Int, robot: Robot) -> Int {
-  ages = plain.records_of(seed).passes.filter(it => it.robot == robot).map(it => it.brush_age)
-  ages.max() else panic("it never went out")
 }
 
 test "the clues name the faults that were hidden, and count their weak recoveries" {
@@ -36,7 +31,7 @@ test "the clues name the faults that were hidden, and count their weak recoverie
   expect clue(tab, "dew", "advice").starts_with("On {Set.of(wet.map(it => it.night)).size} nights")
   expect clue(tab, "worn-brush", "count") == "{by_worn.size}"
   expect tab.count(css(".dot.tone-storm")) == dry.count(it => invented.storm_nights.has(it.night))
-  oldest = oldest_brush(seed, worn)
+  oldest = plain.oldest_brush(seed, worn)
   expect clue(tab, "worn-brush", "advice").contains("{worn.label}, whose brush reached {oldest} ")
   expect clue(tab, "lone-robot", "advice")
     .starts_with("Wet and storm nights aside, only Vega has been measured on H")
@@ -49,7 +44,7 @@ test "a season with six causes has each one's count, advice and dots" {
   tab = open_tab("/?season=358")
   weak = plain.weak_by_cause(plain.records_of(358))
   worn = world.invent(358).hidden.worn_robot else panic("this season should have a worn brush")
-  oldest = oldest_brush(358, worn)
+  oldest = plain.oldest_brush(358, worn)
   storms = Set.of(weak["Dust storm"].map(it => words.date(it.night))).keys().join(" and ")
   nights = Set.of(weak["Dew"].map(it => it.night)).size
   expected = [
@@ -126,7 +121,7 @@ test "whichever of its sweeps are selected, a worn brush is as old as the log sa
   }
 
   expect advised.keys() == [
-    "Others did better on the same rows than {worn.label}, whose brush reached {oldest_brush(seed, worn)} nights. "
+    "Others did better on the same rows than {worn.label}, whose brush reached {plain.oldest_brush(seed, worn)} nights. "
       + "Change it: it's made for 30.",
   ]
 }

@@ -1,6 +1,6 @@
 import test_tabs { BrowserTab, css, open_tab, role, wait }
-import ../plain
 import ../rules/farm { Robot }
+import ../testing/plain
 import ./bars { click_bar }
 import ./clues { bar_places, priced }
 import ./scatter { lasso_round, showing }

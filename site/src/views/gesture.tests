@@ -1,9 +1,9 @@
 import test_tabs { BrowserTab, css, open_blank_tab, open_tab, wait }
-import ../plain
 import ../rules/farm { row_name }
+import ../testing/plain
+import ../words
 import ./bars { click_bar }
 import ./scatter { percent_at, showing }
-import ../words
 
 with test_tabs
 

@@ -1,49 +1,21 @@
 import test_tabs { BrowserTab, css, open_tab, wait }
-import ../plain { Swept }
-import ../rules/season { Season }
+import ../testing/plain { Swept }
 import ./scatter { dot_of, percent_at, showing }
 
 with test_tabs
 
 fn title(tab: BrowserTab) -> Text { tab.texts(css(".history h2")).join("").cut(',').0 }
 
-fn was_brushed(records: Season, row: Int, night: Int) -> Bool {
-  records.passes.any(pass => {
-    reached = min(6, (pass.stop?.rows_finished else 6) + 1)
-    pass.night == night and pass.route[..reached].any(it => it == row)
-  })
-}
-
-// Adds up the change from each measured day to the next, wherever no brush came between them.
-fn decline_of(records: Season, row: Int) -> Text {
-  var rise = 0, days = 0
-  var last: (Int, Int)? = none
-  for day in 0..60 {
-    if plain.loss_on(records, row, day) is some(loss) {
-      if last is some((last_day, last_loss)) {
-        rise += loss - last_loss
-        days += day - last_day
-      }
-
-      last = (day, loss)
-    }
-
-    if was_brushed(records, row, day) { last = none }
-  }
-
-  "{(F64(rise) / F64(days) / 100.0).to_fixed(2)}% a day"
-}
-
 test "a row on the plan opens its history, with its decline and its recovery" {
   tab = open_tab("/")
   records = plain.records_of(1)
   for row in [Row(6), Row(26), Row(47)] {
     tab.click("Row {row_name(row)}")
-    shares = plain.measured(records).filter(it => it.row == row).map(it => it.percent())
-    average = (F64(shares.sum()) / F64(shares.size)).round()
+    sweeps = plain.measured(records).filter(it => it.row == row)
     expect title(tab) == "Row {row_name(row)}"
-    expect tab.texts(css(".summary strong")) == [decline_of(records, row), "{average}%"]
-    expect tab.count(css(".rise")) == shares.size
+    expect tab.texts(css(".summary strong"))
+      == [plain.decline_of(records, row), "{plain.mean(sweeps)}%"]
+    expect tab.count(css(".rise")) == sweeps.size
   }
 }
 
@@ -94,7 +66,7 @@ test "a pass that didn't finish the row is crossed out" {
   tab.click("Row B1")
   log = plain.records_of(1).passes.filter(pass => pass.route.has(6))
   marks = log.map(pass => {
-    is_finished = pass.route[..pass.stop?.rows_finished else 6].has(6)
+    is_finished = plain.finished_rows(pass).has(6)
     if is_finished { "{pass.robot.label.first_bytes(1)}" } else { "×" }
   })
 
@@ -109,7 +81,7 @@ test "each pass's note says who came, and what they get credit for" {
   for row in [Row(6), Row(7), Row(26)] {
     tab.click("Row {row_name(row)}")
     for at, pass in records.passes.filter(it => it.route.has(row)) {
-      (place, finished) = (pass.route.find(row) else 0, pass.stop?.rows_finished else 6)
+      (place, finished) = (pass.route.find(row) else 0, plain.finished_count(pass))
       sweep = sweeps.first_where(it => it.row == row and it.night == pass.night)
       ending = if sweep is some(it) {
         "won back {it.percent()}%"

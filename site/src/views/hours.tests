@@ -1,5 +1,5 @@
 import test_tabs { BrowserTab, css, open_tab }
-import ../plain
+import ../testing/plain
 import ./scatter { percent_at }
 
 with test_tabs
@@ -23,10 +23,10 @@ test "a limited noon is hatched, and the day's dust comes from its other hours" 
 
   limited = days[day].filter(hour => hour.is_limited)
   missing = F64(limited.sum(hour => 360 * Int(hour.reference) - hour.output)) / 1000.0
-  loss = F64(plain.loss_on(records, 26, day) else 0) / 100.0
+  loss = plain.as_percent(plain.loss_on(records, 26, day) else 0)
   expect tab.texts(css(".hours h2")) == ["E3 on {words.date(day)}, in kWh"]
   expect reckoned(tab)
-    == "Dust took {loss.to_fixed(2)}% over {12 - limited.size} hours. "
+    == "Dust took {loss} over {12 - limited.size} hours. "
       + "The {missing.to_fixed(1)} kWh missing from {limited.size} limited hours isn't counted."
   expect tab.count(css(".hour.limited")) == limited.size
 
@@ -53,8 +53,8 @@ test "a day with no limit counts all of its hours" {
   day = records.readings[26].find_where(it => not it.any(hour => hour.is_limited))
     else panic("always limited")
   open_day(tab, day)
-  loss = F64(plain.loss_on(records, 26, day) else 0) / 100.0
-  expect reckoned(tab) == "Dust took {loss.to_fixed(2)}% over 12 hours. No hours were limited."
+  loss = plain.as_percent(plain.loss_on(records, 26, day) else 0)
+  expect reckoned(tab) == "Dust took {loss} over 12 hours. No hours were limited."
   expect tab.count(css(".hour.limited")) == 0
 }
 

@@ -1,5 +1,5 @@
 import test_tabs { BrowserTab, css, open_tab }
-import ../plain { Swept }
+import ../testing/plain { Swept }
 import ./scatter { lasso_round, within }
 
 with test_tabs
@@ -27,7 +27,7 @@ test "an interrupted pass leaves a gap in each row that it didn't finish" {
   tab = open_tab("/")
   tab.click("Every sweep")
   log = plain.records_of(1).passes
-  missed = log.flat_map(pass => pass.route[pass.stop?.rows_finished else 6..].list())
+  missed = log.flat_map(pass => pass.route[plain.finished_count(pass)..].list())
   for row in farm.all_rows() {
     expect cells(tab, row, ".gap") == missed.count(it => it == row)
   }
@@ -45,6 +45,6 @@ test "the plan's colors agree with the dots'" {
 test "a row's tooltip counts its selected sweeps, out of those that were finished" {
   records = plain.records_of(1)
   weak = plain.weak(records).count(it => it.row == 6)
-  finished = records.passes.count(pass => pass.route[..pass.stop?.rows_finished else 6].has(6))
+  finished = records.passes.count(pass => plain.finished_rows(pass).has(6))
   expect open_tab("/").attribute("Row B1", "data-tip") == "B1: {weak} of {finished} sweeps selected"
 }

@@ -1,5 +1,5 @@
 import test_tabs { BrowserTab, css, open_tab, wait }
-import ../plain
+import ../testing/plain
 import ./bars { click_bar }
 
 with test_tabs
@@ -17,7 +17,7 @@ test "each row shows the day's loss, unless it was limited all day" {
   records = plain.records_of(1)
   day = records.readings[26].find_where(hours => hours[0].is_limited) else panic("it was never off")
   expected = List.filled_by(48, row => match plain.loss_on(records, row, day) {
-    some(loss) => "{(F64(loss) / 100.0).to_fixed(2)}%"
+    some(loss) => plain.as_percent(loss)
     none => "limited"
   })
 

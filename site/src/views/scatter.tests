@@ -1,5 +1,5 @@
 import test_tabs { BrowserTab, css, open_tab }
-import ../plain { Swept }
+import ../testing/plain { Swept }
 
 with test_tabs
 

@@ -1,6 +1,6 @@
 import test_tabs { BrowserTab, css, open_tab, role, wait }
-import ../plain
 import ../rules/season { Season }
+import ../testing/plain
 import ./bars { click_bar }
 import ./crew { press_job }
 import ./price_field { enter_price }
@@ -11,8 +11,6 @@ with test_tabs
 fn line(tab: BrowserTab, number: Int) -> List<Text> {
   tab.texts(css(".tables tbody tr:nth-of-type({number}) :is(th, td)"))
 }
-
-fn percent(hundredths: Int) -> Text { "{(F64(hundredths) / 100.0).to_fixed(2)}%" }
 
 test "the table lists the lassoed sweeps from the weakest, and one opens its row" {
   tab = open_tab("/")
@@ -25,8 +23,8 @@ test "the table lists the lassoed sweeps from the weakest, and one opens its row
       "{it.robot.label}",
       it.age.with_noun("night", "nights"),
       "{it.dew} h",
-      percent(it.before),
-      percent(it.after),
+      plain.as_percent(it.before),
+      plain.as_percent(it.after),
       "{it.percent()}%",
     ]
   }

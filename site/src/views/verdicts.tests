@@ -1,8 +1,8 @@
 import test_tabs { BrowserTab, css, open_tab, role, wait }
 import ../invent/world
-import ../plain
 import ../rules/farm { Robot, Row }
 import ../testing/made_up { swept }
+import ../testing/plain
 import ./bars { click_bar }
 import ./scatter { lasso_round, percent_at }
 

@@ -1,10 +1,11 @@
 // The page's figures, worked out again from the raw readings without any of the rules' code. The
-// page tests compare what they see with these.
-import ./invent/world
-import ./rules/farm { Robot, Row }
-import ./rules/passes { Pass }
-import ./rules/season { Season }
-import ./words
+// tests compare what they see with these. They look like copies of the rules, and have to stay
+// apart from them, or one slip would change both.
+import ../invent/world
+import ../rules/farm { Robot, Row }
+import ../rules/passes { Pass }
+import ../rules/season { Season }
+import ../words
 
 pub data Swept {
   robot: Robot,
@@ -35,11 +36,15 @@ pub fn loss_on(records: Season, row: Int, day: Int) -> Int? {
   if hours < 3 { none } else { max(0, clean - made) * 10_000 / clean }
 }
 
+pub fn finished_count(pass: Pass) -> Int { pass.stop?.rows_finished else pass.route.size }
+
+pub fn finished_rows(pass: Pass) -> List<Row> { pass.route[..finished_count(pass)].list() }
+
 fn brushed_by(log: [Pass]) -> Set<Int> {
   var brushed = Set<Int>()
   for pass in log {
     for at, row in pass.route {
-      if at <= (pass.stop?.rows_finished else at) { brushed.add(row) }
+      if at <= finished_count(pass) { brushed.add(row) }
     }
   }
 
@@ -64,8 +69,7 @@ pub fn measured(records: Season) -> List<Swept> {
   storms = List.filled_by(59, night => is_storm(records, night))
   var found = List<Swept>()
   for pass in records.passes {
-    for at, row in pass.route {
-      if pass.stop is some(stop) and at >= stop.rows_finished { break }
+    for row in finished_rows(pass) {
       before = loss_on(records, row, pass.night) else continue
       after = loss_on(records, row, pass.night + 1) else continue
       (robot, night, age) = (pass.robot, pass.night, pass.brush_age)
@@ -81,8 +85,33 @@ pub fn measured(records: Season) -> List<Swept> {
 
 pub fn weak(records: Season) -> List<Swept> { measured(records).filter(it => it.percent() < 50) }
 
-fn mean(sweeps: [Swept]) -> F64 {
+pub fn mean(sweeps: [Swept]) -> F64 {
   (F64(sweeps.sum(it => it.percent())) / F64(sweeps.size)).round()
+}
+
+// Adds up the change from each measured day to the next, wherever no brush came between them.
+pub fn decline_of(records: Season, row: Int) -> Text {
+  var rise = 0, days = 0
+  var last: (Int, Int)? = none
+  for day in 0..60 {
+    if loss_on(records, row, day) is some(loss) {
+      if last is some((last_day, last_loss)) {
+        rise += loss - last_loss
+        days += day - last_day
+      }
+
+      last = (day, loss)
+    }
+
+    if brushed_by(records.passes.filter(it => it.night == day)).has(row) { last = none }
+  }
+
+  "{(F64(rise) / F64(days) / 100.0).to_fixed(2)}% a day"
+}
+
+pub fn oldest_brush(seed: Int, robot: Robot) -> Int {
+  ages = records_of(seed).passes.filter(it => it.robot == robot).map(it => it.brush_age)
+  ages.max() else panic("it never went out")
 }
 
 // A robot's average on a row that it shared on nights that count, and the others' average there.
@@ -150,7 +179,7 @@ pub fn costs(records: Season) -> Costs {
       for pass in records.passes.filter(it => it.night == day - 1) {
         at = pass.route.find_where(it => it == row) else continue
         was_finished =
-          (night == pass.night and was_finished) or at < (pass.stop?.rows_finished else 99)
+          (night == pass.night and was_finished) or at < finished_count(pass)
         (night, left_behind) = (pass.night, loss_on(records, row, day) else 0)
       }
 
@@ -203,8 +232,7 @@ pub fn lines(records: Season) -> List<(Text, Int)> {
 pub fn row_gains(records: Season, pass: Pass) -> Map<Int, Int> {
   others = records.passes.filter(it => it.night == pass.night and it.robot != pass.robot)
   var found = Map<Int, Int>()
-  for at, row in pass.route {
-    if pass.stop is some(stop) and at >= stop.rows_finished { break }
+  for row in finished_rows(pass) {
     if brushed_by(others).has(row) { continue }
     before = loss_on(records, row, pass.night) else continue
     after = loss_on(records, row, pass.night + 1) else continue
@@ -220,6 +248,39 @@ pub fn won_back(records: Season, pass: Pass) -> Int? {
   rows = row_gains(records, pass)
   if rows.size == 0 { none } else { rows.values().sum() }
 }
+
+// The four totals at the top of the page.
+pub fn totals_of(seed: Int) -> List<Text> {
+  records = records_of(seed)
+  var lost = 0, clean = 0, held_back = 0, limited_hours = 0
+  for day in records.readings.flatten() {
+    var short = 0
+    for hour in day {
+      gap = 360 * Int(hour.reference) - hour.output
+      if hour.is_limited {
+        held_back += max(0, gap)
+        limited_hours += 1
+      } else {
+        short += gap
+        clean += 360 * Int(hour.reference)
+      }
+    }
+
+    lost += max(0, short)
+  }
+
+  stops = records.passes.filter_map(pass => pass.stop)
+  planned = 6 * records.passes.size
+  credited = planned - stops.sum(stop => 6 - stop.rows_finished)
+  [
+    "{(F64(lost) / 1e6).to_fixed(1)} MWh {as_percent(lost * 10_000 / clean)} of clean output",
+    "{(F64(held_back) / 1e6).to_fixed(1)} MWh in {limited_hours.with_commas()} row-hours",
+    "{credited} of {planned}; {stops.size} passes cut short",
+    "{weak(records).size} of {measured(records).size} measured",
+  ]
+}
+
+pub fn as_percent(hundredths: Int) -> Text { "{(F64(hundredths) / 100.0).to_fixed(2)}%" }
 
 // A cost's energy and its riyals, as the page should write them.
 pub fn priced(watt_hours: Int, price: Int) -> (Text, Text) {
