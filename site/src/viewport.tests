@@ -1,28 +1,23 @@
-import test_tabs { BrowserTab, css, open_tab, role, role, wait }
+import test_tabs { BrowserTab, css, role, wait }
+import ./testing/window { is_in_view, open_window }
 import ./views/bars { click_bar }
 import ./views/scatter { showing }
 
 with test_tabs
 
-fn open_window(width: Int, height: Int) -> BrowserTab {
-  tab = open_tab("/")
-  tab.resize(width, height)
-  tab
-}
-
-// It's all between the selection's bar and the foot of the window. On a phone the robot log is
-// taller than that, so it's enough that it begins there.
-fn expect_in_view(tab: BrowserTab, selector: Str, height: Int) {
-  (box, bar) = (tab.bounding_box(css(selector)), tab.bounding_box(css(".selection-bar")))
-  foot = if box.height > F64(height) { box.y } else { box.y + box.height }
-  expect 0.0 <= bar.y and bar.y + bar.height <= box.y and foot <= F64(height) + 1.0
+// A scroll may stop a pixel short. On a phone the robot log is taller than the window, so it's
+// enough that it begins in view.
+fn expect_focus_in_view(tab: BrowserTab, height: Int) {
+  box = tab.bounding_box(css(":focus"))
+  overhang = if box.height > F64(height) { box.height + 1.0 } else { 1.0 }
+  expect is_in_view(tab, ":focus", height, overhang: overhang)
 }
 
 // The focus is in the panel and in view, and so it is after a Tab.
 fn expect_focus_in(tab: BrowserTab, panel: Str, height: Int) {
   for _ in 0..2 {
     expect tab.count(css("{panel}:focus-within")) == 1
-    expect_in_view(tab, ":focus", height)
+    expect_focus_in_view(tab, height)
     tab.press("tab")
   }
 }
@@ -32,7 +27,7 @@ test "Enter on a row takes the focus to its chart, and Tab goes on from there" {
   tab.press_in("Row A1", "enter")
   expect tab.has_text(css(".history h2"), "Row A1,")
   expect_focus_in(tab, ".history", 768)
-  expect_in_view(tab, "#row-output", 768)
+  expect is_in_view(tab, "#row-output", 768)
 }
 
 test "Enter on a job takes the focus to the plan, or to the robot log" {
@@ -55,7 +50,7 @@ test "whichever button a key presses, the focus is in view afterward" {
     if tab.count(css("button:focus:not(.strip + .strip)")) == 1 {
       name = tab.name_of(css(":focus"))
       tab.press(key)
-      expect_in_view(tab, ":focus", height)
+      expect_focus_in_view(tab, height)
       if tab.count(css(":is(h2, [role=tab]):focus")) == 1 {
         journeys += 1
         tab.focus(role(:button, name))
@@ -80,7 +75,7 @@ test "a sweep in the table takes the focus up to its row's chart" {
 fn walk_up_to_bar(tab: BrowserTab, start: Str, height: Int) {
   tab.focus(start)
   while tab.count(css(".selection-bar :focus")) == 0 {
-    expect_in_view(tab, ":focus", height)
+    expect_focus_in_view(tab, height)
     tab.press("shift+tab")
   }
 }
@@ -103,7 +98,7 @@ test "on a phone with four filters, an opened row's heading is below the bar" {
   expect showing(tab) == "6 weak recoveries" and tab.count(css(".chip")) == 4
   expect tab.texts(css(".history h2")) == ["Row B3, against the clean reference panel"]
   expect tab.bounding_box(css(".selection-bar")).y == 0.0
-  expect_in_view(tab, ".history h2", 844)
+  expect is_in_view(tab, ".history h2", 844)
 }
 
 // The selection is made on a wide window, so the bar gains its lines as the window narrows.
@@ -143,7 +138,7 @@ test "a bar that grows as a key is pressed doesn't cover the focus" {
     tab.scroll_by(css(button), 0.0, box.y - bar.height - 1.0)
     tab.press("enter")
     wait(100ms)
-    expect_in_view(tab, ":focus", 844)
+    expect_focus_in_view(tab, 844)
   }
 }
 

@@ -178,8 +178,7 @@ pub fn costs(records: Season) -> Costs {
     for day, hours in days {
       for pass in records.passes.filter(it => it.night == day - 1) {
         at = pass.route.find_where(it => it == row) else continue
-        was_finished =
-          (night == pass.night and was_finished) or at < finished_count(pass)
+        was_finished = (night == pass.night and was_finished) or at < finished_count(pass)
         (night, left_behind) = (pass.night, loss_on(records, row, day) else 0)
       }
 

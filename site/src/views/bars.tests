@@ -1,7 +1,8 @@
 import test_tabs { BrowserTab, css, open_tab }
 import ../rules/farm { Robot }
 import ../testing/plain { Swept }
-import ./scatter { lasso_round, showing, within }
+import ../testing/sweeps { lasso_round, within }
+import ./scatter { showing }
 
 with test_tabs
 

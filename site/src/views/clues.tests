@@ -3,8 +3,10 @@ import ../invent/world
 import ../rules/farm { Robot, Row }
 import ../testing/made_up { swept }
 import ../testing/plain { Swept }
+import ../testing/sweeps { lasso_round, within }
+import ../testing/window { open_window }
 import ./bars { click_bar }
-import ./scatter { lasso_round, showing, within }
+import ./scatter { showing }
 
 with test_tabs
 
@@ -341,12 +343,6 @@ test "a storm's advice names the nights of the sweeps that it counts, and no oth
   expect clue(tab, "storm", "advice") == "On 11 Oct, new dust hid their work."
 }
 
-fn open_sized(seed: Int, width: Int, height: Int) -> BrowserTab {
-  tab = open_tab("/?season={seed}")
-  tab.resize(width, height)
-  tab
-}
-
 // The names, counts and advice that don't lie wholly inside the panel.
 fn cut_off(tab: BrowserTab) -> List<Text> {
   (panel, parts) = (tab.bounding_box(css(".clues")), css(".clue > *"))
@@ -364,11 +360,11 @@ fn cut_off(tab: BrowserTab) -> List<Text> {
 }
 
 test "five causes fit their panel on a laptop" {
-  expect cut_off(open_sized(each(895, 450), 1366, 768)) == []
+  expect cut_off(open_window(1366, 768, address: "/?season={each(895, 450)}")) == []
 }
 
 test "six causes and Restored fit their panel on a laptop, and are on the first screen" {
-  tab = open_sized(358, 1366, 768)
+  tab = open_window(1366, 768, address: "/?season=358")
   tab.click("Every sweep")
   expect priced(tab) == [
     "Stubborn patch 72 13,829 kWh · 1,245 SAR",

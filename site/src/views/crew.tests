@@ -1,9 +1,11 @@
 import test_tabs { BrowserTab, css, open_tab, role, wait }
 import ../rules/farm { Robot }
 import ../testing/plain
+import ../testing/sweeps { lasso_round }
+import ../testing/window { is_in_view, open_window }
 import ./bars { click_bar }
 import ./clues { bar_places, priced }
-import ./scatter { lasso_round, showing }
+import ./scatter { showing }
 import ./tables { passes_listed, search_log }
 
 with test_tabs
@@ -137,24 +139,17 @@ test "a job replaces a loop, and another season drops the job" {
   expect showing(tab) == "{plain.weak(plain.records_of(2)).size} weak recoveries"
 }
 
-// Whether it's all in the window, and clear of the selection's bar.
-fn is_in_view(tab: BrowserTab, selector: Str, height: F64) -> Bool {
-  (box, bar) = (tab.bounding_box(css(selector)), tab.bounding_box(css(".selection-bar")))
-  bar.y + bar.height <= box.y and box.y + box.height <= height
-}
-
 test "by mouse or keyboard, a job brings the plan into view, even from behind the replay" {
   set_time_limit(120s)
-  tab = open_tab("/?season=493")
-  tab.resize(each(390, 1366), 768)
+  tab = open_window(each(390, 1366), 768, address: "/?season=493")
   longest = css(".job.tone-lone-robot")
   for key in ["", "enter", "space"] {
     tab.click("Day by day")
     tab.click(role(:tab, "Selected sweeps"))
-    expect not is_in_view(tab, ".plan", 768.0)
+    expect not is_in_view(tab, ".plan", 768)
     if key == "" { tab.click(longest) } else { tab.press_in(longest, key) }
     wait(1s)
-    expect tab.texts(css(".plan h2")) == ["Where they are"] and is_in_view(tab, ".plan", 768.0)
+    expect tab.texts(css(".plan h2")) == ["Where they are"] and is_in_view(tab, ".plan", 768)
     expect showing(tab).ends_with("“Send another robot to H1, H3 and H6”")
   }
 }
@@ -195,11 +190,10 @@ test "nothing that was done to the log hides an interrupted pass, or adds anothe
 
 test "the log comes into view, and is whole again after the other table or another season" {
   set_time_limit(120s)
-  tab = open_tab("/")
-  tab.resize(1366, 768)
+  tab = open_window(1366, 768)
   tab.press_in(css(".job.tone-interrupted"), "enter")
   wait(1s)
-  expect is_in_view(tab, ".tables table", 768.0)
+  expect is_in_view(tab, ".tables table", 768)
   tab.click(role(:tab, "Robot log"))
   expect passes_listed(tab) == interrupted_passes()
 
@@ -243,8 +237,7 @@ test "the download is at the price that was just typed, whatever is selected" {
 }
 
 test "a long job's name doesn't make the bars move as they're pressed" {
-  tab = open_tab("/?season=493")
-  tab.resize(1024, 768)
+  tab = open_window(1024, 768, address: "/?season=493")
   press_job(tab, "Send another robot to H1, H3 and H6")
   places = bar_places(tab)
   for label in ["Vega", "15–29 nights", "1–2 hours"] {

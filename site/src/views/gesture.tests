@@ -1,28 +1,14 @@
-import test_tabs { BrowserTab, css, open_blank_tab, open_tab, wait }
-import ../rules/farm { row_name }
+import test_tabs { BrowserTab, css, wait }
 import ../testing/plain
-import ../words
+import ../testing/sweeps { dot_named, dot_of, spot_of }
+import ../testing/window { click_at, open_touch_screen, open_window }
 import ./bars { click_bar }
-import ./scatter { percent_at, showing }
+import ./scatter { showing }
 
 with test_tabs
 
-fn open_touch_screen(width: Int, height: Int) -> BrowserTab {
-  tab = open_blank_tab(browser: "touch")
-  tab.add_touch_screen()
-  tab.resize(width, height)
-  tab.visit("/")
-  tab
-}
-
-// The center of the dot whose tooltip begins this way, in pixels from the plot's corner.
-fn spot_of(tab: BrowserTab, name: Str) -> (F64, F64) {
-  (box, dot) = (tab.bounding_box(css("#sweeps")), css(".dot[data-tip^='{name}:']"))
-  (percent_at(tab, dot, "cx") * box.width / 100.0, percent_at(tab, dot, "cy") * box.height / 100.0)
-}
-
 fn tap_dot(tab: BrowserTab, name: Str) {
-  (x, y) = spot_of(tab, name)
+  (x, y) = spot_of(tab, dot_named(name))
   tab.finger_down(css("#sweeps"), x, y)
   tab.finger_up()
   wait(1s)
@@ -81,8 +67,7 @@ fn selection_on(tab: BrowserTab) -> (List<Text>, Int) {
 test "anywhere among the dots, a tap does what a click does, and neither changes the selection" {
   set_time_limit(5m)
   (width, height, layout) = each((390, 844, "By dust"), (1024, 1366, "By night"))
-  (by_finger, by_mouse) = (open_touch_screen(width, height), open_tab("/"))
-  by_mouse.resize(width, height)
+  (by_finger, by_mouse) = (open_touch_screen(width, height), open_window(width, height))
   for tab in [by_finger, by_mouse] {
     tab.click(layout)
     loop_low_dots(tab)
@@ -94,15 +79,12 @@ test "anywhere among the dots, a tap does what a click does, and neither changes
   sweeps = plain.measured(plain.records_of(1))
   var opened = Set<List<Text>>()
   for at in 0..sweeps.size by 29 {
-    name = "{row_name(sweeps[at].row)}, {words.date(sweeps[at].night)}"
-    (x, center) = spot_of(by_finger, name)
+    (x, center) = spot_of(by_finger, dot_of(sweeps[at]))
     (y, roll) = (center + F64(at % 13 - 6), F64(at % 4 * 4))
     by_finger.finger_down(css("#sweeps"), x, y)
     by_finger.finger_move(css("#sweeps"), x + roll, y)
     by_finger.finger_up()
-    by_mouse.point_at(css("#sweeps"), x, y)
-    by_mouse.pointer_down()
-    by_mouse.pointer_up()
+    click_at(by_mouse, css("#sweeps"), x, y)
     wait(1s)
     expect by_finger.texts(css(".hours h2")) == by_mouse.texts(css(".hours h2"))
     expect selection_on(by_finger) == selection and selection_on(by_mouse) == selection
@@ -125,9 +107,8 @@ fn expect_click_or_loop(tab: BrowserTab, is_click: Bool) {
 test "a mouse that moves 5 pixels has clicked, and one that moves 7 has drawn a loop" {
   set_time_limit(120s)
   (pixels, is_click) = each((5.0, true), (7.0, false))
-  tab = open_tab("/")
-  tab.resize(1366, 768)
-  (x, y) = spot_of(tab, "E4, 23 Oct")
+  tab = open_window(1366, 768)
+  (x, y) = spot_of(tab, dot_named("E4, 23 Oct"))
   tab.point_at(css("#sweeps"), x, y)
   tab.pointer_down()
   tab.point_at(css("#sweeps"), x - pixels, y)
@@ -139,7 +120,7 @@ test "a finger that moves 14 pixels has tapped, and one that moves 20 has drawn 
   set_time_limit(120s)
   (pixels, is_click) = each((14.0, true), (20.0, false))
   tab = open_touch_screen(1024, 1366)
-  (x, y) = spot_of(tab, "E4, 23 Oct")
+  (x, y) = spot_of(tab, dot_named("E4, 23 Oct"))
   tab.finger_down(css("#sweeps"), x, y)
   tab.finger_move(css("#sweeps"), x - pixels, y)
   tab.finger_up()

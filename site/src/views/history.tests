@@ -1,6 +1,8 @@
 import test_tabs { BrowserTab, css, open_tab, wait }
 import ../testing/plain { Swept }
-import ./scatter { dot_of, percent_at, showing }
+import ../testing/sweeps { dot_of, name_of, spot_of }
+import ../testing/window { click_at, percent_at }
+import ./scatter { showing }
 
 with test_tabs
 
@@ -122,24 +124,19 @@ test "a click on a dot opens its row, and keeps the selection" {
   expect title(tab) == "Row {row_name(dustiest.row)}" and showing(tab) == before
 }
 
-// Points this many pixels to the right of the center of a sweep's dot.
-fn point_beside(tab: BrowserTab, sweep: Swept, aside: F64) {
-  box = tab.bounding_box(css("#sweeps"))
-  x = percent_at(tab, dot_of(sweep), "cx") * box.width / 100.0 + aside
-  tab.point_at(css("#sweeps"), x, percent_at(tab, dot_of(sweep), "cy") * box.height / 100.0)
-}
-
 fn day_after(sweep: Swept) -> Text {
   "{row_name(sweep.row)} on {words.date(sweep.night + 1)}, in kWh"
 }
 
-// Clicks there. Returns the row and the day that the tooltip spoke of, and those that were opened.
+// Clicks `aside` pixels to the right of a sweep's dot. Returns the row and the day that the tooltip
+// spoke of, and those that were opened.
 fn named_and_opened(tab: BrowserTab, sweeps: [Swept], sweep: Swept, aside: F64) -> (Text, Text) {
-  point_beside(tab, sweep, aside)
+  (x, y) = spot_of(tab, dot_of(sweep))
+  tab.point_at(css("#sweeps"), x + aside, y)
 
   // The tooltip itself may be hidden, by the scroll back up from the last row that was opened.
   tip = tab.attribute(css(".dot:hover"), "data-tip") else panic("no dot is under the pointer")
-  named = sweeps.first_where(it => tip.starts_with("{row_name(it.row)}, {words.date(it.night)}:"))
+  named = sweeps.first_where(it => tip.starts_with("{name_of(it)}:"))
     else panic("no sweep has this tooltip")
   tab.pointer_down()
   tab.pointer_up()
@@ -173,9 +170,8 @@ test "anywhere on the dots, in either layout, a click opens the sweep that the t
 test "a click just beside a dot still opens it" {
   tab = open_tab("/")
   dustiest = plain.measured(plain.records_of(1)).max_by(it => it.before) else panic("no sweeps")
-  point_beside(tab, dustiest, 6.5)
-  tab.pointer_down()
-  tab.pointer_up()
+  (x, y) = spot_of(tab, dot_of(dustiest))
+  click_at(tab, css("#sweeps"), x + 6.5, y)
   expect tab.texts(css(".hours h2")) == [day_after(dustiest)]
 }
 

@@ -1,14 +1,12 @@
 import test_tabs { BrowserTab, css, open_tab }
 import ../testing/plain
-import ./scatter { percent_at }
+import ../testing/window { click_at, percent_at }
 
 with test_tabs
 
 fn open_day(tab: BrowserTab, day: Int) {
   box = tab.bounding_box(css("#row-output"))
-  tab.point_at(css("#row-output"), box.width * (F64(day) + 0.5) / 60.0, box.height / 2.0)
-  tab.pointer_down()
-  tab.pointer_up()
+  click_at(tab, css("#row-output"), box.width * (F64(day) + 0.5) / 60.0, box.height / 2.0)
 }
 
 fn reckoned(tab: BrowserTab) -> Text { tab.texts(css(".reckoning")).join("") }

@@ -1,6 +1,6 @@
 import test_tabs { BrowserTab, css, open_tab }
 import ../testing/plain { Swept }
-import ./scatter { lasso_round, within }
+import ../testing/sweeps { lasso_round, within }
 
 with test_tabs
 

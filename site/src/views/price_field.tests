@@ -1,7 +1,8 @@
 import test_tabs { BrowserTab, css, open_tab, wait }
+import ../testing/sweeps { lasso_round }
 import ./clues { priced }
 import ./crew { beneath, expect_first_season, jobs_on, press_job }
-import ./scatter { lasso_round, showing }
+import ./scatter { showing }
 
 with test_tabs
 

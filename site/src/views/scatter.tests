@@ -1,23 +1,9 @@
 import test_tabs { BrowserTab, css, open_tab }
 import ../testing/plain { Swept }
+import ../testing/sweeps { dot_of, draw_round, lasso_round, tick_at, within }
+import ../testing/window { percent_at }
 
 with test_tabs
-
-// The dot for a sweep, found by how its tooltip begins.
-pub fn dot_of(sweep: Swept) -> Text {
-  css(
-    ".dot[data-tip^='{row_name(sweep.row)}, {words.date(sweep.night)}: {sweep.robot.label} won back {sweep.percent()}%']"
-  )
-}
-
-pub fn percent_at(tab: BrowserTab, target: Str, attribute: Str) -> F64 {
-  text = tab.attribute(target, attribute) else panic("{target} has no {attribute}")
-  text.strip_suffix("%")?.to_float() else panic("{text} isn't a percent")
-}
-
-fn tick_at(tab: BrowserTab, label: Str, axis: Str) -> F64 {
-  percent_at(tab, css("#sweeps .tick.{axis}", text: label), axis)
-}
 
 test "each measured sweep has a dot, where the axes say that it should be" {
   tab = open_tab("/")
@@ -47,31 +33,6 @@ test "laid out by night, a dot is between the two days that it compares" {
     day = (percent_at(tab, dot_of(sweeps[at]), "cx") - first) / (thirtieth - first) * 30.0
     expect day.floor() == F64(sweeps[at].night)
   }
-}
-
-// Presses, and goes round the dots that won back from `low` to `high` percent and had lost more
-// than 5% beforehand. It doesn't let go.
-pub fn draw_round(tab: BrowserTab, low: Int, high: Int) {
-  box = tab.bounding_box(css("#sweeps"))
-  (zero, all) = (tick_at(tab, "0%", "y"), tick_at(tab, "100%", "y"))
-  top = (zero + (all - zero) * (F64(high) + 0.5) / 100.0) * box.height / 100.0
-  bottom = (zero + (all - zero) * (F64(low) - 0.5) / 100.0) * box.height / 100.0
-  left = (tick_at(tab, "5%", "x") + 0.03) * box.width / 100.0
-  tab.point_at(css("#sweeps"), left, top)
-  tab.pointer_down()
-  for (x, y) in [(box.width - 1.0, top), (box.width - 1.0, bottom), (left, bottom)] {
-    tab.point_at(css("#sweeps"), x, y)
-  }
-}
-
-pub fn lasso_round(tab: BrowserTab, low: Int, high: Int) {
-  draw_round(tab, low, high)
-  tab.pointer_up()
-}
-
-// The sweeps that such a loop should catch in the first season.
-pub fn within(low: Int, high: Int) -> List<Swept> {
-  plain.measured(plain.records_of(1)).filter(it => it.before > 500 and low <= it.percent() <= high)
 }
 
 pub fn showing(tab: BrowserTab) -> Text { tab.texts(css(".selection-bar strong")).join("") }

@@ -1,10 +1,12 @@
 import test_tabs { BrowserTab, css, open_tab, role, wait }
 import ../rules/season { Season }
 import ../testing/plain
+import ../testing/sweeps { lasso_round, within }
+import ../testing/window { open_window }
 import ./bars { click_bar }
 import ./crew { press_job }
 import ./price_field { enter_price }
-import ./scatter { lasso_round, showing, within }
+import ./scatter { showing }
 
 with test_tabs
 
@@ -109,8 +111,7 @@ test "the sweeps can be sorted by their cost" {
 }
 
 test "a sweep's cost is in view on a small laptop" {
-  tab = open_tab("/")
-  tab.resize(1024, 768)
+  tab = open_window(1024, 768)
   (cost, panel) =
     (tab.bounding_box(css(".tables thead th:last-child")), tab.bounding_box(css(".tables")))
   expect cost.x + cost.width <= panel.x + panel.width

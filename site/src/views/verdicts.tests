@@ -3,8 +3,9 @@ import ../invent/world
 import ../rules/farm { Robot, Row }
 import ../testing/made_up { swept }
 import ../testing/plain
+import ../testing/sweeps { lasso_round }
+import ../testing/window { percent_at }
 import ./bars { click_bar }
-import ./scatter { lasso_round, percent_at }
 
 with test_tabs
 
