@@ -1,7 +1,6 @@
 import test_tabs { css, open_tab, role }
+import ./testing/panels { jobs_on, showing }
 import ./testing/plain
-import ./views/crew { jobs_on }
-import ./views/scatter { showing }
 
 with test_tabs
 

@@ -1,7 +1,6 @@
 import test_tabs { BrowserTab, css, role, wait }
+import ./testing/panels { click_bar, click_cause, click_job, showing }
 import ./testing/window { is_in_view, open_window }
-import ./views/bars { click_bar }
-import ./views/scatter { showing }
 
 with test_tabs
 
@@ -88,7 +87,7 @@ test "on the way up by Shift+Tab, no control is behind the bar" {
 
 fn filter_four_ways(tab: BrowserTab) {
   for label in ["Rigel", "60+ nights", "No dew"] { click_bar(tab, label) }
-  tab.click(css(".clue strong", text: "Worn brush"))
+  click_cause(tab, "Worn brush")
 }
 
 test "on a phone with four filters, an opened row's heading is below the bar" {
@@ -106,7 +105,7 @@ test "however many lines the bar has, it covers nothing that the page goes to" {
   set_time_limit(10m)
   (width, height) = each((320, 640), (600, 700))
   tab = open_window(1366, 768)
-  tab.click(css(".job .name", text: "Change Rigel's brush"))
+  click_job(tab, "Change Rigel's brush")
   filter_four_ways(tab)
   tab.resize(width, height)
   walk_up_to_bar(tab, css(".tables tr:first-child .link"), height)

@@ -1,8 +1,8 @@
 import test_tabs { BrowserTab, css, open_tab }
 import ../rules/farm { Robot }
+import ../testing/panels { click_bar, showing }
 import ../testing/plain { Swept }
 import ../testing/sweeps { lasso_round, within }
-import ./scatter { showing }
 
 with test_tabs
 
@@ -34,8 +34,6 @@ fn expect_charts(tab: BrowserTab, selected: [Swept], all: [Swept]) {
   expect tab.texts(css(".chart-brush .bar")) == brush_lines(selected, all)
   expect tab.texts(css(".chart-dew .bar")) == dew_lines(selected, all)
 }
-
-pub fn click_bar(tab: BrowserTab, label: Str) { tab.click(css(".bar .name", text: label)) }
 
 test "the charts count the weak recoveries at first, and then what's lassoed" {
   tab = open_tab("/")

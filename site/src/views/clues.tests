@@ -2,11 +2,10 @@ import test_tabs { BrowserTab, css, open_tab, role, wait }
 import ../invent/world
 import ../rules/farm { Robot, Row }
 import ../testing/made_up { swept }
+import ../testing/panels { bar_places, click_bar, click_cause, clues_on, showing }
 import ../testing/plain { Swept }
 import ../testing/sweeps { lasso_round, within }
 import ../testing/window { open_window }
-import ./bars { click_bar }
-import ./scatter { showing }
 
 with test_tabs
 
@@ -174,7 +173,7 @@ test "the clues say that nothing is selected just when that's so, for any cause 
   tab = open_tab("/")
   var wrong = List<Text>()
   for cause, sweeps in plain.weak_by_cause(plain.records_of(1)) {
-    tab.click(css(".clue strong", text: cause))
+    click_cause(tab, cause)
     for robot in Robot.all {
       click_bar(tab, robot.label)
       if tab.is_visible(nothing_selected) == sweeps.any(it => it.robot == robot) {
@@ -219,14 +218,9 @@ test "a sweep that a dust storm undid doesn't send anyone to check its robot" {
 
 fn listed(tab: BrowserTab) -> Text { tab.texts(css(".clue :is(strong, .count)")).join(" ") }
 
-// Each clue's name, count and cost. Only the last, Restored, can be without a cost.
-pub fn priced(tab: BrowserTab) -> List<Text> {
-  tab.texts(css(".clue > :not(.advice)")).chunks(3).map(parts => parts.join(" "))
-}
-
 test "each cause has the cost of the sweeps that it counts, and the dearest comes first" {
   tab = open_tab("/")
-  expect priced(tab) == [
+  expect clues_on(tab) == [
     "Stubborn patch 66 16,750 kWh · 1,507 SAR",
     "Dew 90 7,002 kWh · 630 SAR",
     "Worn brush 50 4,943 kWh · 445 SAR",
@@ -234,7 +228,7 @@ test "each cause has the cost of the sweeps that it counts, and the dearest come
   ]
 
   click_bar(tab, "Rigel")
-  expect priced(tab) == [
+  expect clues_on(tab) == [
     "Worn brush 50 4,943 kWh · 445 SAR",
     "Stubborn patch 14 2,469 kWh · 222 SAR",
     "Dew 21 2,173 kWh · 196 SAR",
@@ -366,7 +360,7 @@ test "five causes fit their panel on a laptop" {
 test "six causes and Restored fit their panel on a laptop, and are on the first screen" {
   tab = open_window(1366, 768, address: "/?season=358")
   tab.click("Every sweep")
-  expect priced(tab) == [
+  expect clues_on(tab) == [
     "Stubborn patch 72 13,829 kWh · 1,245 SAR",
     "Dew 80 5,089 kWh · 458 SAR",
     "Worn brush 50 3,770 kWh · 339 SAR",
@@ -378,12 +372,6 @@ test "six causes and Restored fit their panel on a laptop, and are on the first 
 
   expect cut_off(tab) == []
   expect tab.bounding_boxes(css(".clue > *")).all(box => box.y + box.height <= 768.0)
-}
-
-// Where each bar is on the page, however far that has scrolled.
-pub fn bar_places(tab: BrowserTab) -> List<(F64, F64)> {
-  top = tab.bounding_box(css(".masthead")).y
-  tab.bounding_boxes(css(".bar")).map(box => (box.x, (box.y - top).round_to(1)))
 }
 
 // Of all the seasons, 6145 has the most causes with the most to say, and 1140 the longest advice.

@@ -1,37 +1,20 @@
-import test_tabs { BrowserTab, css, open_tab, role, wait }
+import test_tabs { css, open_tab, role, wait }
 import ../rules/farm { Robot }
+import ../testing/panels {
+  bar_places, beneath_jobs, click_bar, click_job, clues_on, expect_first_jobs, filter_log, jobs_on,
+  passes_listed, search_log, showing,
+}
 import ../testing/plain
 import ../testing/sweeps { lasso_round }
 import ../testing/window { is_in_view, open_window }
-import ./bars { click_bar }
-import ./clues { bar_places, priced }
-import ./scatter { showing }
-import ./tables { passes_listed, search_log }
 
 with test_tabs
 
-pub fn jobs_on(tab: BrowserTab) -> List<Text> { tab.texts(css(".crew .job")) }
-
-pub fn beneath(tab: BrowserTab) -> List<Text> { tab.texts(css(".crew .line:not(.job)")) }
-
-pub fn expect_first_season(tab: BrowserTab) {
-  expect jobs_on(tab) == [
-    "Wash E3–E6 by hand 12,816 kWh 1,153 SAR",
-    "Wait for dry glass 7,002 kWh 630 SAR",
-    "Change Rigel's brush 4,943 kWh 445 SAR",
-    "Wash D1 by hand 3,934 kWh 354 SAR",
-    "Finish interrupted passes 2,223 kWh 200 SAR",
-    "Send another robot to H1–H6 2,149 kWh 193 SAR",
-  ]
-
-  expect beneath(tab) == ["Ordinary dust 42,620 kWh 3,836 SAR", "Total 75,687 kWh 6,812 SAR"]
-}
-
 test "the jobs cover the whole season, whatever is selected" {
   tab = open_tab("/")
-  expect_first_season(tab)
+  expect_first_jobs(tab)
   click_bar(tab, "Rigel")
-  expect_first_season(tab)
+  expect_first_jobs(tab)
 }
 
 test "a storm, no pattern and ordinary dust come beneath the jobs, and then the total" {
@@ -92,23 +75,21 @@ test "a phone doesn't scroll sideways, with every line or with the longest job" 
 const wash = "Wash E3–E6 by hand"
 const finish = "Finish interrupted passes"
 
-pub fn press_job(tab: BrowserTab, title: Str) { tab.click(css(".job .name", text: title)) }
-
 test "a job replaces the selection and its filters, and the charts narrow it" {
   tab = open_tab("/")
   click_bar(tab, "Rigel")
-  press_job(tab, wash)
+  click_job(tab, wash)
   expect showing(tab) == "52 sweeps for “{wash}”" and tab.count(css(".chip")) == 0
   expect tab.texts(css(".job[aria-pressed=true] .name")) == [wash]
   expect tab.count(css(".dot.lit")) == 52 and tab.count(css(".cell.lit")) == 52
   expect tab.count(css(".dot.lit[data-tip^='D1,']")) == 0
-  expect priced(tab) == ["Stubborn patch 52 12,816 kWh · 1,153 SAR"]
+  expect clues_on(tab) == ["Stubborn patch 52 12,816 kWh · 1,153 SAR"]
 
   click_bar(tab, "Rigel")
   own = plain.weak(plain.records_of(1)).count(it => it.robot == :rigel and 26 <= it.row <= 29)
   expect showing(tab) == "{own} sweeps for “{wash}”"
-  expect_first_season(tab)
-  press_job(tab, "Wash D1 by hand")
+  expect_first_jobs(tab)
+  click_job(tab, "Wash D1 by hand")
   expect showing(tab) == "14 sweeps for “Wash D1 by hand”"
   expect tab.count(css(".dot.lit[data-tip^='D1,']")) == 14
 }
@@ -122,7 +103,7 @@ test "each job selects sweeps that cost just what it does" {
       continue
     }
 
-    press_job(tab, title)
+    click_job(tab, title)
     (energy, riyals) = plain.priced(cost, 90)
     expect tab.texts(css(".clue .cost")) == ["{energy} · {riyals}"]
   }
@@ -132,7 +113,7 @@ test "a job replaces a loop, and another season drops the job" {
   tab = open_tab("/")
   lasso_round(tab, 0, 40)
   expect tab.count(css("polygon.loop")) == 1
-  press_job(tab, "Wait for dry glass")
+  click_job(tab, "Wait for dry glass")
   expect showing(tab) == "90 sweeps for “Wait for dry glass”"
     and tab.count(css("polygon.loop")) == 0
   tab.click("Invent another season")
@@ -161,10 +142,10 @@ fn interrupted_passes() -> List<Text> {
 
 test "interrupted passes are shown in the log in place of its search, and the selection stays" {
   tab = open_tab("/")
-  press_job(tab, wash)
+  click_job(tab, wash)
   tab.click(role(:tab, "Robot log"))
   expect search_log(tab, "B3").size == 10
-  press_job(tab, finish)
+  click_job(tab, finish)
   listed = passes_listed(tab)
   expect listed == interrupted_passes() and listed.size == 9
   expect listed.first() == "2 Sep Altair" and listed.last() == "29 Oct Altair"
@@ -174,16 +155,14 @@ test "interrupted passes are shown in the log in place of its search, and the se
 
 test "nothing that was done to the log hides an interrupted pass, or adds another" {
   tab = open_tab("/")
-  press_job(tab, finish)
-  tab.click("Filter by Robot")
-  tab.click(css(".tables label", showing: "Altair"))
-  tab.press("escape")
+  click_job(tab, finish)
+  filter_log(tab, "Altair")
   expect passes_listed(tab) == interrupted_passes().filter(it => it.ends_with("Altair"))
   tab.click("Columns")
   tab.click(role(:checkbox, "Ending"))
   tab.press("escape")
   tab.type(css(".tables input[type=search]"), "B3")
-  press_job(tab, finish)
+  click_job(tab, finish)
   wait(1s)
   expect passes_listed(tab) == interrupted_passes() and tab.count(css(".tables .badge")) == 9
 }
@@ -200,14 +179,14 @@ test "the log comes into view, and is whole again after the other table or anoth
   tab.click(role(:tab, "Selected sweeps"))
   tab.click(role(:tab, "Robot log"))
   expect tab.has_text(css(".tables"), "1–10 of 118")
-  press_job(tab, finish)
+  click_job(tab, finish)
   tab.click("Invent another season")
   expect tab.has_text(css(".tables"), "1–10 of 118")
 }
 
 test "the download has the jobs alone, in a form that a spreadsheet opens" {
   tab = open_tab("/?season=493")
-  expect beneath(tab).first() == "Dust storm 1,758 kWh 158 SAR"
+  expect beneath_jobs(tab).first() == "Dust storm 1,758 kWh 158 SAR"
   tab.click("Download jobs")
   [file] = tab.downloads() else panic("there should be one")
   expect file.name == "jobs-season-493.csv"
@@ -227,7 +206,7 @@ test "the download has the jobs alone, in a form that a spreadsheet opens" {
 
 test "the download is at the price that was just typed, whatever is selected" {
   tab = open_tab("/")
-  press_job(tab, "Wash D1 by hand")
+  click_job(tab, "Wash D1 by hand")
   tab.type("SAR per MWh", "120")
   tab.click("Download jobs")
   [file] = tab.downloads() else panic("there should be one")
@@ -238,7 +217,7 @@ test "the download is at the price that was just typed, whatever is selected" {
 
 test "a long job's name doesn't make the bars move as they're pressed" {
   tab = open_window(1024, 768, address: "/?season=493")
-  press_job(tab, "Send another robot to H1, H3 and H6")
+  click_job(tab, "Send another robot to H1, H3 and H6")
   places = bar_places(tab)
   for label in ["Vega", "15–29 nights", "1–2 hours"] {
     click_bar(tab, label)

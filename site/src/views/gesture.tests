@@ -1,9 +1,8 @@
 import test_tabs { BrowserTab, css, wait }
+import ../testing/panels { click_bar, hours_title, showing }
 import ../testing/plain
 import ../testing/sweeps { dot_named, dot_of, spot_of }
 import ../testing/window { click_at, open_touch_screen, open_window }
-import ./bars { click_bar }
-import ./scatter { showing }
 
 with test_tabs
 
@@ -77,7 +76,7 @@ test "anywhere among the dots, a tap does what a click does, and neither changes
   selection = selection_on(by_finger)
   expect selection.1 == 1 and selection_on(by_mouse) == selection
   sweeps = plain.measured(plain.records_of(1))
-  var opened = Set<List<Text>>()
+  var opened = Set<Text>()
   for at in 0..sweeps.size by 29 {
     (x, center) = spot_of(by_finger, dot_of(sweeps[at]))
     (y, roll) = (center + F64(at % 13 - 6), F64(at % 4 * 4))
@@ -86,9 +85,9 @@ test "anywhere among the dots, a tap does what a click does, and neither changes
     by_finger.finger_up()
     click_at(by_mouse, css("#sweeps"), x, y)
     wait(1s)
-    expect by_finger.texts(css(".hours h2")) == by_mouse.texts(css(".hours h2"))
+    expect hours_title(by_finger) == hours_title(by_mouse)
     expect selection_on(by_finger) == selection and selection_on(by_mouse) == selection
-    opened.add(by_mouse.texts(css(".hours h2")))
+    opened.add(hours_title(by_mouse))
   }
 
   expect opened.size > 20
@@ -96,7 +95,7 @@ test "anywhere among the dots, a tap does what a click does, and neither changes
 
 fn expect_click_or_loop(tab: BrowserTab, is_click: Bool) {
   wait(1s)
-  expect (tab.texts(css(".hours h2")).join(""), showing(tab))
+  expect (hours_title(tab), showing(tab))
     == if is_click {
       ("E4 on 24 Oct, in kWh", "233 weak recoveries")
     } else {

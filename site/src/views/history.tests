@@ -1,8 +1,8 @@
 import test_tabs { BrowserTab, css, open_tab, wait }
+import ../testing/panels { hours_title, showing }
 import ../testing/plain { Swept }
 import ../testing/sweeps { dot_of, name_of, spot_of }
 import ../testing/window { click_at, percent_at }
-import ./scatter { showing }
 
 with test_tabs
 
@@ -140,7 +140,7 @@ fn named_and_opened(tab: BrowserTab, sweeps: [Swept], sweep: Swept, aside: F64) 
     else panic("no sweep has this tooltip")
   tab.pointer_down()
   tab.pointer_up()
-  (day_after(named), tab.texts(css(".hours h2")).join(""))
+  (day_after(named), hours_title(tab))
 }
 
 test "where one dot covers another, a click opens the one on top" {
@@ -172,7 +172,7 @@ test "a click just beside a dot still opens it" {
   dustiest = plain.measured(plain.records_of(1)).max_by(it => it.before) else panic("no sweeps")
   (x, y) = spot_of(tab, dot_of(dustiest))
   click_at(tab, css("#sweeps"), x + 6.5, y)
-  expect tab.texts(css(".hours h2")) == [day_after(dustiest)]
+  expect hours_title(tab) == day_after(dustiest)
 }
 
 fn ends(tab: BrowserTab, line: Str) -> List<F64> {
@@ -202,5 +202,5 @@ test "another season opens as it would from its own address" {
   tab.click("Row H6")
   tab.click("Next day")
   tab.click("Invent another season")
-  expect tab.texts(css(".hours h2")) == open_tab("/?season=2").texts(css(".hours h2"))
+  expect hours_title(tab) == hours_title(open_tab("/?season=2"))
 }

@@ -1,4 +1,5 @@
 import test_tabs { BrowserTab, css, open_tab }
+import ../testing/panels { hours_title }
 import ../testing/plain
 import ../testing/window { click_at, percent_at }
 
@@ -22,7 +23,7 @@ test "a limited noon is hatched, and the day's dust comes from its other hours" 
   limited = days[day].filter(hour => hour.is_limited)
   missing = F64(limited.sum(hour => 360 * Int(hour.reference) - hour.output)) / 1000.0
   loss = plain.as_percent(plain.loss_on(records, 26, day) else 0)
-  expect tab.texts(css(".hours h2")) == ["E3 on {words.date(day)}, in kWh"]
+  expect hours_title(tab) == "E3 on {words.date(day)}, in kWh"
   expect reckoned(tab)
     == "Dust took {loss} over {12 - limited.size} hours. "
       + "The {missing.to_fixed(1)} kWh missing from {limited.size} limited hours isn't counted."
@@ -70,9 +71,9 @@ test "the buttons and the arrow keys stop at the ends of the season" {
   open_day(tab, 1)
   tab.click("Previous day")
   tab.press_in(css("#row-output"), "left")
-  expect tab.texts(css(".hours h2")) == ["A1 on 1 Sep, in kWh"] and tab.is_disabled("Previous day")
+  expect hours_title(tab) == "A1 on 1 Sep, in kWh" and tab.is_disabled("Previous day")
   open_day(tab, 58)
   tab.press_in(css("#row-output"), "right")
   tab.press_in(css("#row-output"), "right")
-  expect tab.texts(css(".hours h2")) == ["A1 on 30 Oct, in kWh"] and tab.is_disabled("Next day")
+  expect hours_title(tab) == "A1 on 30 Oct, in kWh" and tab.is_disabled("Next day")
 }

@@ -1,35 +1,30 @@
 import test_tabs { BrowserTab, css, open_tab, wait }
+import ../testing/panels {
+  beneath_jobs, click_job, clues_on, enter_price, expect_first_jobs, jobs_on, showing,
+}
 import ../testing/sweeps { lasso_round }
-import ./clues { priced }
-import ./crew { beneath, expect_first_season, jobs_on, press_job }
-import ./scatter { showing }
 
 with test_tabs
 
 const field = "SAR per MWh"
 
-pub fn enter_price(tab: BrowserTab, entry: Str) {
-  tab.type(field, entry)
-  tab.press("enter")
-}
-
 fn refusal(tab: BrowserTab) -> Text { tab.texts(css(".price [role=alert]")).join("") }
 
 fn expect_120(tab: BrowserTab) {
   expect jobs_on(tab).first() == "Wash E3–E6 by hand 12,816 kWh 1,538 SAR"
-  expect beneath(tab).last() == "Total 75,687 kWh 9,082 SAR"
+  expect beneath_jobs(tab).last() == "Total 75,687 kWh 9,082 SAR"
   expect tab.address() == "/?season=1&price=120"
 }
 
 test "a new price changes just the riyals, and a bad one is refused" {
   tab = open_tab("/")
   expect tab.value(field) == "90" and refusal(tab) == ""
-  press_job(tab, "Wash E3–E6 by hand")
+  click_job(tab, "Wash E3–E6 by hand")
   others = css(".crew :is(.name, .energy), .totals, .bar, .hours h2, .tables tbody")
   before = tab.texts(others)
   enter_price(tab, "120")
   expect_120(tab)
-  expect priced(tab) == ["Stubborn patch 52 12,816 kWh · 1,538 SAR"]
+  expect clues_on(tab) == ["Stubborn patch 52 12,816 kWh · 1,538 SAR"]
   expect showing(tab).starts_with("52 sweeps") and tab.texts(others) == before
 
   for entry in ["0", "2001", "7.5", ""] {
@@ -80,7 +75,7 @@ test "a price that's typed just before another season is taken along" {
 test "a bad price in the address means 90" {
   set_time_limit(120s)
   tab = open_tab("/?season=1&price={each("abc", "", "0", "2001", "7.5")}")
-  expect_first_season(tab)
+  expect_first_jobs(tab)
   expect tab.value(field) == "90" and refusal(tab) == ""
 }
 

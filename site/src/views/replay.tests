@@ -1,15 +1,8 @@
-import test_tabs { BrowserTab, css, open_tab, wait }
+import test_tabs { BrowserTab, css, wait }
+import ../testing/panels { click_bar, open_replay }
 import ../testing/plain
-import ./bars { click_bar }
 
 with test_tabs
-
-fn open_replay(day: Int) -> BrowserTab {
-  tab = open_tab("/")
-  tab.click("Day by day")
-  tab.type("Day", "{day}")
-  tab
-}
 
 fn date_shown(tab: BrowserTab) -> Text { tab.texts(css(".controls .date")).join("") }
 
@@ -21,7 +14,7 @@ test "each row shows the day's loss, unless it was limited all day" {
     none => "limited"
   })
 
-  tab = open_replay(day)
+  tab = open_replay(day: day)
   expect tab.texts(css(".strip .figure")) == expected
   expect tab.attribute("Row E3", "data-tip") == "E3: too limited to measure"
   expect tab.attribute("Row A1", "data-tip") == "A1: {expected[0]} lost to dust"
@@ -30,7 +23,7 @@ test "each row shows the day's loss, unless it was limited all day" {
 test "an interrupted pass shows where it stalled, and the log credits only the rows before that" {
   records = plain.records_of(1)
   pass = records.passes.first_where(it => it.stop?.rows_finished == 4) else panic("no such pass")
-  tab = open_replay(pass.night + 1)
+  tab = open_replay(day: pass.night + 1)
   (finished, stalled) = (words.rows(pass.route[..4]), row_name(pass.route[4]))
   expect tab.has_text(
     css(".night-log"),
@@ -46,7 +39,7 @@ test "the log names a completed pass's rows, and none for a pass that stopped on
   stalled = log.first_where(it => it.stop?.rows_finished == 0) else panic("no such pass")
   completed =
     log.first_where(it => it.night == stalled.night and it.stop is none) else panic("no such pass")
-  tab = open_replay(stalled.night + 1)
+  tab = open_replay(day: stalled.night + 1)
   deeds = tab.texts(css(".night-log")).join("").cut(':').1 else ""
   expect deeds.replace(".", "").split(';').list().map(deed => "{deed.trim()}").sorted()
     == [
@@ -56,11 +49,11 @@ test "the log names a completed pass's rows, and none for a pass that stopped on
 }
 
 test "the first day has no night before it" {
-  expect open_replay(0).is_visible("No robots were out the night before.")
+  expect open_replay(day: 0).is_visible("No robots were out the night before.")
 }
 
 test "the replay plays a day a second, stops at the end, and then starts over" {
-  tab = open_replay(57)
+  tab = open_replay(day: 57)
   tab.click("Play")
   wait(1100ms)
   expect date_shown(tab) == "29 Oct"
@@ -73,7 +66,7 @@ test "the replay plays a day a second, stops at the end, and then starts over" {
 }
 
 test "a new selection stops the replay, and shows itself on the plan" {
-  tab = open_replay(10)
+  tab = open_replay(day: 10)
   tab.click("Play")
   click_bar(tab, "Rigel")
   wait(3s)
@@ -86,11 +79,11 @@ test "the log gives the dew of the night before" {
   dew = plain.records_of(1).dew_hours
   night = List.filled_by(58, i => i).first_where(i => dew[i] >= 3 and dew[i + 1] == 0)
     else panic("no wet night is followed by a dry one")
-  expect open_replay(night + 1).has_text(css(".night-log"), "with {dew[night]} hours of dew:")
+  expect open_replay(day: night + 1).has_text(css(".night-log"), "with {dew[night]} hours of dew:")
 }
 
 test "the log has words for no dew, and for one hour of it" {
-  tab = open_replay(4)
+  tab = open_replay(day: 4)
   expect date_shown(tab) == "5 Sep"
   expect tab.is_visible("The night before, with no dew: Rigel swept D1–D6; Vega swept H1–H6.")
   tab.type("Day", "5")
@@ -101,7 +94,7 @@ test "the log has words for no dew, and for one hour of it" {
 }
 
 test "a row looks as dusty as it is" {
-  tab = open_replay(40)
+  tab = open_replay(day: 40)
   for row in [Row(0), Row(26)] {
     loss = plain.loss_on(plain.records_of(1), row, 40) else panic("it wasn't measured")
     opacity = min(1.0, F64(loss) / 800.0).round_to(2)

@@ -1,4 +1,5 @@
 import test_tabs { BrowserTab, css, open_tab }
+import ../testing/panels { all_weak, showing }
 import ../testing/plain { Swept }
 import ../testing/sweeps { dot_of, draw_round, lasso_round, tick_at, within }
 import ../testing/window { percent_at }
@@ -34,10 +35,6 @@ test "laid out by night, a dot is between the two days that it compares" {
     expect day.floor() == F64(sweeps[at].night)
   }
 }
-
-pub fn showing(tab: BrowserTab) -> Text { tab.texts(css(".selection-bar strong")).join("") }
-
-fn all_weak(seed: Int) -> Text { "{plain.weak(plain.records_of(seed)).size} weak recoveries" }
 
 test "the weak recoveries are selected at first, and a loop selects just the dots in it" {
   tab = open_tab("/")

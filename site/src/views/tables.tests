@@ -1,25 +1,21 @@
 import test_tabs { BrowserTab, css, open_tab, role, wait }
 import ../rules/season { Season }
+import ../testing/panels {
+  click_bar, click_cause, click_job, enter_price, filter_log, hours_title, search_log, showing,
+  table_line,
+}
 import ../testing/plain
 import ../testing/sweeps { lasso_round, within }
 import ../testing/window { open_window }
-import ./bars { click_bar }
-import ./crew { press_job }
-import ./price_field { enter_price }
-import ./scatter { showing }
 
 with test_tabs
-
-fn line(tab: BrowserTab, number: Int) -> List<Text> {
-  tab.texts(css(".tables tbody tr:nth-of-type({number}) :is(th, td)"))
-}
 
 test "the table lists the lassoed sweeps from the weakest, and one opens its row" {
   tab = open_tab("/")
   lasso_round(tab, 15, 40)
   expected = within(15, 40).sorted_by(it => (it.percent(), -it.before))
   for at, it in expected[..10] {
-    expect line(tab, at + 1)[..8] == [
+    expect table_line(tab, at + 1)[..8] == [
       row_name(Row(it.row)),
       words.date(it.night),
       "{it.robot.label}",
@@ -33,16 +29,16 @@ test "the table lists the lassoed sweeps from the weakest, and one opens its row
 
   (row, night) = (row_name(Row(expected[0].row)), expected[0].night)
   tab.click("Open {row} after {words.date(night)}")
-  expect tab.texts(css(".hours h2")) == ["{row} on {words.date(night + 1)}, in kWh"]
+  expect hours_title(tab) == "{row} on {words.date(night + 1)}, in kWh"
 }
 
 test "a new selection turns the table back to its first page" {
   tab = open_tab("/")
-  first = line(tab, 1)
+  first = table_line(tab, 1)
   tab.click("Next page")
-  expect line(tab, 1) != first
+  expect table_line(tab, 1) != first
   tab.click("Every sweep")
-  expect line(tab, 1) == first
+  expect table_line(tab, 1) == first
 }
 
 test "the log credits an interrupted pass with only the rows that it finished" {
@@ -62,7 +58,7 @@ test "the log credits an interrupted pass with only the rows that it finished" {
     }
 
     route = "{row_name(pass.route[0])} → {row_name(pass.route[5])}"
-    expect line(tab, at + 1) == [
+    expect table_line(tab, at + 1) == [
       words.date(pass.night),
       "{pass.robot.label}",
       route,
@@ -76,21 +72,21 @@ test "the log credits an interrupted pass with only the rows that it finished" {
 test "the table says what each sweep points to" {
   tab = open_tab("/")
   tab.click(css(".clue.tone-worn-brush"))
-  expect line(tab, 1)[2] == "Rigel" and line(tab, 1)[8] == "Worn brush"
+  expect table_line(tab, 1)[2] == "Rigel" and table_line(tab, 1)[8] == "Worn brush"
 }
 
 test "a cause with a single sweep leaves one line in the table" {
   tab = open_tab("/?season=358")
-  tab.click(css(".clue strong", text: "No pattern"))
+  click_cause(tab, "No pattern")
   expect showing(tab) == "1 weak recovery" and tab.count(css(".tables tbody tr")) == 1
-  expect line(tab, 1).join(", ")
+  expect table_line(tab, 1).join(", ")
     == "C4, 23 Sep, Mizar, 38 nights, 2 h, 1.72%, 0.91%, 47%, No pattern, 39 kWh"
 }
 
 test "a sweep that restored its row points to no fault" {
   tab = open_tab("/")
   lasso_round(tab, 70, 100)
-  expect line(tab, 1)[8..] == ["Restored", "0 kWh"]
+  expect table_line(tab, 1)[8..] == ["Restored", "0 kWh"]
 }
 
 test "the sweeps can be sorted by their cost" {
@@ -101,13 +97,14 @@ test "the sweeps can be sorted by their cost" {
   for expected in [by_cost, by_cost.reversed()] {
     tab.click(role(:button, "Cost"))
     for at, it in expected[..10] {
-      cells = line(tab, at + 1)
+      cells = table_line(tab, at + 1)
       expect cells[..2] == [row_name(Row(it.row)), words.date(it.night)]
       expect cells[9] == plain.priced(charged.of(it), 90).0
     }
   }
 
-  expect line(tab, 1)[..3] == ["E4", "23 Oct", "Altair"] and line(tab, 1)[9] == "454 kWh"
+  expect table_line(tab, 1)[..3] == ["E4", "23 Oct", "Altair"]
+    and table_line(tab, 1)[9] == "454 kWh"
 }
 
 test "a sweep's cost is in view on a small laptop" {
@@ -115,16 +112,6 @@ test "a sweep's cost is in view on a small laptop" {
   (cost, panel) =
     (tab.bounding_box(css(".tables thead th:last-child")), tab.bounding_box(css(".tables")))
   expect cost.x + cost.width <= panel.x + panel.width
-}
-
-pub fn search_log(tab: BrowserTab, wanted: Str) -> List<Text> {
-  tab.type(css(".tables input[type=search]"), wanted)
-  wait(1s)
-  passes_listed(tab)
-}
-
-pub fn passes_listed(tab: BrowserTab) -> List<Text> {
-  tab.texts(css(".tables tbody tr > :nth-child(-n + 2)")).chunks(2).map(cells => cells.join(" "))
 }
 
 fn open_whole_log() -> BrowserTab {
@@ -183,9 +170,7 @@ test "a search for any date, in any letter case, lists just that night's passes"
 
 test "a search for a date keeps to the log's filters" {
   tab = open_whole_log()
-  tab.click("Filter by Robot")
-  tab.click(css(".tables label", showing: "Suhail"))
-  tab.press("escape")
+  filter_log(tab, "Suhail")
   log = plain.records_of(1).passes.filter(pass => pass.robot == :suhail)
   expect passes_on(30, log).size == 1 and passes_on(31, log).size + passes_on(32, log).size < 2
   for night in 28..36 {
@@ -246,14 +231,14 @@ test "the log's last column tells two completed passes apart" {
   tab = open_whole_log()
   expect tab.texts(css(".tables thead th:last-child")) == [won_back_heading]
   expect figures_found(tab, "30 Sep") == ["30 Sep Mizar 247 kWh", "30 Sep Rigel 46 kWh"]
-  expect line(tab, 1)[4] == "Completed" and line(tab, 2)[4] == "Completed"
+  expect table_line(tab, 1)[4] == "Completed" and table_line(tab, 2)[4] == "Completed"
 }
 
 test "a pass is rounded once and not row by row, and a storm night has its figures" {
   tab = open_whole_log()
   expect figures_found(tab, "15 Sep").has("15 Sep Rigel 91 kWh")
   expect search_log(tab, "15 Oct").size == 2
-  expect line(tab, 1)[5] == "0 kWh" and line(tab, 2)[5] == "0 kWh"
+  expect table_line(tab, 1)[5] == "0 kWh" and table_line(tab, 2)[5] == "0 kWh"
 }
 
 test "a pass's figure has nothing off for rows that got dustier, and includes a nearly clean one" {
@@ -284,9 +269,7 @@ test "the log opens by night, and sorts by exact watt-hours with the unmeasured 
 
 test "one robot's passes keep their figures, and can be sorted by them" {
   (tab, records) = (open_whole_log(), plain.records_of(1))
-  tab.click("Filter by Robot")
-  tab.click(css(".tables label", showing: "Mizar"))
-  tab.press("escape")
+  filter_log(tab, "Mizar")
   expect figures(tab) == figures_for(records.passes.filter(it => it.robot == :mizar), records)
   tab.click(role(:button, won_back_heading))
   expect figures(tab).first() == "15 Oct Mizar 0 kWh"
@@ -294,7 +277,7 @@ test "one robot's passes keep their figures, and can be sorted by them" {
 
 test "Reset keeps the log's order, and asking again for the interrupted passes doesn't" {
   tab = open_tab("/")
-  press_job(tab, "Finish interrupted passes")
+  click_job(tab, "Finish interrupted passes")
   for _ in 0..2 { tab.click(role(:button, won_back_heading)) }
   expect figures(tab).size == 9
   expect figures(tab).first() == "25 Oct Deneb 85 kWh"
@@ -304,7 +287,7 @@ test "Reset keeps the log's order, and asking again for the interrupted passes d
   expect tab.has_text(css(".tables"), "1–10 of 118")
   expect figures(tab).first() == "17 Oct Altair 374 kWh"
 
-  press_job(tab, "Finish interrupted passes")
+  click_job(tab, "Finish interrupted passes")
   records = plain.records_of(1)
   expect figures(tab) == figures_for(records.passes.filter(it => it.stop is not none), records)
   expect figures(tab).size == 9 and figures(tab).first() == "2 Sep Altair 73 kWh"

@@ -1,14 +1,10 @@
-import test_tabs { BrowserTab, css, open_tab, role, wait }
+import test_tabs { BrowserTab, css, role, wait }
+import ../testing/panels { hours_title, open_replay }
 
 with test_tabs
 
 // All the panels are in view, since a scroll would hide a tooltip whether or not it was right.
-fn open_replay() -> BrowserTab {
-  tab = open_tab("/")
-  tab.resize(1366, 2200)
-  tab.click("Day by day")
-  tab
-}
+const whole_page = 2200
 
 fn rest_on(tab: BrowserTab, target: Str, by_keyboard: Bool) {
   if by_keyboard {
@@ -27,7 +23,7 @@ fn expect_if_open(tab: BrowserTab, tip: Str) {
 
 test "while the replay plays, a row's tooltip has that day's loss, or is closed" {
   set_time_limit(120s)
-  tab = open_replay()
+  tab = open_replay(width: 1366, height: whole_page)
   tab.click("Play")
   rest_on(tab, "Row A1", each(false, true))
   wait(500ms)
@@ -46,13 +42,13 @@ test "while the replay plays, a row's tooltip has that day's loss, or is closed"
 }
 
 test "while the replay plays, an hour's tooltip has that day's output, or is closed" {
-  tab = open_replay()
+  tab = open_replay(width: 1366, height: whole_page)
   tab.click("Play")
   tab.hover(css(".hour[data-tip^='12:00']"))
   wait(500ms)
   expect tips(tab) == ["12:00: made 93.6 kWh of 177.1 kWh, while limited"]
   wait(1s)
-  expect tab.texts(css(".hours h2")) == ["B3 on 5 Sep, in kWh"]
+  expect hours_title(tab) == "B3 on 5 Sep, in kWh"
   expect_if_open(tab, "12:00: made 173.5 kWh of 175.7 kWh")
 }
 
@@ -74,7 +70,7 @@ test "whatever it points at and however the page changes, a tooltip agrees or is
     (".dot:last-of-type", false),
   )
 
-  tab = open_replay()
+  tab = open_replay(width: 1366, height: whole_page)
   tab.click("Invent another season")
   tab.click("Day by day")
 
@@ -104,7 +100,7 @@ test "whatever it points at and however the page changes, a tooltip agrees or is
 }
 
 test "a tooltip that's still right stays open while the replay plays" {
-  tab = open_replay()
+  tab = open_replay(width: 1366, height: whole_page)
   tab.click("Play")
   tab.hover(css(".reference"))
   wait(2500ms)

@@ -2,10 +2,10 @@ import test_tabs { BrowserTab, css, open_tab, role, wait }
 import ../invent/world
 import ../rules/farm { Robot, Row }
 import ../testing/made_up { swept }
+import ../testing/panels { click_bar }
 import ../testing/plain
 import ../testing/sweeps { lasso_round }
 import ../testing/window { percent_at }
-import ./bars { click_bar }
 
 with test_tabs
 
