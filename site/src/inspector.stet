@@ -39,3 +39,9 @@ pub fn open(picked: Row) {
   pick_row(picked)
   viewport.go_to(:history)
 }
+
+// A sweep is at night, so its effect shows in the next day's hours.
+pub fn open_sweep(swept: Row, night: Int) {
+  pick_day(night + 1)
+  open(swept)
+}

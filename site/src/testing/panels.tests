@@ -1,5 +1,7 @@
 // Presses what's in the panels, and reads back what they say, from the top of the page down.
 import test_tabs { BrowserTab, css, wait }
+import ../rules/passes { Pass }
+import ../words
 import ./plain
 import ./window { open_window }
 
@@ -69,6 +71,9 @@ pub fn table_line(tab: BrowserTab, number: Int) -> List<Text> {
 pub fn passes_listed(tab: BrowserTab) -> List<Text> {
   tab.texts(css(".tables tbody tr > :nth-child(-n + 2)")).chunks(2).map(cells => cells.join(" "))
 }
+
+// What `passes_listed` should give for a pass.
+pub fn listed_as(pass: Pass) -> Text { "{words.date(pass.night)} {pass.robot.label}" }
 
 pub fn search_log(tab: BrowserTab, wanted: Str) -> List<Text> {
   tab.type(css(".tables input[type=search]"), wanted)

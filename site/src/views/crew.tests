@@ -1,8 +1,7 @@
 import test_tabs { css, open_tab, role, wait }
 import ../rules/farm { Robot }
 import ../testing/panels {
-  bar_places, beneath_jobs, click_bar, click_job, clues_on, expect_first_jobs, filter_log, jobs_on,
-  passes_listed, search_log, showing,
+  bar_places, beneath_jobs, click_bar, click_job, clues_on, expect_first_jobs, jobs_on, showing,
 }
 import ../testing/plain
 import ../testing/sweeps { lasso_round }
@@ -73,7 +72,6 @@ test "a phone doesn't scroll sideways, with every line or with the longest job" 
 }
 
 const wash = "Wash E3–E6 by hand"
-const finish = "Finish interrupted passes"
 
 test "a job replaces the selection and its filters, and the charts narrow it" {
   tab = open_tab("/")
@@ -133,55 +131,6 @@ test "by mouse or keyboard, a job brings the plan into view, even from behind th
     expect tab.texts(css(".plan h2")) == ["Where they are"] and is_in_view(tab, ".plan", 768)
     expect showing(tab).ends_with("“Send another robot to H1, H3 and H6”")
   }
-}
-
-fn interrupted_passes() -> List<Text> {
-  stopped = plain.records_of(1).passes.filter(pass => pass.stop is not none)
-  stopped.map(pass => "{words.date(pass.night)} {pass.robot.label}")
-}
-
-test "interrupted passes are shown in the log in place of its search, and the selection stays" {
-  tab = open_tab("/")
-  click_job(tab, wash)
-  tab.click(role(:tab, "Robot log"))
-  expect search_log(tab, "B3").size == 10
-  click_job(tab, finish)
-  listed = passes_listed(tab)
-  expect listed == interrupted_passes() and listed.size == 9
-  expect listed.first() == "2 Sep Altair" and listed.last() == "29 Oct Altair"
-  expect tab.value(css(".tables input[type=search]")) == ""
-  expect showing(tab) == "52 sweeps for “{wash}”"
-}
-
-test "nothing that was done to the log hides an interrupted pass, or adds another" {
-  tab = open_tab("/")
-  click_job(tab, finish)
-  filter_log(tab, "Altair")
-  expect passes_listed(tab) == interrupted_passes().filter(it => it.ends_with("Altair"))
-  tab.click("Columns")
-  tab.click(role(:checkbox, "Ending"))
-  tab.press("escape")
-  tab.type(css(".tables input[type=search]"), "B3")
-  click_job(tab, finish)
-  wait(1s)
-  expect passes_listed(tab) == interrupted_passes() and tab.count(css(".tables .badge")) == 9
-}
-
-test "the log comes into view, and is whole again after the other table or another season" {
-  set_time_limit(120s)
-  tab = open_window(1366, 768)
-  tab.press_in(css(".job.tone-interrupted"), "enter")
-  wait(1s)
-  expect is_in_view(tab, ".tables table", 768)
-  tab.click(role(:tab, "Robot log"))
-  expect passes_listed(tab) == interrupted_passes()
-
-  tab.click(role(:tab, "Selected sweeps"))
-  tab.click(role(:tab, "Robot log"))
-  expect tab.has_text(css(".tables"), "1–10 of 118")
-  click_job(tab, finish)
-  tab.click("Invent another season")
-  expect tab.has_text(css(".tables"), "1–10 of 118")
 }
 
 test "the download has the jobs alone, in a form that a spreadsheet opens" {

@@ -105,8 +105,7 @@ fn release(event: PointerEvent) {
 
 fn open_sweep() {
   found = @sweep_to_open.take() else return
-  inspector.pick_day(found.night + 1)
-  inspector.open(found.row)
+  inspector.open_sweep(found.row, found.night)
 }
 
 fn select_within(drawing: Stroke) {

@@ -1,0 +1,106 @@
+// The robots' own log as a table, with a line for each pass.
+import fields
+import extra/data_table { DataTable, Query, column }
+import ../rules/farm { day_count, row_name }
+import ../rules/passes { Pass }
+import ../state
+import ../words
+
+const page_size = 10
+
+// "Not measured" has to sort as less than 0, and the table would put a none last in both
+// directions.
+const not_measured = -1
+
+// The route shows only its ends, so `each_row` names them all for the search. That goes word by
+// word, and would find "1 Oct" in "11 Oct", so a line has `searched_date` only if it's the very
+// one.
+data PassLine {
+  night: Int,
+  searched_date: Text,
+  robot: Text,
+  route: Text,
+  each_row: Text,
+  credited: Text,
+  ending: Text,
+  won_back: Int,
+}
+
+PassLine is fields.Fields
+
+// This is none unless the whole search is one date.
+fn night_named_by(query: Query) -> Int? {
+  search = query.search_words().join(" ")
+  List.filled_by(day_count, day => day).first_where(day => words.date(day).lower_ascii() == search)
+}
+
+fn pass_line(pass: Pass, searched_night: Int?) -> PassLine {
+  finished = pass.finished_rows()
+  PassLine {
+    night: pass.night,
+    searched_date: if searched_night == pass.night { words.date(pass.night) } else { "" },
+    robot: pass.robot.label,
+    route: "{row_name(pass.route[0])} → {row_name(pass.route[pass.route.size - 1])}",
+    each_row: pass.route.map(row => row_name(row)).join(" "),
+    credited: if finished.is_empty() { "None" } else { words.rows(finished) },
+    ending: ending_of(pass),
+    won_back: state.results.won_back_by(pass) else not_measured,
+  }
+}
+
+fn ending_of(pass: Pass) -> Text {
+  if pass.stop is some(stop) { "Interrupted: {stop.reason.label}" } else { "Completed" }
+}
+
+fn won_back_text(watt_hours: Int) -> Text {
+  if watt_hours == not_measured { "Not measured" } else { words.cost_in_energy(watt_hours) }
+}
+
+fn just_interrupted(log: [Pass]) -> Query {
+  var query = Query { page_size }
+  for ending in Set.of(log.filter(pass => pass.stop is not none).map(ending_of)) {
+    query = query.with_filter("ending", ending, true)
+  }
+
+  query
+}
+
+pub view RobotLog(starts_narrowed: Bool) {
+  var query = if starts_narrowed {
+    just_interrupted(state.results.records.passes)
+  } else {
+    Query { page_size }
+  }
+
+  live searched_night = night_named_by(@query)
+  live columns = [
+    column("night", "Night", searchable: @searched_night is not none, also_shows: [
+      "searched_date",
+    ]),
+    column("robot", "Robot", filter: true),
+    column("route", "Route", also_shows: ["each_row"]),
+    column("credited", "Rows credited"),
+    column("ending", "Ending", filter: true),
+    column("won_back", "Energy won back", searchable: false),
+  ]
+
+  live table = data_table.table(
+    state.results.records.passes.map(pass => pass_line(pass, @searched_night)),
+    line => "{line.robot} {line.night}",
+    @columns,
+    @query,
+    default_sort: "night",
+    on.query: @query = value,
+  )
+
+  <DataTable table={@table} label="Robot log">
+    view cell(line, field) {
+      match field {
+        "night" => "{words.date(line.night)}"
+        "ending" if line.ending != "Completed" => <span class="badge warning">{line.ending}</span>
+        "won_back" => "{won_back_text(line.won_back)}"
+        else => "{@table.cell_text(line, field)}"
+      }
+    }
+  </DataTable>
+}
