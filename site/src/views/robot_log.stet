@@ -8,6 +8,9 @@ import ../words
 
 const page_size = 10
 
+// Which passes the log lists when it appears.
+pub type Start = every_pass | interrupted_passes
+
 // "Not measured" has to sort as less than 0, and the table would put a none last in both
 // directions.
 const not_measured = -1
@@ -23,6 +26,7 @@ data PassLine {
   each_row: Text,
   credited: Text,
   ending: Text,
+  is_interrupted: Bool,
   won_back: Int,
 }
 
@@ -44,6 +48,7 @@ fn pass_line(pass: Pass, searched_night: Int?) -> PassLine {
     each_row: pass.route.map(row => row_name(row)).join(" "),
     credited: if finished.is_empty() { "None" } else { words.rows(finished) },
     ending: ending_of(pass),
+    is_interrupted: pass.stop is not none,
     won_back: state.results.won_back_by(pass) else not_measured,
   }
 }
@@ -65,11 +70,10 @@ fn just_interrupted(log: [Pass]) -> Query {
   query
 }
 
-pub view RobotLog(starts_narrowed: Bool) {
-  var query = if starts_narrowed {
-    just_interrupted(state.results.records.passes)
-  } else {
-    Query { page_size }
+pub view RobotLog(start: Start) {
+  var query = match start {
+    :every_pass => Query { page_size }
+    :interrupted_passes => just_interrupted(state.results.records.passes)
   }
 
   live searched_night = night_named_by(@query)
@@ -97,7 +101,7 @@ pub view RobotLog(starts_narrowed: Bool) {
     view cell(line, field) {
       match field {
         "night" => "{words.date(line.night)}"
-        "ending" if line.ending != "Completed" => <span class="badge warning">{line.ending}</span>
+        "ending" if line.is_interrupted => <span class="badge warning">{line.ending}</span>
         "won_back" => "{won_back_text(line.won_back)}"
         else => "{@table.cell_text(line, field)}"
       }

@@ -2,7 +2,7 @@
 import widgets/tabs
 import ../state
 import ../viewport
-import ./robot_log { RobotLog }
+import ./robot_log { RobotLog, Start }
 import ./sweep_table { SweepTable }
 
 table Sheet | label: Str {
@@ -12,25 +12,32 @@ table Sheet | label: Str {
 
 var sheet = Sheet.sweeps
 
-// How often the open log has been asked for its interrupted passes. It starts over each time, so
-// that no search, filter or hidden column is left to hide them.
-var times_asked = 0
+var log_start = Start.every_pass
+
+// The log's key. A new one starts it over, with no search, filter or hidden column left to hide a
+// pass.
+var log_restarts = 0
 
 task start_afresh {
   restart on state.seed
 
-  @times_asked = 0
+  restart_log(:every_pass)
 }
 
 pub fn show_interrupted_passes() {
   @sheet = :log
-  @times_asked += 1
+  restart_log(:interrupted_passes)
   viewport.go_to(:tables)
 }
 
 fn choose(chosen: Sheet) {
-  if chosen != @sheet { @times_asked = 0 }
+  if chosen != @sheet { restart_log(:every_pass) }
   @sheet = chosen
+}
+
+fn restart_log(start: Start) {
+  @log_start = start
+  @log_restarts += 1
 }
 
 pub view Tables() {
@@ -47,7 +54,7 @@ pub view Tables() {
     <tabs.Panel id="sheets">
       match @sheet {
         :sweeps => <SweepTable/>
-        :log => <RobotLog key="{state.seed} {@times_asked}" starts_narrowed={@times_asked > 0}/>
+        :log => <RobotLog key={@log_restarts} start={@log_start}/>
       }
     </tabs.Panel>
   </section>
