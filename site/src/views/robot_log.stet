@@ -1,6 +1,6 @@
 // The robots' own log as a table, with a line for each pass.
 import fields
-import extra/data_table { DataTable, Query, column }
+import extra/data_table { DataTable, FilterOption, Query, column }
 import ../rules/farm { day_count, row_name }
 import ../rules/passes { Pass }
 import ../state
@@ -15,12 +15,10 @@ pub type Start = every_pass | interrupted_passes
 // directions.
 const not_measured = -1
 
-// The route shows only its ends, so `each_row` names them all for the search. That goes word by
-// word, and would find "1 Oct" in "11 Oct", so a line has `searched_date` only if it's the very
-// one.
+// `date` and `each_row` are for the search, as `night` is a number and `route` has only its ends.
 data PassLine {
   night: Int,
-  searched_date: Text,
+  date: Text,
   robot: Text,
   route: Text,
   each_row: Text,
@@ -32,17 +30,11 @@ data PassLine {
 
 PassLine is fields.Fields
 
-// This is none unless the whole search is one date.
-fn night_named_by(query: Query) -> Int? {
-  search = query.search_words().join(" ")
-  List.filled_by(day_count, day => day).first_where(day => words.date(day).lower_ascii() == search)
-}
-
-fn pass_line(pass: Pass, searched_night: Int?) -> PassLine {
+fn pass_line(pass: Pass) -> PassLine {
   finished = pass.finished_rows()
   PassLine {
     night: pass.night,
-    searched_date: if searched_night == pass.night { words.date(pass.night) } else { "" },
+    date: words.date(pass.night),
     robot: pass.robot.label,
     route: "{row_name(pass.route[0])} → {row_name(pass.route[pass.route.size - 1])}",
     each_row: pass.route.map(row => row_name(row)).join(" "),
@@ -61,6 +53,16 @@ fn won_back_text(watt_hours: Int) -> Text {
   if watt_hours == not_measured { "Not measured" } else { words.cost_in_energy(watt_hours) }
 }
 
+// This is none unless the whole search is one date.
+fn night_named_by(query: Query) -> Int? {
+  search = query.search_words().join(" ")
+  List.filled_by(day_count, day => day).first_where(day => words.date(day).lower_ascii() == search)
+}
+
+fn filter_options(values: [Text]) -> List<FilterOption> {
+  Set.of(values).keys().sorted().map(value => FilterOption { value, label: value })
+}
+
 fn just_interrupted(log: [Pass]) -> Query {
   var query = Query { page_size }
   for ending in Set.of(log.filter(pass => pass.stop is not none).map(ending_of)) {
@@ -76,20 +78,27 @@ pub view RobotLog(start: Start) {
     :interrupted_passes => just_interrupted(state.results.records.passes)
   }
 
+  live lines = state.results.records.passes.map(pass_line)
+
+  // The table searches word by word, and would find "1 Oct" in "11 Oct". So for a whole date it's
+  // given just that night's lines, while its filters keep the whole log's choices.
   live searched_night = night_named_by(@query)
+  live candidates = @lines.filter(line => @searched_night is none or line.night == @searched_night)
+
+  // Any other search leaves the dates alone.
+  live night_fields: List<Text> = if @searched_night is none { [] } else { ["date"] }
+
   live columns = [
-    column("night", "Night", searchable: @searched_night is not none, also_shows: [
-      "searched_date",
-    ]),
-    column("robot", "Robot", filter: true),
+    column("night", "Night", searchable: false, also_shows: @night_fields),
+    column("robot", "Robot", options: filter_options(@lines.map(line => line.robot))),
     column("route", "Route", also_shows: ["each_row"]),
     column("credited", "Rows credited"),
-    column("ending", "Ending", filter: true),
+    column("ending", "Ending", options: filter_options(@lines.map(line => line.ending))),
     column("won_back", "Energy won back", searchable: false),
   ]
 
   live table = data_table.table(
-    state.results.records.passes.map(pass => pass_line(pass, @searched_night)),
+    @candidates,
     line => "{line.robot} {line.night}",
     @columns,
     @query,

@@ -1,7 +1,7 @@
 import test_tabs { BrowserTab, css, open_tab, role, wait }
 import ../rules/season { Season }
 import ../testing/panels {
-  click_bar, click_job, enter_price, filter_log, listed_as, search_log, table_line,
+  click_bar, click_job, enter_price, filter_log, listed_as, passes_listed, search_log, table_line,
 }
 import ../testing/plain
 
@@ -96,6 +96,29 @@ test "a search for a date keeps to the log's filters" {
   for night in 28..36 {
     expect search_log(tab, words.date(night)) == passes_on(night, log)
   }
+}
+
+test "during a search for a date, the filters still offer all their choices" {
+  tab = open_whole_log()
+  _ = search_log(tab, "1 Oct")
+  choices = css(".tables label:has([type=checkbox])")
+  tab.click("Filter by Robot")
+  expect tab.texts(choices) == ["Altair 1", "Deneb 0", "Mizar 0", "Rigel 0", "Suhail 1", "Vega 0"]
+  tab.press("escape")
+  tab.click("Filter by Ending")
+  expect tab.texts(choices) == [
+    "Completed 2",
+    "Interrupted: flat battery 0",
+    "Interrupted: high wind 0",
+    "Interrupted: stuck at a gap 0",
+  ]
+}
+
+test "a search for a date with no passes offers to clear the search" {
+  tab = open_whole_log()
+  expect search_log(tab, "30 Oct") == []
+  tab.click("Clear filters")
+  expect passes_listed(tab).size == 100
 }
 
 test "a search for a date needs none of the columns that can be hidden" {
