@@ -2,6 +2,7 @@
 import ./views/bars { BarChart }
 import ./views/clues { Clues }
 import ./views/crew { Crew }
+import ./views/gesture
 import ./views/history { History }
 import ./views/hours { Hours }
 import ./views/masthead { Masthead }
@@ -14,7 +15,7 @@ import ./views/verdicts { Verdicts }
 
 view Page() {
   // `on.keydown.escape` isn't run while Shift is held, as it is to add a loop.
-  <div class="page" on.keydown={if event.key == "Escape" { scatter.cancel_loop() }}>
+  <div class="page" on.keydown={if event.key == "Escape" { gesture.cancel() }}>
     <Masthead/>
     <main>
       <SelectionBar/>

@@ -3,6 +3,7 @@ import ../testing/panels { all_weak, showing }
 import ../testing/plain { Swept }
 import ../testing/sweeps { dot_of, draw_round, lasso_round, tick_at, within }
 import ../testing/window { percent_at }
+import ../words
 
 with test_tabs
 
