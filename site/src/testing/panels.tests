@@ -59,6 +59,9 @@ pub fn enter_price(tab: BrowserTab, entry: Str) {
   tab.press("enter")
 }
 
+// Such as "Row B3".
+pub fn history_title(tab: BrowserTab) -> Text { tab.texts(css(".history h2")).join("").cut(',').0 }
+
 // Such as "B3 on 4 Sep, in kWh".
 pub fn hours_title(tab: BrowserTab) -> Text { tab.texts(css(".hours h2")).join("") }
 

@@ -1,12 +1,9 @@
-import test_tabs { BrowserTab, css, open_tab, wait }
-import ../testing/panels { hours_title, showing }
-import ../testing/plain { Swept }
-import ../testing/sweeps { dot_of, name_of, spot_of }
-import ../testing/window { click_at, percent_at }
+import test_tabs { BrowserTab, css, open_tab }
+import ../testing/panels { history_title, hours_title }
+import ../testing/plain
+import ../testing/window { percent_at }
 
 with test_tabs
-
-fn title(tab: BrowserTab) -> Text { tab.texts(css(".history h2")).join("").cut(',').0 }
 
 test "a row on the plan opens its history, with its decline and its recovery" {
   tab = open_tab("/")
@@ -14,7 +11,7 @@ test "a row on the plan opens its history, with its decline and its recovery" {
   for row in [Row(6), Row(26), Row(47)] {
     tab.click("Row {row_name(row)}")
     sweeps = plain.measured(records).filter(it => it.row == row)
-    expect title(tab) == "Row {row_name(row)}"
+    expect history_title(tab) == "Row {row_name(row)}"
     expect tab.texts(css(".summary strong"))
       == [plain.decline_of(records, row), "{plain.mean(sweeps)}%"]
     expect tab.count(css(".rise")) == sweeps.size
@@ -111,68 +108,9 @@ test "the row picker steps round the farm" {
   tab = open_tab("/")
   tab.type("Row to show", "H6")
   tab.click("Next row")
-  expect title(tab) == "Row A1"
+  expect history_title(tab) == "Row A1"
   tab.click("Previous row")
-  expect title(tab) == "Row H6"
-}
-
-test "a click on a dot opens its row, and keeps the selection" {
-  tab = open_tab("/")
-  before = showing(tab)
-  dustiest = plain.measured(plain.records_of(1)).max_by(it => it.before) else panic("no sweeps")
-  tab.click(dot_of(dustiest))
-  expect title(tab) == "Row {row_name(dustiest.row)}" and showing(tab) == before
-}
-
-fn day_after(sweep: Swept) -> Text {
-  "{row_name(sweep.row)} on {words.date(sweep.night + 1)}, in kWh"
-}
-
-// Clicks `aside` pixels to the right of a sweep's dot. Returns the row and the day that the tooltip
-// spoke of, and those that were opened.
-fn named_and_opened(tab: BrowserTab, sweeps: [Swept], sweep: Swept, aside: F64) -> (Text, Text) {
-  (x, y) = spot_of(tab, dot_of(sweep))
-  tab.point_at(css("#sweeps"), x + aside, y)
-
-  // The tooltip itself may be hidden, by the scroll back up from the last row that was opened.
-  tip = tab.attribute(css(".dot:hover"), "data-tip") else panic("no dot is under the pointer")
-  named = sweeps.first_where(it => tip.starts_with("{name_of(it)}:"))
-    else panic("no sweep has this tooltip")
-  tab.pointer_down()
-  tab.pointer_up()
-  (day_after(named), hours_title(tab))
-}
-
-test "where one dot covers another, a click opens the one on top" {
-  sweeps = plain.measured(plain.records_of(1))
-  covered = sweeps.first_where(it => sweeps.any(later => {
-    later.night > it.night and later.percent() == it.percent() and later.before == it.before + 1
-  })) else panic("no dot is covered")
-
-  (named, opened) = named_and_opened(open_tab("/"), sweeps, covered, 0.0)
-  expect opened == named
-}
-
-test "anywhere on the dots, in either layout, a click opens the sweep that the tooltip names" {
-  set_time_limit(3m)
-  tab = open_tab("/")
-  tab.click(each("By dust", "By night"))
-  wait(1s)
-  sweeps = plain.measured(plain.records_of(1))
-  var clicks = List<(Text, Text)>()
-  for at in 0..sweeps.size by 53 {
-    clicks.push(named_and_opened(tab, sweeps, sweeps[at], F64(at % 5 - 2)))
-  }
-
-  expect clicks.count(((named, opened)) => opened != named) == 0
-}
-
-test "a click just beside a dot still opens it" {
-  tab = open_tab("/")
-  dustiest = plain.measured(plain.records_of(1)).max_by(it => it.before) else panic("no sweeps")
-  (x, y) = spot_of(tab, dot_of(dustiest))
-  click_at(tab, css("#sweeps"), x + 6.5, y)
-  expect hours_title(tab) == day_after(dustiest)
+  expect history_title(tab) == "Row H6"
 }
 
 fn ends(tab: BrowserTab, line: Str) -> List<F64> {

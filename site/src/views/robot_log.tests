@@ -1,8 +1,6 @@
 import test_tabs { BrowserTab, css, open_tab, role, wait }
 import ../rules/season { Season }
-import ../testing/panels {
-  click_bar, click_job, enter_price, filter_log, listed_as, passes_listed, search_log, table_line,
-}
+import ../testing/panels { click_bar, click_job, enter_price, filter_log, listed_as, passes_listed, search_log, table_line }
 import ../testing/plain
 
 with test_tabs
