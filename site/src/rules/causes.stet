@@ -3,6 +3,8 @@ import ./blame { Assessment, comparable_on, own_sweeps }
 import ./farm { Robot, Row, brush_life }
 import ./recovery { Recovery, average, had_fair_weather, mean_of, weak_below }
 
+part proofs/causes
+
 pub table Cause | label: Str {
   worn_brush    | "Worn brush"
   robot         | "Robot, with a sound brush"
@@ -128,23 +130,4 @@ pub spec fn is_explained(finding: Finding, recoveries: [Recovery]) -> Bool {
     :lone_robot => is_fair and is_alone
     :unexplained => not is_patch and is_fair and not is_at_fault and not is_alone
   }
-}
-
-// Whatever was swept in storms, a row is judged as if nobody had gone out in them.
-pub proof fn storms_say_nothing_of_a_row(row: Row, all: [Recovery], calm: [Recovery]) {
-  require calm == all.filter(found => not found.is_in_storm)
-  claim robots_on(row, all) == robots_on(row, calm)
-  claim is_stubborn(row, all) == is_stubborn(row, calm)
-
-  prove every robot in Robot.all {
-    identical(own_sweeps(row, robot, all), own_sweeps(row, robot, calm))
-  } by {
-    blame.storms_are_left_out(row, robot, all, calm)
-  }
-
-  filter_same(
-    Robot.all,
-    robot => own_sweeps(row, robot, all).size > 0,
-    robot => own_sweeps(row, robot, calm).size > 0,
-  )
 }

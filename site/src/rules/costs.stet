@@ -7,6 +7,8 @@ import ./farm { Row }
 import ./passes { Pass }
 import ./season { Losses, Season }
 
+part proofs/costs
+
 pub type Account = sweep(Finding) | interrupted | ordinary
 
 // What each account was charged, in watt-hours. One that's missing was charged nothing.
@@ -189,29 +191,5 @@ pub spec fn are_sound(costs: Costs, findings: [Finding]) -> Bool {
   every account, cost in costs {
     cost >= 0
       and if account is :sweep(finding) { findings.has(finding) and finding.recovery.won_back < 50 }
-  }
-}
-
-// The same passes, losses and findings give the same costs, whatever the limited hours read.
-pub proof fn limited_hours_cost_nothing(
-  account: Account,
-  one: Season,
-  other: Season,
-  losses: [Losses],
-  findings: [Finding],
-) {
-  require season.differ_only_while_limited(one, other)
-  claim due_for_rows(one.readings.size, account, one, losses, findings)
-    == due_for_rows(other.readings.size, account, other, losses, findings)
-
-  prove every row in 0..one.readings.size {
-    due_for_days(days_of(row, one), row, account, one, losses, findings)
-      == due_for_days(days_of(row, other), row, account, other, losses, findings)
-  } by {
-    sum_same(
-      range_list(0, days_of(row, one)),
-      day => due_on(row, day, account, one, losses, findings),
-      day => due_on(row, day, account, other, losses, findings),
-    )
   }
 }

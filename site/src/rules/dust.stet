@@ -3,6 +3,8 @@
 // The rule kept here: hours when output was deliberately limited never count as dust loss.
 import ./farm { panels_per_row }
 
+part proofs/dust
+
 // With fewer hours than this, the meters' noise would pass for dust.
 pub const least_free_hours = 3
 
@@ -72,17 +74,4 @@ pub spec fn is_loss_of(loss: Loss?, day: [Reading]) -> Bool {
     some(share) => can_tell and share == lost_in(day) * 10_000 / possible_in(day)
     none => not can_tell
   }
-}
-
-// Whatever a limited hour read, and wherever it falls, the day measures as if it weren't there.
-pub proof fn a_limited_hour_changes_nothing(day: [Reading], at: Int, shorter: [Reading]) {
-  require 0 <= at < day.size and day[at].is_limited
-  require shorter == day[..at] + day[at + 1..]
-  claim measure(day) == measure(shorter)
-}
-
-// A row that keeps up with the reference panel whenever it's allowed to is never called dusty.
-pub proof fn a_clean_row_loses_nothing(readings: [Reading]) {
-  require every hour in readings { hour.is_limited or hour.output >= hour.clean_output() }
-  claim measure(readings).lost == 0
 }

@@ -7,6 +7,8 @@ import ./passes { Pass }
 import ./recovery
 import ./season { Losses, Season }
 
+part proofs/gains
+
 // In watt-hours. This is none if the pass has no row to add.
 pub fn of_pass(pass: Pass, records: Season, losses: [Losses]) -> Int? {
   claim is_gain_of(result, pass, records, losses)
@@ -64,17 +66,5 @@ pub spec fn is_gain_of(gain: Int?, pass: Pass, records: Season, losses: [Losses]
     some(total) =>
       counted.size > 0 and total == counted.sum(row => gain_on(row, pass.night, records, losses))
     none => counted.size == 0
-  }
-}
-
-// The same passes and losses give the same gain, whatever the limited hours read.
-pub proof fn limited_hours_gain_nothing(pass: Pass, one: Season, other: Season, losses: [Losses]) {
-  require season.differ_only_while_limited(one, other)
-  claim every gain: Int? {
-    is_gain_of(gain, pass, one, losses) == is_gain_of(gain, pass, other, losses)
-  }
-
-  prove every row: Row {
-    possible_after(row, pass.night, one) == possible_after(row, pass.night, other)
   }
 }

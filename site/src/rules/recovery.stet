@@ -4,6 +4,8 @@ import ./farm { Day, Robot, Row }
 import ./passes { Pass, Sweep }
 import ./season { Losses, Season }
 
+part proofs/recovery
+
 // A row that's cleaner than this has too little to win back for a sweep to be judged.
 pub const least_dust = 80
 
@@ -30,11 +32,6 @@ pub data Recovery {
 
 // A row has at most one recovery a night, so this tells them apart.
 pub fn Recovery.id(self) -> Int { @night * farm.row_count + @row }
-
-// A loop that catches one sweep never selects another row's, or another night's.
-pub proof fn ids_differ(one: Recovery, other: Recovery) {
-  claim (one.id() == other.id()) == (one.row == other.row and one.night == other.night)
-}
 
 pub fn Recovery.is_weak(self) -> Bool {
   claim result == (@won_back < 50)
@@ -195,12 +192,4 @@ pub spec fn mean_of(recoveries: [Recovery]) -> Int {
 
   if recoveries.size == 0 { return 0 }
   (2 * recoveries.sum(found => Int(found.won_back)) + recoveries.size) / (2 * recoveries.size)
-}
-
-// A sweep that can be judged had its row to itself that night.
-pub proof fn was_alone(found: Recovery, pass: Pass, records: Season) {
-  require passes.is_logged(found.robot, found.night, found.row, records.passes)
-  require passes_over(found.row, found.night, records) <= 1
-  require records.passes.has(pass) and pass.night == found.night and passes.was_on(pass, found.row)
-  claim pass.robot == found.robot
 }

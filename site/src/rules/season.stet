@@ -2,6 +2,8 @@
 import ./dust { Loss, Reading }
 import ./passes { Pass }
 
+part proofs/season
+
 // `readings` has a list for each row, which has the hourly readings of each day. `dew_hours` says
 // for how long the glass was wet on each night.
 pub data Season { readings: List<List<List<Reading>>>, passes: List<Pass>, dew_hours: List<Size> }
@@ -59,16 +61,4 @@ pub spec fn differ_only_while_limited(one: Season, other: Season) -> Bool {
         dust.unlimited(hours) == dust.unlimited(other.readings[row][day])
       }
     }
-}
-
-// If every row keeps up whenever it's allowed to, no amount of limiting puts dust in the headline.
-pub proof fn a_clean_farm_loses_nothing(records: Season, energy: Energy) {
-  require is_energy_of(energy, records)
-  require every days in records.readings {
-    every day in days {
-      every hour in day { hour.is_limited or hour.output >= 360 * Int(hour.reference) }
-    }
-  }
-
-  claim energy.lost == 0
 }

@@ -4,6 +4,8 @@ import ./farm { Row }
 import ./passes
 import ./season { Losses, Season }
 
+part proofs/storms
+
 // On a storm night, those rows' losses rise on average by this many hundredths of a percent.
 pub const least_rise = 150
 
@@ -70,23 +72,4 @@ pub spec fn is_storm_night(night: Int, records: Season, losses: [Losses]) -> Boo
 pub spec fn are_storm_nights_of(nights: [Int], records: Season, losses: [Losses]) -> Bool {
   (every night: Int { nights.has(night) == is_storm_night(night, records, losses) })
     and every later in 1..nights.size { nights[later - 1] < nights[later] }
-}
-
-// Two seasons that differ only in their limited hours have the same storms.
-pub proof fn limited_hours_decide_nothing(
-  night: Int,
-  one: Season,
-  losses: [Losses],
-  other: Season,
-  other_losses: [Losses],
-) {
-  require season.are_losses_of(losses, one) and season.are_losses_of(other_losses, other)
-  require one.passes == other.passes and one.readings.size == other.readings.size
-  require every row, days in one.readings {
-    days.size == other.readings[row].size and every day, hours in days {
-      dust.unlimited(hours) == dust.unlimited(other.readings[row][day])
-    }
-  }
-
-  claim is_storm_night(night, one, losses) == is_storm_night(night, other, other_losses)
 }

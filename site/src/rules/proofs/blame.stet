@@ -32,8 +32,8 @@ pub proof fn a_better_sweep_is_on_record(row: Int, robot: Robot, recoveries: [Re
     }
   }
 
-  mean_is_between(own_sweeps(row, robot, recoveries))
-  mean_is_between(other_sweeps(row, robot, recoveries))
+  recovery.mean_is_between(own_sweeps(row, robot, recoveries))
+  recovery.mean_is_between(other_sweeps(row, robot, recoveries))
 }
 
 // However well the others did on wet or storm nights, or on rows that this robot never swept, it
@@ -113,12 +113,6 @@ proof fn same_gaps_same_blame(robot: Robot, one: [Recovery], other: [Recovery]) 
   rows = rows_shared(robot, one)
   count_same(rows, row => was_beaten_on(row, robot, one), row => was_beaten_on(row, robot, other))
   sum_same(rows, row => points_behind(row, robot, one), row => points_behind(row, robot, other))
-}
-
-proof fn mean_is_between(sweeps: [Recovery]) {
-  require sweeps.size > 0
-  claim any worst in sweeps { worst.won_back <= mean_of(sweeps) }
-  claim any best in sweeps { best.won_back >= mean_of(sweeps) }
 }
 
 pub proof fn splits_by_robot(row: Int, robot: Robot, recoveries: [Recovery]) {
