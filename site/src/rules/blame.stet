@@ -90,7 +90,8 @@ pub type Assessment {
 pub fn assess(robot: Robot, recoveries: [Recovery]) -> Assessment {
   claim result.robot == robot and is_just(result, recoveries)
 
-  // However badly a robot did, it's not blamed unless another really beat it on three of its rows.
+  // `is_just` is the whole rule, and this is SPEC.md's part of it: however badly a robot did, it's
+  // not blamed unless another really beat it on three of its rows.
   claim if result.verdict == :blamed { result.outdone_rows().size >= 3 }
   claim every row in result.outdone_rows() { was_beaten_on(row, robot, recoveries) }
   claim every row: Row {

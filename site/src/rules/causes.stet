@@ -77,17 +77,14 @@ pub fn explain(recoveries: [Recovery]) -> List<Finding> {
   claim result.map(finding => finding.recovery) == recoveries
   claim every finding in result { is_explained(finding, recoveries) }
 
-  // No robot is named for a row that nobody else was measured on, or that nobody can clean.
+  // `is_explained` is the whole rule, and this is SPEC.md's part of it: a robot is named only where
+  // others did better, so never for a row that nobody else was measured on or that nobody can
+  // clean.
   claim every finding in result {
     if finding.cause is some(:worn_brush | :robot) {
       blame.was_beaten_on(finding.recovery.row, finding.recovery.robot, recoveries)
         and not is_stubborn(finding.recovery.row, recoveries)
     }
-  }
-
-  // Nor is one named for a sweep that a storm may have undone.
-  claim every finding in result {
-    if finding.recovery.is_in_storm { finding.cause is none | some(:stubborn | :dew | :storm) }
   }
 
   kinds = farm.all_rows().map(row => kind_of(row, recoveries))

@@ -80,16 +80,11 @@ pub spec fn is_logged(robot: Robot, night: Day, row: Row, passes: [Pass]) -> Boo
 }
 
 pub fn credited_sweeps(passes: [Pass]) -> List<Sweep> {
-  // No robot is credited with the row that it stopped on, or with one that it never reached.
-  claim every sweep in result { is_logged(sweep.robot, sweep.night, sweep.row, passes) }
-
-  // Every finished row is credited, and just once.
-  claim every pass in passes {
-    every row in pass.finished_rows() { result.has(pass.sweep_of(row)) }
-  }
-
-  claim result.size == passes.sum(pass => pass.finished_rows().size)
   claim result == passes.flat_map(pass => finished_by(pass).map(row => pass.sweep_of(row)))
+
+  // That's the whole rule, and this is SPEC.md's part of it: no robot is credited with the row that
+  // it stopped on, or with one that it never reached.
+  claim every sweep in result { is_logged(sweep.robot, sweep.night, sweep.row, passes) }
 
   passes.flat_map(pass => pass.finished_rows().map(row => pass.sweep_of(row)))
 }

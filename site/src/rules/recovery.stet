@@ -118,13 +118,6 @@ pub fn is_shared(sweep: Sweep, records: Season) -> Bool {
 pub fn average(recoveries: [Recovery]) -> Percent? {
   claim (result is none) == recoveries.is_empty()
   claim if result is some(mean) { mean == mean_of(recoveries) }
-  claim if result is some(mean) {
-    any worst in recoveries { worst.won_back <= mean }
-  }
-
-  claim if result is some(mean) {
-    any best in recoveries { best.won_back >= mean }
-  }
 
   if recoveries.is_empty() { return none }
   (2 * recoveries.sum(found => Int(found.won_back)) + recoveries.size) / (2 * recoveries.size)

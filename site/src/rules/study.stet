@@ -52,15 +52,6 @@ spec fn recoveries_in(findings: [Finding]) -> [Recovery] {
 
 pub fn Study.new(take records: Season) -> Study {
   claim result.records == old records
-  claim every assessment in result.assessments {
-    if assessment.verdict == :blamed { assessment.outdone_rows().size >= 3 }
-  }
-
-  claim every assessment in result.assessments {
-    every row in assessment.outdone_rows() {
-      blame.was_beaten_on(row, assessment.robot, recoveries_in(result.findings))
-    }
-  }
 
   losses = records.daily_losses()
   storm_nights = storms.find(records, losses)

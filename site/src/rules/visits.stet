@@ -15,8 +15,10 @@ pub fn Visit.finding(self) -> Finding? {
 }
 
 pub fn to_row(row: Row, log: [Pass], findings: [Finding]) -> List<Visit> {
-  claim every visit in result { visit.is_credited() == visit.pass.finished_rows().has(row) }
   claim are_visits_to(row, result, log, findings)
+
+  // This is SPEC.md's rule, said of the `is_credited` that the views call and no other claim names.
+  claim every visit in result { visit.is_credited() == visit.pass.finished_rows().has(row) }
 
   here = findings.filter(finding => finding.recovery.row == row)
   log
