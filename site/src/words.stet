@@ -14,14 +14,16 @@ pub fn dates(days: [Int]) -> Text { series(days.map(day => date(day))) }
 // A loss is kept in hundredths of a percent.
 pub fn loss(hundredths: Int) -> Text { "{hundredths / 100}.{(hundredths % 100).zero_pad(2)}%" }
 
-pub fn kilowatt_hours(watt_hours: Int) -> Text { "{(F64(watt_hours) / 1000.0).to_fixed(1)} kWh" }
+pub fn kilowatt_hours_to_a_tenth(watt_hours: Int) -> Text {
+  "{(F64(watt_hours) / 1000.0).to_fixed(1)} kWh"
+}
 
 pub fn megawatt_hours(watt_hours: Int) -> Text {
   "{(F64(watt_hours) / 1_000_000.0).to_fixed(1)} MWh"
 }
 
-pub fn cost_in_energy(watt_hours: Int) -> Text {
-  "{prices.kilowatt_hours(watt_hours).with_commas()} kWh"
+pub fn whole_kilowatt_hours(watt_hours: Int) -> Text {
+  "{prices.whole_kilowatt_hours(watt_hours).with_commas()} kWh"
 }
 
 pub fn cost_in_riyals(watt_hours: Int, price: Price) -> Text {

@@ -20,7 +20,7 @@ pub fn of_pass(pass: Pass, records: Season, losses: [Losses]) -> Int? {
       .filter(it => counts_for(it, pass, records, losses))
       .map(it => gain_on(it, pass.night, records, losses))
 
-    if recovery.is_shared(pass.sweep_of(row), records) { continue }
+    if recovery.had_two_robots(pass.sweep_of(row), records) { continue }
     if of_row(row, pass.night, records, losses) is some(gain) { gains.push(gain) }
   }
 

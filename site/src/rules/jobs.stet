@@ -118,7 +118,7 @@ pub fn to_csv(all: [Line], price: Price) -> Text {
     if line.item is not :job(_) { continue }
     sheet.write_row([
       line.title,
-      "{prices.kilowatt_hours(line.cost)}",
+      "{prices.whole_kilowatt_hours(line.cost)}",
       "{prices.riyals(line.cost, price)}",
     ])
   }

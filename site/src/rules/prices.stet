@@ -15,7 +15,7 @@ pub fn read_price(text: Str) -> Price? {
 }
 
 // Both are to the nearest whole one, and a half goes up.
-pub fn kilowatt_hours(watt_hours: Int) -> Int {
+pub fn whole_kilowatt_hours(watt_hours: Int) -> Int {
   require watt_hours >= 0
   claim -500 <= watt_hours - 1000 * result < 500
 
@@ -29,7 +29,7 @@ pub fn riyals(watt_hours: Int, price: Price) -> Int {
   (watt_hours * price + 500_000) / 1_000_000
 }
 
-expect [0, 499, 500, 2500].map(kilowatt_hours) == [0, 0, 1, 3]
+expect [0, 499, 500, 2500].map(whole_kilowatt_hours) == [0, 0, 1, 3]
 expect [riyals(49_999, 90), riyals(50_000, 90)] == [4, 5]
 
 // This is 0 kWh, but the riyals don't come from that.

@@ -97,7 +97,7 @@ pub fn measure_all(records: Season, losses: [Losses], storm_nights: [Int]) -> Li
     invariant measured.map(found => found.sweep())
       == sweeps[..at].filter(it => can_be_judged(it, records, losses))
 
-    if is_shared(sweep, records) { continue }
+    if had_two_robots(sweep, records) { continue }
     (dew_hours, is_in_storm) = (records.dew_hours[sweep.night], storm_nights.has(sweep.night))
     if measure(sweep, losses[sweep.row], dew_hours, is_in_storm) is some(found) {
       measured.push(found)
@@ -108,7 +108,7 @@ pub fn measure_all(records: Season, losses: [Losses], storm_nights: [Int]) -> Li
 }
 
 // If two robots were on a row in one night, the readings can't say which of them cleaned it.
-pub fn is_shared(sweep: Sweep, records: Season) -> Bool {
+pub fn had_two_robots(sweep: Sweep, records: Season) -> Bool {
   claim result == (passes_over(sweep.row, sweep.night, records) > 1)
 
   records.passes.count(pass => pass.night == sweep.night and pass.touched(sweep.row)) > 1

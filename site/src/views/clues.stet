@@ -62,7 +62,7 @@ view ClueButton(clue: Clue) {
     <strong>{clue.cause.label}</strong>
     <span class="count">"{clue.recoveries.size}"</span>
     <span class="cost">
-      "{words.cost_in_energy(clue.cost)} · {words.cost_in_riyals(clue.cost, state.price)}"
+      "{words.whole_kilowatt_hours(clue.cost)} · {words.cost_in_riyals(clue.cost, state.price)}"
     </span>
     <span class="advice">{advice(clue.cause, clue.recoveries, state.results.records.passes)}</span>
   </button>

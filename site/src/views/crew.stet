@@ -69,7 +69,7 @@ fn show(job: Job) {
 view Figures(title: Str, cost: Int) {
   <span class="name">{title}</span>
   " "
-  <span class="energy">{words.cost_in_energy(cost)}</span>
+  <span class="energy">{words.whole_kilowatt_hours(cost)}</span>
   " "
   <span class="riyals">{words.cost_in_riyals(cost, state.price)}</span>
 }

@@ -81,7 +81,7 @@ fn reckoning(day: [Reading]) -> Text {
   loss = measured.loss() else return "With {limited}, there's too little left to measure dust."
   counted = "Dust took {words.loss(loss)} over {measured.free_hours} hours."
   if measured.free_hours == day.size { return "{counted} No hours were limited." }
-  "{counted} The {words.kilowatt_hours(dust.set_aside(day))} missing from {limited} isn't counted."
+  "{counted} The {words.kilowatt_hours_to_a_tenth(dust.set_aside(day))} missing from {limited} isn't counted."
 }
 
 // The bar behind is what a clean row would have made, so what shows of it is what went missing.
@@ -89,7 +89,7 @@ view Hour(index: Int, reading: Reading) {
   live (left, width) = (x_axis.across(F64(index) + 0.08), x_axis.across(0.84))
   live (clean, made) = (F64(reading.clean_output()), F64(reading.output))
   live note = if reading.is_limited { ", while limited" } else { "" }
-  live tip = "{clock(index)}: made {words.kilowatt_hours(reading.output)} of {words.kilowatt_hours(reading.clean_output())}{@note}"
+  live tip = "{clock(index)}: made {words.kilowatt_hours_to_a_tenth(reading.output)} of {words.kilowatt_hours_to_a_tenth(reading.clean_output())}{@note}"
 
   <g
     class="hour"

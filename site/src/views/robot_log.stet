@@ -50,7 +50,7 @@ fn ending_of(pass: Pass) -> Text {
 }
 
 fn won_back_text(watt_hours: Int) -> Text {
-  if watt_hours == not_measured { "Not measured" } else { words.cost_in_energy(watt_hours) }
+  if watt_hours == not_measured { "Not measured" } else { words.whole_kilowatt_hours(watt_hours) }
 }
 
 // This is none unless the whole search is one date.

@@ -93,7 +93,7 @@ pub view SweepTable() {
         "before" => "{words.loss(line.before)}"
         "after" => "{words.loss(line.after)}"
         "won_back" => "{line.won_back}%"
-        "cost" => "{words.cost_in_energy(line.cost)}"
+        "cost" => "{words.whole_kilowatt_hours(line.cost)}"
         else => "{@table.cell_text(line, field)}"
       }
     }
