@@ -1,10 +1,8 @@
 // Gathers the season's costs into jobs for the crew, and the lines that are nobody's job.
-import csv
 import ../words
-import ./causes { Finding }
+import ./causes { Cause, Finding }
 import ./costs { Account, Costs }
 import ./farm { Block, Robot, block_of }
-import ./prices { Price }
 
 pub type Job =
   | wash(Block)
@@ -59,8 +57,8 @@ pub fn Job.title(self, findings: [Finding]) -> Text {
 fn Item.title(self, findings: [Finding]) -> Text {
   match self {
     :job(job) => job.title(findings)
-    :storm => "Dust storm"
-    :no_pattern => "No pattern"
+    :storm => Cause.storm.label
+    :no_pattern => Cause.unexplained.label
     :ordinary_dust => "Ordinary dust"
   }
 }
@@ -108,23 +106,6 @@ fn totals_of(charged: Costs) -> Map<Item, Int> {
   }
 
   totals
-}
-
-// The jobs alone, for a spreadsheet.
-pub fn to_csv(all: [Line], price: Price) -> Text {
-  var sheet = csv.Writer.for_people(',')
-  sheet.write_row(["job", "kwh", "sar"])
-  for line in all {
-    if line.item is not :job(_) { continue }
-    sheet.write_row([
-      line.title,
-      "{prices.whole_kilowatt_hours(line.cost)}",
-      "{prices.riyals(line.cost, price)}",
-    ])
-  }
-
-  // Without the byte-order mark, Excel garbles the dashes.
-  "\u{feff}{sheet.take_text()}"
 }
 
 // The rest is what the claims mean by their words.

@@ -2,7 +2,7 @@
 import ../rules/groups { Facet }
 import ../rules/selection { Tally }
 import ../state
-import ./tones { Stack }
+import ./stack_bar { StackBar }
 
 pub view BarChart(facet: Facet, title: Str) {
   live tallies = state.chosen.tallies(facet, state.results.findings)
@@ -30,7 +30,7 @@ view Bar(tally: Tally) {
   >
     <span class="name">{tally.group.label()}</span>
     " "
-    <Stack findings={tally.selected} total={tally.total}/>
+    <StackBar findings={tally.selected} total={tally.total}/>
     <span class="count"><strong>"{tally.selected.size}"</strong>" of {tally.total}"</span>
   </button>
 }

@@ -6,7 +6,8 @@ import ../rules/passes { Pass }
 import ../rules/recovery { Recovery, weak_below, wet_hours }
 import ../state
 import ../words
-import ./tones { Stack, tone }
+import ./stack_bar { StackBar }
+import ./tones { tone }
 
 data Clue { cause: Cause, recoveries: List<Recovery>, cost: Int }
 
@@ -34,7 +35,7 @@ pub view Clues() {
     if state.selected.is_empty() {
       <p class="nothing">"No sweeps are selected. Draw a wider loop, or remove a filter."</p>
     } else {
-      <Stack
+      <StackBar
         findings={@candidates}
         total={@candidates.size}
         order={@clues.map(clue => clue.cause)}

@@ -2,6 +2,7 @@
 import browser
 import icons { Icon }
 import ../rules/jobs { Job, Line }
+import ../spreadsheet
 import ../state
 import ../words
 import ./plan
@@ -39,7 +40,7 @@ pub view Crew() {
 }
 
 fn download() {
-  sheet = jobs.to_csv(state.results.lines, state.price)
+  sheet = spreadsheet.jobs_csv(state.results.lines, state.price)
   Files.download(File([sheet], "jobs-season-{state.seed}.csv", type: "text/csv"))
 }
 

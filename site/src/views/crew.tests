@@ -1,6 +1,8 @@
 import test_tabs { css, open_tab, role, wait }
 import ../rules/farm { Robot }
-import ../testing/panels { bar_places, beneath_jobs, click_bar, click_job, clues_on, expect_first_jobs, jobs_on, showing }
+import ../testing/panels {
+  bar_places, beneath_jobs, click_bar, click_job, clues_on, expect_first_jobs, jobs_on, showing,
+}
 import ../testing/plain
 import ../testing/sweeps { lasso_round }
 import ../testing/window { is_in_view, open_window }
