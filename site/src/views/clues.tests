@@ -210,7 +210,7 @@ test "with one robot chosen, the clues are about its sweeps alone" {
   expect tab.texts(css(".clue .count")) == expected.map(it => "{it.1}")
 }
 
-test "a sweep that a dust storm undid doesn't send anyone to check its robot" {
+test "a blamed robot's weak sweep in a storm isn't put down to the robot" {
   tab = open_tab("/?season=578")
   expect clue(tab, "worn-brush", "advice").contains("than Altair")
   expect clue(tab, "robot", "advice") == ""
@@ -311,7 +311,7 @@ test "a storm's weak sweeps are put down to it, unless their rows are stubborn a
   expect tab.count(css(".dot.lit")) == 2 and tab.count(css(".cell.lit.tone-storm")) == 2
 }
 
-test "what was called a robot's fault or no pattern can be one storm" {
+test "one storm explains the weak sweeps of its night in different blocks" {
   tab = open_tab("/?season=895")
   expect listed(tab) == "Stubborn patch 68 Dew 117 Worn brush 36 Can't tell 15 Dust storm 4"
   tab.click(css(".clue.tone-storm"))

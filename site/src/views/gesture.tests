@@ -219,7 +219,7 @@ test "a tap on a dot opens its row and the day after, and nothing else" {
   expect showing(tab) == "233 weak recoveries" and tab.count(css(".chip")) == 0
 }
 
-test "a tap on a dot keeps a finger's loop, and the next tap works as usual" {
+test "a tap on a dot keeps a finger's loop, and a tap on a job replaces it" {
   set_time_limit(120s)
   tab = open_touch_screen(1024, 1366)
   loop_low_dots(tab)

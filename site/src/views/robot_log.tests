@@ -1,6 +1,8 @@
 import test_tabs { BrowserTab, css, open_tab, role, wait }
 import ../rules/season { Season }
-import ../testing/panels { click_bar, click_job, enter_price, filter_log, listed_as, passes_listed, search_log, table_line }
+import ../testing/panels {
+  click_bar, click_job, enter_price, filter_log, listed_as, passes_listed, search_log, table_line,
+}
 import ../testing/plain
 
 with test_tabs
@@ -40,7 +42,7 @@ fn open_whole_log() -> BrowserTab {
   tab
 }
 
-test "searching the log for a row in the middle of a block finds all its passes" {
+test "a search for a row finds the passes whose routes go through it" {
   expect search_log(open_whole_log(), "B3").size
     == plain.records_of(1).passes.count(pass => pass.route.has(8))
 }
@@ -119,7 +121,7 @@ test "a search for a date with no passes offers to clear the search" {
   expect passes_listed(tab).size == 100
 }
 
-test "a search for a date needs none of the columns that can be hidden" {
+test "a search for a date works with other columns hidden" {
   tab = open_whole_log()
   tab.click("Columns")
   for name in ["Route", "Rows credited", "Ending"] { tab.click(role(:checkbox, name)) }
@@ -168,7 +170,7 @@ test "what a pass won back is shown in whole kWh, with halves up" {
     == ["29 kWh", "2 kWh", "2 kWh", "3 kWh", "0 kWh", "Not measured"]
 }
 
-test "the log's last column tells two completed passes apart" {
+test "the log's last column has the energy that each pass won back" {
   tab = open_whole_log()
   expect tab.texts(css(".tables thead th:last-child")) == [won_back_heading]
   expect figures_found(tab, "30 Sep") == ["30 Sep Mizar 247 kWh", "30 Sep Rigel 46 kWh"]

@@ -80,7 +80,7 @@ test "selecting only a sound robot's failures doesn't get it blamed" {
   expect tab.count(css(".clue.tone-stubborn")) == 1 and tab.count(css(".clue.tone-worn-brush")) == 0
 }
 
-test "the keyboard can find out which rows a robot was compared on" {
+test "the arrow keys go through the rows that a robot was compared on" {
   tab = open_tab("/")
   shared = plain.shared_by(:altair, plain.measured(plain.records_of(1)))
 
