@@ -1,8 +1,23 @@
 import test_tabs { css, open_tab, role }
 import ./testing/panels { jobs_on, showing }
 import ./testing/plain
+import ./testing/sweeps { draw_round }
 
 with test_tabs
+
+test "README.md's example says which rows to wash, and whose brush to change" {
+  tab = open_tab("/?season=1")
+  draw_round(tab, 0, 49, any_loss: true)
+  tab.pointer_up()
+  expect showing(tab) == "233 lassoed sweeps" and tab.count(css(".clue")) == 4
+  expect tab.texts(css(".clue:is(.tone-stubborn, .tone-worn-brush)")) == [
+    "Stubborn patch 66 16,750 kWh · 1,507 SAR "
+      + "No robot gets D1 and E3–E6 clean, even on dry nights with no storm. Wash by hand.",
+    "Worn brush 50 4,943 kWh · 445 SAR "
+      + "Others did better on the same rows than Rigel, whose brush reached 74 nights. "
+      + "Change it: it's made for 30.",
+  ]
+}
 
 test "the totals agree with the raw readings" {
   tab = open_tab("/")

@@ -26,13 +26,13 @@ pub fn tick_at(tab: BrowserTab, label: Str, axis: Str) -> F64 {
 }
 
 // Presses, and goes round the dots that won back from `low` to `high` percent and had lost more
-// than 5% beforehand. It doesn't let go.
-pub fn draw_round(tab: BrowserTab, low: Int, high: Int) {
+// than 5% beforehand, or with `any_loss` round all of those. It doesn't let go.
+pub fn draw_round(tab: BrowserTab, low: Int, high: Int, any_loss: Bool = false) {
   box = tab.bounding_box(css("#sweeps"))
   (zero, all) = (tick_at(tab, "0%", "y"), tick_at(tab, "100%", "y"))
   top = (zero + (all - zero) * (F64(high) + 0.5) / 100.0) * box.height / 100.0
   bottom = (zero + (all - zero) * (F64(low) - 0.5) / 100.0) * box.height / 100.0
-  left = (tick_at(tab, "5%", "x") + 0.03) * box.width / 100.0
+  left = if any_loss { 1.0 } else { (tick_at(tab, "5%", "x") + 0.03) * box.width / 100.0 }
   tab.point_at(css("#sweeps"), left, top)
   tab.pointer_down()
   for (x, y) in [(box.width - 1.0, top), (box.width - 1.0, bottom), (left, bottom)] {

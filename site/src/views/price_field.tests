@@ -1,5 +1,7 @@
 import test_tabs { BrowserTab, css, open_tab, wait }
-import ../testing/panels { beneath_jobs, click_job, clues_on, enter_price, expect_first_jobs, jobs_on, showing }
+import ../testing/panels {
+  beneath_jobs, click_job, clues_on, enter_price, expect_first_jobs, jobs_on, showing,
+}
 import ../testing/sweeps { lasso_round }
 
 with test_tabs
